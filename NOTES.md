@@ -1,0 +1,40 @@
+# Notes
+
+## Open questions
+- **Should the office be shown the seal that a pouch is under?** The brief doesn't say. Anyone who can copy a number from the screen needn't look at the pouch, so staff and checkers aren't shown it. Managers and the pouch's client are.
+- **What about a key that's out for the afternoon?** The brief has the broken seal and the new one in a single entry, so an opening is recorded when the pouch is sealed again. A checker who records the pouch as unsealed meanwhile raises a mismatch.
+- **How often is "periodically"?** A pouch is due 30 days after its last check, or after it was lodged if it has had none.
+- **May one person both open and check?** Staff can't check and checkers can't open. A manager can do both, and can explain a mismatch next to their own entry, since a small office may have only one.
+
+## Rules that always hold
+1. No seal number is fitted twice, on the same pouch or on any other.
+2. An entry is a mismatch unless it finds, intact, the very seal that the entry before it left on the pouch.
+3. Every mismatch is reported as lying between that entry and the one before it.
+4. Nobody can edit or remove an entry or a note, or slip an entry in between two others.
+5. Each entry and note has the name of whoever made it and the server's time. Nobody can backdate one.
+6. Clients see only their own pouches. A pouch is never removed or moved to another client.
+7. No entry follows the one that hands a key back.
+8. Each person can do only what their role allows:
+
+| | Client | Staff | Checker | Manager |
+|-|-|-|-|-|
+| Read a pouch's history, mismatches and notes | their own | all | all | all |
+| See the number of the seal that a pouch is under | their own | | | yes |
+| Lodge a key, open a pouch, correct its details, hand it back | | yes | | yes |
+| Record a check | | | yes | yes |
+| Add a note to an entry | | yes | yes | yes |
+| Explain a mismatch | | | | yes |
+| Invite and disable clients | | yes | | yes |
+| Invite and disable colleagues, give roles, correct names | | | | yes |
+
+## Other rules
+- A seal number has 1 to 20 letters and digits, with at least one digit. Case, spaces, hyphens and zeros at the start don't count, so "00 41-7a" is the seal 417A.
+- A number that was only ever found on a pouch can't be fitted either. So an opening that a check has revealed can't be written up afterward as if all were well. Add a note instead.
+- A reading is saved before anyone is told whether it matches, so nobody can try numbers or back away from a mismatch.
+- The log goes on from what was found. So a mistyped check makes one mismatch, and the correct reading after it makes a second.
+- A pouch that's found unsealed or missing is a mismatch, and so is each later entry up to the one that seals it again, since no seal vouches for that time.
+- An entry is refused if someone else has made one for that pouch since the person began theirs. They look at the pouch again, and send it again.
+- Explaining a mismatch doesn't hide it. A manager can explain it again, and the latest explanation stands.
+- Clients read every reason, note and explanation on their pouches, with its author's name.
+- A hook holds one pouch at a time, whatever the case of its letters. Handing a key back frees its hook.
+- Nobody joins without an invitation. A key can be lodged for a client who hasn't accepted theirs yet, and that invitation can then no longer be withdrawn.
