@@ -1,0 +1,23 @@
+test "every way of typing a number gives the same seal" {
+  expect parse(each("417A", "417a", " 41 7A ", "00 41-7a", "0-0417A")) == "417A"
+}
+
+test "only the zeros that pad a number are dropped" {
+  expect parse("000") == "0"
+  expect parse("010200") == "10200"
+  expect parse("k-007") == "K007"
+}
+
+test "what can't be a seal number is refused" {
+  expect parse(each("", " - ", "none", "12.5", "12#", "１２３", "é1")) is none
+  expect parse("1".repeat(20)) is not none
+  expect parse("1".repeat(21)) is none
+}
+
+test "a seal can't be saved in a second spelling" {
+  expect Seal.of(each("0417A", "417a", "417 A", "417-A")) is none
+}
+
+test "padding a number doesn't make it another seal" (number: u32, zeros: u8) {
+  expect parse("{"0".repeat(zeros)}{number}") == "{number}"
+}
