@@ -1,0 +1,70 @@
+// An entry in a pouch's log, and how it follows from the one before it.
+import ../share/seals { Reading, Seal }
+
+pub type Remark = Text
+  where not it.is_blank() and it.char_count() <= 500, "Write a few words, up to 500 characters."
+
+pub data Opening { found: Reading, reason: Remark, fitted: Seal }
+pub data Handover { found: Reading, reason: Remark }
+
+pub type Event = lodged(Seal) | opened(Opening) | checked(Reading) | handed_back(Handover)
+
+// What was on the pouch when the person picked it up. A pouch that's being lodged is new.
+pub fn Event.found(self) -> Reading? {
+  match self {
+    :lodged(_) => none
+    :opened(opening) => opening.found
+    :checked(found) => found
+    :handed_back(handover) => handover.found
+  }
+}
+
+pub fn Event.fitted(self) -> Seal? {
+  match self {
+    :lodged(seal) => seal
+    :opened(opening) => opening.fitted
+    :checked(_) | :handed_back(_) => none
+  }
+}
+
+// The seal that was on the pouch when the person put it down.
+pub fn Event.left(self) -> Seal? {
+  if self is :checked(found) { found.seal() } else { @fitted() }
+}
+
+// The name is a copy, so that correcting someone's name doesn't change what they've signed.
+pub data Signature { user_id: Text, name: Text, at: Moment }
+
+// A period that no seal accounts for. It ends at the entry that holds it.
+pub data Mismatch { since: Moment, expected: Seal? }
+
+pub data Entry { event: Event, signature: Signature, mismatch: Mismatch? = none }
+
+// Returns the entry that records `event` next after this one.
+pub fn Entry.followed_by(self, event: Event, signature: Signature) -> Entry {
+  claim result.event == event and result.signature == signature
+  claim (result.mismatch is none) == is_same_seal(@event, event)
+  claim if result.mismatch is some(mismatch) { mismatch.since == @signature.at }
+
+  expected = @event.left()
+  if expected is not none and event.found()?.seal() == expected {
+    return Entry { event, signature }
+  }
+
+  Entry { event, signature, mismatch: Mismatch { since: @signature.at, expected } }
+}
+
+// Whether `later` found intact the very seal that `earlier` left. This spells out the cases, so
+// that a slip in `found` or `left` can't change the claim along with the code.
+spec fn is_same_seal(earlier: Event, later: Event) -> Bool {
+  left = match earlier {
+    :lodged(seal) | :opened(Opening { fitted: seal, .. }) | :checked(:intact(seal)) => seal
+    else => return false
+  }
+
+  match later {
+    :opened(Opening { found, .. }) | :checked(found) | :handed_back(Handover { found, .. }) =>
+      found == :intact(left)
+    :lodged(_) => false
+  }
+}
