@@ -1,8 +1,11 @@
-// What the server saves, and the rules that every change has to follow.
+// What the server saves. rules.stet says how it may change.
+part rules
+
 import server/members
 import server/private_rows { Private }
-import server/saved_state
+import server/saved_state { Tx }
 import server/store
+import ./entries { Entry, Event, Signature }
 import ./roles { Role }
 
 // A form shows the message that follows each `where`.
@@ -26,10 +29,35 @@ pub PouchIndexes is store.Indexes<Text, Private<Pouch>> {
   fn add_keys(edit self, _id: Text, stored: Private<Pouch>) { @client.add(stored.owner) }
 }
 
+// A pouch's id, and the entry's number in that pouch's log, which counts from 1.
+pub type EntryKey = (Text, Int)
+
+// `checks` and `mismatches` go by the pouch's id.
+pub data EntryIndexes {
+  checks: store.Index<Text>,
+  mismatches: store.Index<Text>,
+  fitted: store.Index<Text>,
+}
+
+pub EntryIndexes is store.Indexes<EntryKey, Private<Entry>> {
+  fn add_keys(edit self, key: EntryKey, stored: Private<Entry>) {
+    entry = stored.read_for_index(@checks)
+    if entry.event is :checked(_) { @checks.add(key.0) }
+    if entry.mismatch is not none { @mismatches.add(key.0) }
+
+    // With this the store itself refuses a second fitting, whatever `State.seals` says.
+    if entry.event.fitted() is some(seal) { @fitted.add_unique(seal) }
+  }
+}
+
 pub type State {
   // By user id. Show these to others, and not email addresses.
   pub names: store.Table<Text, UserName> = store.Table(),
   pub pouches: store.Table<Text, Private<Pouch>, store.InMemory, PouchIndexes> = store.Table(),
+  pub entries: store.Table<EntryKey, Private<Entry>, store.InMemory, EntryIndexes> = store.Table(),
+
+  // Every seal that has been fitted or found, with the entry that first named it.
+  pub seals: store.Table<Text, EntryKey> = store.Table(),
 }
 
 pub State is store.Tables
@@ -44,26 +72,4 @@ pub const store_options: saved_state.Options = saved_state.Options {
     // This lets one manager remove another who has left.
     top_role: Role.manager.rank(),
   },
-}
-
-pub State is saved_state.Stored {
-  keeps_members = true
-  keeps_jobs = true
-  staff_role = Role.staff.rank()  // An export that takes `Staff` is for everyone in the office.
-
-  // This runs after every change, whichever mutation or job made it. If a rule is broken, nothing
-  // is saved. state.tests breaks each of them on purpose.
-  fn rules(before: State, after: State, edit tx: saved_state.Tx) {
-    State { names: _, pouches } = after
-    role = roles.with_rank(tx.role)
-
-    stays_with_client = pouches.all_changes(before.pouches, (_, old_pouch, new_pouch) => {
-      old_pouch is none or old_pouch?.owner == new_pouch?.owner
-    })
-
-    tx.guard_rule("a pouch is never removed or moved to another client", stays_with_client)
-
-    by_key_handler = pouches.all_changes(before.pouches, (_, _, _) => role is :staff | :manager)
-    tx.guard_rule("only staff and managers add or correct a pouch", by_key_handler)
-  }
 }

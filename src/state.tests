@@ -1,28 +1,111 @@
-// These tests break each rule in `State.rules` on purpose. The mutations never do, so nothing else
+// These tests break each rule in rules.stet on purpose. The mutations never do, so nothing else
 // would notice if a rule were weakened or removed.
+import ../share/seals { Seal }
+import ./entries { Handover, Mismatch, Opening }
 
 const elm_street = Pouch { property: "1 Elm Street", hook: "A1", contents: "" }
+const yesterday = Signature { user_id: "sam", name: "Sam", at: Moment.epoch() }
+const today = Signature { ..yesterday, at: Moment.epoch() + 24h }
+const lodging = Entry { event: :lodged("100"), signature: yesterday }
 
-// Returns the name of the first rule that this edit breaks, if Sam makes it in that role. It starts
-// from a State in which Ann has one pouch.
-fn broken_by(role: Role, make_edit: fn(edit State)) -> Text? {
-  var before = State {}
-  before.pouches.insert("elm", Private("ann", elm_street))
-  var after = copy before, tx = saved_state.fake_tx("sam", Moment.epoch(), role.rank())
+// Ann's pouch "elm" is under seal 100. Her pouch "oak" had seal 200, and has been handed back.
+fn sample_state() -> State {
+  var db = State {}
+  db.names.put("sam", "Sam")
+  for id in ["elm", "oak"] { db.pouches.put(id, Private("ann", elm_street)) }
+  force(edit db, ("elm", 1), lodging)
+  force(edit db, ("oak", 1), Entry { ..lodging, event: :lodged("200") })
+  handover = Handover { found: :intact("200"), reason: "Sold" }
+  force(edit db, ("oak", 2), Entry { ..lodging, event: :handed_back(handover) })
+  db
+}
+
+// Saves an entry, and any seals that are new, without checking anything.
+fn force(edit db: State, key: EntryKey, entry: Entry, owner: Str = "ann") {
+  db.entries.put(key, Private(owner, entry))
+  for named in [entry.event.found()?.seal(), entry.event.fitted()] {
+    if named is some(seal) and not db.seals.has(seal) { db.seals.put(seal, key) }
+  }
+}
+
+// Returns the name of the first rule that this edit breaks, if Sam makes it today.
+fn broken_by(role: Role = :manager, make_edit: fn(edit State)) -> Text? {
+  before = sample_state()
+  var after = copy before, tx = saved_state.fake_tx("sam", today.at, role.rank())
   make_edit(edit after)
   saved_state.run_rules(before, after, edit tx)
   tx.broken_rule.map(rule => "{rule.text()}")
 }
 
-test "a pouch is never removed or moved to another client" {
-  rule = "a pouch is never removed or moved to another client"
-  expect broken_by(:manager, db => db.pouches.remove("elm")) == rule
-  expect broken_by(:manager, db => db.pouches.put("elm", Private("bo", elm_street))) == rule
+fn broken_by_adding(entry: Entry, role: Role = :manager) -> Text? {
+  broken_by(role, db => force(edit db, ("elm", 2), entry))
 }
 
-test "only staff and managers add or correct a pouch" {
+fn check_finding(seal: Seal) -> Entry { lodging.followed_by(:checked(:intact(seal)), today) }
+
+fn opening(broke: Seal, fitted: Seal) -> Entry {
+  lodging.followed_by(:opened(Opening { found: :intact(broke), reason: "A leak", fitted }), today)
+}
+
+test "a pouch is never removed or moved to another client" {
+  rule = "a pouch is never removed or moved to another client"
+  expect broken_by(db => db.pouches.remove("elm")) == rule
+  expect broken_by(db => db.pouches.put("elm", Private("bo", elm_street))) == rule
+}
+
+test "nothing in the log is edited or removed" {
+  rule = "nothing in the log is edited or removed"
+  expect broken_by(db => db.entries.remove(("elm", 1))) == rule
+  expect broken_by(db => force(edit db, ("elm", 1), Entry { ..lodging, signature: today })) == rule
+}
+
+test "a pouch's log belongs to its client" {
+  expect broken_by(db => force(edit db, ("elm", 2), check_finding("100"), owner: "bo"))
+    == "a pouch's log belongs to its client"
+}
+
+test "a mismatch can't be left out, made up or moved" {
+  forged = each(
+    Entry { ..check_finding("101"), mismatch: none },
+    Entry { ..check_finding("100"), mismatch: check_finding("101").mismatch },
+    Entry { ..check_finding("101"), mismatch: Mismatch { since: today.at, expected: "100" } },
+  )
+  expect broken_by_adding(forged) == "each entry is compared with the one before it"
+}
+
+test "a log has one beginning, no gaps, and nothing after its end" {
+  rule = "each entry is compared with the one before it"
+  key: EntryKey = each(("elm", 0), ("elm", 3), ("oak", 3))
+  expect broken_by(db => force(edit db, key, check_finding("100"))) == rule
+  expect broken_by_adding(Entry { event: :lodged("101"), signature: today }) == rule
+
+  unaccounted = Mismatch { since: yesterday.at, expected: none }
+  after_the_end = Entry { ..check_finding("200"), mismatch: unaccounted }
+  expect broken_by(db => force(edit db, ("oak", 3), after_the_end)) == rule
+}
+
+test "no seal is fitted twice" {
+  rule = "no seal is fitted twice"
+  expect broken_by_adding(opening("100", "101")) is none
+  expect broken_by_adding(opening("300", each("100", "200", "300"))) == rule
+  expect broken_by(db => db.seals.remove("200")) == rule
+
+  unregistered = Private("ann", each(opening("100", "101"), check_finding("101")))
+  expect broken_by(db => db.entries.put(("elm", 2), unregistered)) == rule
+}
+
+test "the log says who wrote in it, and when" {
+  signature =
+    each(yesterday, Signature { ..today, user_id: "bo" }, Signature { ..today, name: "Bo" })
+  expect broken_by_adding(Entry { ..check_finding("100"), signature })
+    == "the log says who wrote in it, and when"
+}
+
+test "everyone keeps to their role" {
+  role = each(Role.client, :staff, :checker, :manager)
   moved = Private("ann", Pouch { ..elm_street, hook: "B2" })
-  expect broken_by(each(:staff, :manager), db => db.pouches.put("elm", moved)) is none
-  expect broken_by(each(:client, :checker), db => db.pouches.put("elm", moved))
-    == "only staff and managers add or correct a pouch"
+  expect (broken_by(role, db => db.pouches.put("elm", moved)) is none)
+    == (role is :staff | :manager)
+  expect (broken_by_adding(opening("100", "101"), role) is none) == (role is :staff | :manager)
+  expect (broken_by_adding(check_finding("100"), role) is none) == (role is :checker | :manager)
 }

@@ -1,0 +1,123 @@
+// The rules that every change has to follow, whichever mutation or job makes it. Each is proved for
+// all of them, and is checked again as they run. state.tests breaks each one on purpose.
+part of state
+
+pub State is saved_state.Stored {
+  keeps_members = true
+  keeps_jobs = true
+  staff_role = Role.staff.rank()  // An export that takes `Staff` is for everyone in the office.
+
+  fn rules(before: State, after: State, edit tx: Tx) {
+    // A new table won't compile until it's listed here, as a reminder to give it rules.
+    State { names: _, pouches: _, entries: _, seals: _ } = after
+
+    kept_clients = tx.keeps_rule(
+      "a pouch is never removed or moved to another client",
+      pouches_keep_their_clients(before, after),
+    )
+    proved require kept_clients
+
+    kept_log =
+      tx.keeps_rule("nothing in the log is edited or removed", log_only_grows(before, after))
+    proved require kept_log
+
+    kept_owners =
+      tx.keeps_rule("a pouch's log belongs to its client", log_is_the_clients(before, after))
+    proved require kept_owners
+
+    kept_chain = tx.keeps_rule(
+      "each entry is compared with the one before it",
+      entries_follow_on(before, after),
+    )
+    proved require kept_chain
+
+    kept_seals = tx.keeps_rule("no seal is fitted twice", seals_are_fitted_once(before, after))
+    proved require kept_seals
+
+    kept_signatures =
+      tx.keeps_rule("the log says who wrote in it, and when", log_is_signed(before, after, tx))
+    proved require kept_signatures
+
+    kept_roles = tx.keeps_rule(
+      "everyone keeps to their role",
+      is_within_role(before, after, roles.with_rank(tx.role)),
+    )
+    proved require kept_roles
+  }
+}
+
+fn pouches_keep_their_clients(before: State, after: State) -> Bool {
+  after.pouches.all_changes(before.pouches, (_, old_pouch, new_pouch) => {
+    old_pouch is none or old_pouch?.owner == new_pouch?.owner
+  })
+}
+
+fn log_only_grows(before: State, after: State) -> Bool {
+  after.entries.all_old_rows(before.entries, _ => false)
+}
+
+fn log_is_the_clients(before: State, after: State) -> Bool {
+  after.entries.all_changes(before.entries, (key, _, entry) => {
+    entry?.owner == after.pouches.get(key.0)?.owner
+  })
+}
+
+// A log begins with a lodging, has no gaps, and ends when the key is handed back.
+fn entries_follow_on(before: State, after: State) -> Bool {
+  all_new_entries(before, after, (key, entry) => {
+    (pouch_id, number) = key
+    if entry.event is :lodged(_) { return number == 1 and entry.mismatch is none }
+    if number <= 1 { return false }
+
+    previous = contents(before.entries.get((pouch_id, number - 1)) else return false)
+    previous.event is not :handed_back(_)
+      and entry == previous.followed_by(entry.event, entry.signature)
+  })
+}
+
+// `seals` learns of every number that an entry names and never forgets one, and an entry can only
+// fit a number that wasn't there.
+fn seals_are_fitted_once(before: State, after: State) -> Bool {
+  after.seals.all_old_rows(before.seals, _ => false)
+    and all_new_entries(before, after, (key, entry) => {
+      found = entry.event.found()?.seal()
+      if found is some(seal) and not after.seals.has(seal) { return false }
+
+      fitted = entry.event.fitted() else return true
+      found != fitted and not before.seals.has(fitted) and after.seals.get(fitted) == key
+    })
+}
+
+fn log_is_signed(before: State, after: State, tx: Tx) -> Bool {
+  all_new_entries(before, after, (_, entry) => is_genuine(entry.signature, before, tx))
+}
+
+fn is_genuine(signature: Signature, before: State, tx: Tx) -> Bool {
+  signature.user_id == tx.user_id
+    and before.names.get(tx.user_id) is some(name)
+    and name == signature.name
+    and signature.at == tx.now
+}
+
+// This is kept apart from the table in access.stet, so that one slip can't loosen both.
+fn is_within_role(before: State, after: State, role: Role) -> Bool {
+  after.pouches.all_changes(before.pouches, (_, _, _) => role is :staff | :manager)
+    and all_new_entries(before, after, (_, entry) => {
+      if entry.event is :checked(_) {
+        role is :checker | :manager
+      } else {
+        role is :staff | :manager
+      }
+    })
+}
+
+fn all_new_entries(before: State, after: State, rule: fn(EntryKey, Entry) -> Bool) -> Bool {
+  after.entries.all_changes(before.entries, (key, _, stored) => {
+    rule(key, contents(stored else return true))
+  })
+}
+
+// Only the rules may call this, as main.stet claims.
+fn contents<T: Copy>(stored: Private<T>) -> T {
+  stored.read(private_rows.read_as(stored.owner)) else never
+}
