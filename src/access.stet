@@ -1,14 +1,16 @@
 // Who may see and do what. Queries and mutations get their rows from these functions, and don't
 // test the user themselves.
 import calls
-import server/backend { User }
+import server/backend { Tx, User }
 import server/private_rows { Private }
+import ./entries { Entry }
 import ./roles { Role }
-import ./state { Pouch, State }
+import ./state { EntryKey, Pouch, State }
 
 pub type Action =
   | see_cabinet
   | handle_keys  // To lodge a key, open its pouch, correct the pouch's details or hand it back.
+  | check_seals
   | manage_clients
   | manage_office
 
@@ -17,12 +19,14 @@ table role_may(role: Role, action: Action) -> Bool {
   :manager           | _                               => true
   :staff or :checker | :see_cabinet                    => true
   :staff             | :handle_keys or :manage_clients => true
+  :checker           | :check_seals                    => true
   _                  | _                               => false
 }
 
 table refusal(action: Action) -> Str {
   :see_cabinet    => "That's only for people who work in the office."
   :handle_keys    => "Only staff and managers can handle keys."
+  :check_seals    => "Only a checker or a manager can record a check."
   :manage_clients => "Only staff and managers can look after accounts."
   :manage_office  => "Only a manager can do that."
 }
@@ -31,6 +35,12 @@ pub fn may(user: User, action: Action) -> Bool { role_may(roles.with_rank(user.r
 
 pub fn permit(user: User, action: Action) {
   if not may(user, action) { fail calls.forbidden(refusal(action)) }
+}
+
+// The same for a change to the log. The rules' proofs go by `tx`, and can't tell that it's the
+// user's.
+pub fn permit_change(tx: Tx, action: Action) {
+  if not role_may(roles.with_rank(tx.role), action) { fail calls.forbidden(refusal(action)) }
 }
 
 // This is the only way for an export to look inside a private row, as main.stet claims.
@@ -64,4 +74,20 @@ pub fn pouches(db: State, user: User) -> List<ClientPouch> {
   }
 
   ids.map(id => pouch(db, user, id))
+}
+
+pub fn entry(db: State, user: User, key: EntryKey) -> Entry {
+  if db.entries.get(key) is some(stored) and visible(user, stored) is some(found) { return found }
+  fail calls.not_found("There's no such entry.")
+}
+
+// Returns its number too.
+pub fn last_entry(db: State, user: User, pouch_id: Str) -> (Int, Entry) {
+  number = db.entries.count_under(pouch_id)
+  (number, entry(db, user, (pouch_id, number)))
+}
+
+pub fn last_check(db: State, user: User, pouch_id: Str) -> Entry? {
+  newest = db.entries.all_with_key(it => it.checks, pouch_id).reversed().limit(1).keys()
+  entry(db, user, try newest.first())
 }

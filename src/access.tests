@@ -3,13 +3,14 @@ import server/scenarios { anonymous }
 import server/two_worlds
 import ./account { signed_in }
 import ./main { play }
+import ./office { Office }
 import ./people { invited }
 
 // This fails if a client can see or change what's another's, or if anyone can use what isn't for
 // their role. It finds each export by itself.
 test "each route keeps users apart" with scenarios {
   set_time_limit(5m)
-  access_test.run(play, set_up_users, [:shared("/_calls/reset/*")])
+  access_test.run(play, set_up_client, [:shared("/_calls/reset/*")])
 }
 
 // The test above lets a `:shared` route send anything. This one plays a scene twice, changing only
@@ -27,24 +28,43 @@ test "only staff can tell what a member's email address is" with scenarios {
   })
 }
 
-// List what a lower role may use after `except`, so that a route that's added later is refused too.
-const only_for_managers = """
-  /_calls/people/* except /_calls/people/list /_calls/people/invite /_calls/people/withdraw
-  /_calls/people/set_disabled
+// Each of these lists what the role may use after `except`, so that a later route is refused too.
+const refused_to_staff = """
+  /_calls/people/* /_calls/logbook/*
+  except /_calls/people/list /_calls/people/invite /_calls/people/withdraw /_calls/people/set_disabled
+  /_calls/logbook/lodge /_calls/logbook/open /_calls/logbook/hand_back
   """
 
-// This is called for each of two users, on one server. If the test can't make an export work, it
+const refused_to_checkers = "/_calls/people/* /_calls/logbook/* except /_calls/logbook/check_seal"
+
+// This is called for each of two clients, on one server. If the test can't make an export work, it
 // prints a line to add here, and a release waits for that.
-fn set_up_users(name: Str) -> Customer {
-  (user, signed_out, manager) = (invited(name).0, invited("old-{name}").0, signed_in("admin"))
+fn set_up_client(name: Str) -> Customer {
+  ((client, client_id), manager) = (invited(name), signed_in("admin"))
+  (clerk, checker) = (invited("clerk-{name}", :staff).0, invited("checker-{name}", :checker).0)
+  (leaver, leaver_id) = invited("left-{name}", :staff)
+  signed_out = invited("old-{name}").0
   expect signed_out.post("/_calls/sign_out", "").status() == 204
-  ((clerk, _), (leaver, leaver_id)) =
-    (invited("clerk-{name}", :staff), invited("left-{name}", :staff))
+  fill_a_log(Office { manager, sam: clerk, chris: checker, ann: client, ann_id: client_id }, name)
+
   Customer {
-    people: [user],
-    staff: [copy manager, copy clerk],  // They may see every user's data.
-    staff_only: ["/_calls/people/*"],
-    refused: [(signed_out, "/_calls/account/me"), (clerk, only_for_managers)],
+    people: [client],
+    staff: [copy manager, copy clerk, copy checker],
+    staff_only: ["/_calls/people/*", "/_calls/logbook/*"],
+    refused: [
+      (signed_out, "/_calls/account/me"),
+      (clerk, refused_to_staff),
+      (checker, refused_to_checkers),
+    ],
     leavers: [(leaver, manager.new_call(Server.people.set_disabled(leaver_id, true)))],
   }
+}
+
+// The client's name is in each text, since that's how the test recognizes a leak.
+fn fill_a_log(office: Office, name: Str) {
+  (mark, hook) = (name.upper_ascii(), name.first_bytes(8))
+  office.hand_back(office.lodge(hook, "{mark}1", "1 {name} Street"), "{mark}1")
+  id = office.lodge(hook, "{mark}2", "2 {name} Street")
+  office.open(id, "{mark}2", "{mark}3", "A viewing for {name}")
+  office.check_seal(id, :intact("{mark}4"))
 }

@@ -1,12 +1,18 @@
 // Signing in, and a user's own account. Nobody joins by themselves: people.stet invites them.
-import server/backend { Password, Session, User }
+import server/backend { Password, Session, Tx, User }
 import ./access { Action }
+import ./entries { Signature }
 import ./roles { Role }
 import ./state { database, State }
 
 pub type UserName = state.UserName
 
 pub fn name_of(db: State, user_id: Str) -> Text { db.names.get(user_id) else "" }
+
+pub fn signature(db: State, tx: Tx) -> Signature {
+  name = db.names.get(tx.user_id) else panic("every account is given a name")
+  Signature { user_id: tx.user_id, name, at: tx.now }
+}
 
 // The page goes by `may`, so it offers only what the server would allow.
 pub data Me { name: Text, role: Role, may: List<Action> }

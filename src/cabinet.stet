@@ -1,28 +1,79 @@
 // The pouches that a user may see, and how each of them stands.
+import calls
 import fields
+import unicode
 import extra/text_order
-import server/backend { User }
+import server/backend { Now, User }
 import ./access { ClientPouch }
 import ./account
-import ./state { State }
+import ./entries { Event }
+import ./state { Contents, Hook, Pouch, Property, State }
 
-pub data Summary { key id: Text, property: Text, hook: Text, contents: Text, client: Text }
+const check_interval = 24h * 30
+
+pub data Details { property: Property, hook: Hook, contents: Contents }
+
+pub fn Details.to_save(self) -> Pouch {
+  Pouch { property: @property, hook: @hook, contents: @contents }
+}
+
+fn Details.of(saved: Pouch) -> Details {
+  Details { property: saved.property, hook: saved.hook, contents: saved.contents }
+}
+
+pub type Standing = missing | unsealed | unexplained | sealed | handed_back
+
+table standing_after(last: Event, has_unexplained: Bool) -> Standing {
+  :checked(:missing)  | _    => :missing
+  :checked(:unsealed) | _    => :unsealed
+  _                   | true => :unexplained
+  :handed_back(_)     | _    => :handed_back
+  _                   | _    => :sealed
+}
+
+// This has no seal numbers, so it can go to anyone who may see the pouch.
+pub data Summary {
+  key id: Text,
+  details: Details,
+  client: Text,
+  standing: Standing,
+  is_in_cabinet: Bool,
+  entry_count: Int,
+  last_checked: Moment?,
+  is_due: Bool,
+}
 
 pub Summary is fields.Fields
 
 // These are in the order of their hooks, so A2 comes before A10.
-export query list(user: User, db: State) -> List<Summary> {
-  var summaries = access.pouches(db, user).map(pouch => summary(db, pouch))
-  text_order.sort_by(edit summaries, it => it.hook)
+export query list(user: User, now: Now, db: State) -> List<Summary> {
+  var summaries = access.pouches(db, user).map(pouch => summary(db, user, pouch, now))
+  text_order.sort_by(edit summaries, it => it.details.hook)
   summaries
 }
 
-fn summary(db: State, pouch: ClientPouch) -> Summary {
+pub fn summary(db: State, user: User, pouch: ClientPouch, now: Moment) -> Summary {
+  (entry_count, last) = access.last_entry(db, user, pouch.id)
+  is_in_cabinet = last.event is not :handed_back(_)
+  last_checked = access.last_check(db, user, pouch.id)?.signature.at
+  unchecked_since = last_checked else access.entry(db, user, (pouch.id, 1)).signature.at
   Summary {
     id: pouch.id,
-    property: pouch.details.property,
-    hook: pouch.details.hook,
-    contents: pouch.details.contents,
+    details: Details.of(pouch.details),
     client: account.name_of(db, pouch.client_id),
+    standing: standing_after(last.event, db.entries.count_by(it => it.mismatches, pouch.id) > 0),
+    is_in_cabinet,
+    entry_count,
+    last_checked,
+    is_due: is_in_cabinet and now - unchecked_since >= check_interval,
+  }
+}
+
+// Refuses a hook that's taken by any pouch but `pouch_id`.
+pub fn check_hook_is_free(db: State, user: User, hook: Str, pouch_id: Str) {
+  for id in db.pouches.all_with_key(it => it.hook, unicode.name_key(hook)).keys() {
+    if id != pouch_id and access.last_entry(db, user, id).1.event is not :handed_back(_) {
+      fail calls.invalid("Another pouch is on hook {hook}.", field: "hook")
+    }
   }
 }

@@ -40,11 +40,19 @@ pub data Mismatch { since: Moment, expected: Seal? }
 
 pub data Entry { event: Event, signature: Signature, mismatch: Mismatch? = none }
 
+pub data Period { from: Moment, until: Moment }
+
+pub fn Entry.unrecorded_period(self) -> Period? {
+  Period { from: (try @mismatch).since, until: @signature.at }
+}
+
 // Returns the entry that records `event` next after this one.
 pub fn Entry.followed_by(self, event: Event, signature: Signature) -> Entry {
   claim result.event == event and result.signature == signature
   claim (result.mismatch is none) == is_same_seal(@event, event)
-  claim if result.mismatch is some(mismatch) { mismatch.since == @signature.at }
+  claim if not is_same_seal(@event, event) {
+    result.unrecorded_period() == Period { from: @signature.at, until: signature.at }
+  }
 
   expected = @event.left()
   if expected is not none and event.found()?.seal() == expected {

@@ -17,7 +17,8 @@ import ./people
 import ./routes
 import ./state { database }
 
-// Only access.visible and the rules can look inside a client's rows. This doesn't cover a copy of one.
+// Only access.visible and the rules can look inside a client's rows. This doesn't cover a copy of
+// one.
 claim never uses private_rows.read_as except [access.visible, state.State.rules]
 
 fn main() {

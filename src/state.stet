@@ -1,6 +1,7 @@
 // What the server saves. rules.stet says how it may change.
 part rules
 
+import unicode
 import server/members
 import server/private_rows { Private }
 import server/saved_state { Tx }
@@ -23,10 +24,13 @@ pub type Contents = Text where it.char_count() <= 200, "Keep this to 200 charact
 // A pouch's owner is the client whose key is in it.
 pub data Pouch { property: Property, hook: Hook, contents: Contents }
 
-pub data PouchIndexes { client: store.Index<Text> }
+pub data PouchIndexes { client: store.Index<Text>, hook: store.Index<Text> }
 
 pub PouchIndexes is store.Indexes<Text, Private<Pouch>> {
-  fn add_keys(edit self, _id: Text, stored: Private<Pouch>) { @client.add(stored.owner) }
+  fn add_keys(edit self, _id: Text, stored: Private<Pouch>) {
+    @client.add(stored.owner)
+    @hook.add(unicode.name_key(stored.read_for_index(@hook).hook))
+  }
 }
 
 // A pouch's id, and the entry's number in that pouch's log, which counts from 1.

@@ -8,6 +8,6 @@ view Home() at "/" in Shell {
   <h1>"Cabinet"</h1>
   if @pouches.is_empty() { <p class="empty">"No keys have been lodged yet."</p> }
   <ul class="list">
-    for pouch in @pouches { <li>{pouch.property}</li> }
+    for pouch in @pouches { <li>{pouch.details.property}</li> }
   </ul>
 }

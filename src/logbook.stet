@@ -1,0 +1,115 @@
+// Making entries in a pouch's log.
+import calls { Seen }
+import server/backend { Tx, User }
+import server/private_rows { Private }
+import ../share/seals { Reading, Seal }
+import ./access
+import ./account
+import ./cabinet { Details }
+import ./entries { Entry, Event, Handover, Opening, Period }
+import ./roles
+import ./state { State }
+
+// How far a log had got when someone looked at the pouch. If another entry has been made since,
+// what they read may be out of date, and saving it could report an opening that never happened.
+pub data LogPosition { pouch_id: Text, entry_count: Int }
+
+// Starts a log, and returns the new pouch's id.
+export mutation lodge(
+  user: User,
+  edit db: State,
+  edit tx: Tx,
+  client_id: Text,
+  details: Details,
+  fitted: Seal,
+) -> Text {
+  access.permit_change(tx, :handle_keys)
+  check_is_client(tx, client_id)
+  id = tx.new_id()
+  cabinet.check_hook_is_free(db, user, details.hook, id)
+  check_is_unused(db, fitted)
+
+  entry = Entry { event: :lodged(fitted), signature: account.signature(db, tx) }
+  db.pouches.insert(id, Private(client_id, details.to_save()))
+  db.entries.insert((id, 1), Private(client_id, entry))
+  db.seals.insert(fitted, (id, 1))
+  id
+}
+
+// Each of these three returns the period that no seal accounts for, if its entry reveals one.
+export mutation open(
+  user: User,
+  edit db: State,
+  edit tx: Tx,
+  seen: Seen<LogPosition>,
+  opening: Opening,
+) -> Period? {
+  access.permit_change(tx, :handle_keys)
+  append(edit db, tx, user, seen, :opened(opening))
+}
+
+export mutation check_seal(
+  user: User,
+  edit db: State,
+  edit tx: Tx,
+  seen: Seen<LogPosition>,
+  found: Reading,
+) -> Period? {
+  access.permit_change(tx, :check_seals)
+  append(edit db, tx, user, seen, :checked(found))
+}
+
+export mutation hand_back(
+  user: User,
+  edit db: State,
+  edit tx: Tx,
+  seen: Seen<LogPosition>,
+  handover: Handover,
+) -> Period? {
+  access.permit_change(tx, :handle_keys)
+  append(edit db, tx, user, seen, :handed_back(handover))
+}
+
+const log_has_moved_on =
+  "Someone has just made an entry for this pouch. Look at it again before you send yours."
+
+// No refusal here depends on whether the reading matches, so nobody can try one without saving it.
+fn append(edit db: State, tx: Tx, user: User, seen: Seen<LogPosition>, event: Event) -> Period? {
+  pouch = access.pouch(db, user, seen.value.pouch_id)
+  (entry_count, previous) = access.last_entry(db, user, pouch.id)
+  if previous.event is :handed_back(_) {
+    fail calls.invalid("This key has been handed back, so its log is closed.")
+  }
+
+  seen.check_unchanged(LogPosition { pouch_id: pouch.id, entry_count }, log_has_moved_on)
+  key = (pouch.id, entry_count + 1)
+
+  // The seal that was found is used up first, so that it can't also be the new one.
+  if event.found()?.seal() is some(found) and not db.seals.has(found) {
+    db.seals.insert(found, key)
+  }
+
+  if event.fitted() is some(fitted) {
+    check_is_unused(db, fitted)
+    db.seals.insert(fitted, key)
+  }
+
+  entry = previous.followed_by(event, account.signature(db, tx))
+  db.entries.insert(key, Private(pouch.client_id, entry))
+  entry.unrecorded_period()
+}
+
+fn check_is_unused(db: State, seal: Seal) {
+  if db.seals.has(seal) {
+    fail calls.invalid("Seal {seal} has been used before. Fit a new one.", field: "fitted")
+  }
+}
+
+fn check_is_client(tx: Tx, id: Str) {
+  member = tx.members.get(id)
+  if member is some(client) and roles.with_rank(client.role) is :client and not client.disabled {
+    return
+  }
+
+  fail calls.invalid("That isn't one of the office's clients.", field: "client_id")
+}

@@ -1,0 +1,99 @@
+// These call the server directly, as anyone could.
+import server/scenarios { anonymous, day, wait }
+import ./office { in_office }
+import ./people { invited }
+
+with scenarios
+
+const oak_road = Details { property: "2 Oak Road", hook: "B1", contents: "" }
+
+fn opening(broke: Seal, fitted: Seal) -> Opening {
+  Opening { found: :intact(broke), reason: "A viewing", fitted }
+}
+
+test "a mismatch lies between its entry and the one before, and the log goes on from there" {
+  in_office(office => {
+    id = office.lodge("A1", "100")
+    wait(5h)
+    expect office.open(id, "100", "101") is none
+    wait(3h)
+    expect office.check_seal(id, :intact("101")) is none
+    last_seen_intact = office.summary(id).last_checked
+    wait(2h)
+
+    period = office.check_seal(id, :intact("777")) else panic("no mismatch")
+    expect period.from == last_seen_intact and period.until == office.summary(id).last_checked
+    expect office.open(id, "777", "102") is none
+    expect office.hand_back(id, "778") is not none
+  })
+}
+
+test "a seal that has been fitted or found anywhere can't be fitted" {
+  in_office(office => {
+    (elm, gone) = (office.lodge("A1", "100"), office.lodge("A2", "200"))
+    office.open(elm, "100", "101")
+    office.hand_back(gone, "201")
+    used: List<Seal> = ["100", "101", "200", "201"]
+    for seal in used {
+      refusal = "Seal {seal} has been used before. Fit a new one."
+      expect office.open(elm, "101", seal) fails e and e.message == refusal
+      expect office.lodge("A3", seal) fails e and e.message == refusal
+    }
+
+    expect office.open(elm, "300", "300") fails e and e.field == "fitted"
+    expect office.summary(elm).entry_count == 2
+    expect office.open(elm, "101", "300") is none  // The refused entry didn't use it up.
+  })
+}
+
+test "a reading from before someone else's opening isn't saved" {
+  in_office(office => {
+    id = office.lodge("A1", "100")
+    late_check = Server.logbook.check_seal(office.position(id), :intact("100"))
+    office.open(id, "100", "101")
+    expect office.chris.send(late_check) fails e and e.message == log_has_moved_on
+    expect office.summary(id).standing is :sealed
+  })
+}
+
+test "handing a key back closes its log and frees its hook" {
+  in_office(office => {
+    id = office.lodge("A1", "100")
+    expect office.lodge(" a1", "200") fails e and e.field == "hook"
+    expect office.hand_back(id, "100") is none
+    expect office.open(id, "100", "101") fails e and e.message.contains("its log is closed")
+    expect office.check_seal(id, :missing) fails e and e.message.contains("its log is closed")
+    _ = office.lodge("A1", "200")
+  })
+}
+
+test "a key is only lodged for a current client" {
+  in_office(office => {
+    (colleague, former) = (invited("di", :staff).1, invited("bo").1)
+    office.sam.send(Server.people.set_disabled(former, true))
+    for id in [colleague, former, "nobody"] {
+      expect office.sam.send(Server.logbook.lodge(id, oak_road, "100")) fails e
+        and e.field == "client_id"
+    }
+  })
+}
+
+test "staff can't check, a checker can't handle keys, and a client can do neither" {
+  in_office(office => {
+    seen = office.position(office.lodge("A1", "100"))
+    checking = Server.logbook.check_seal(seen, :intact("100"))
+    expect anonymous().send(checking) fails e and e.kind is :signed_out
+    for person in [office.sam, office.ann] {
+      expect person.send(checking) fails e and e.kind is :forbidden
+    }
+
+    handover = Handover { found: :intact("100"), reason: "Sold" }
+    for person in [office.chris, office.ann] {
+      expect person.send(Server.logbook.open(seen, opening("100", "101"))) fails e
+        and e.kind is :forbidden
+      expect person.send(Server.logbook.hand_back(seen, handover)) fails e and e.kind is :forbidden
+      expect person.send(Server.logbook.lodge(office.ann_id, oak_road, "200")) fails e
+        and e.kind is :forbidden
+    }
+  })
+}
