@@ -3,7 +3,10 @@
 /* Ledger ink on warm paper. Red is kept for the periods that no seal accounts for. */
 @palette { color: #1f4e79; gray: warm }
 
-:root { --font-heading: "Iowan Old Style", "Palatino Linotype", Charter, Georgia, serif }
+:root {
+  --font-heading: "Iowan Old Style", "Palatino Linotype", Charter, Georgia, serif;
+  --font-stamped: ui-monospace, "SF Mono", Menlo, Consolas, monospace;
+}
 
 .brand { font-family: var(--font-heading) }
 .account { display: flex; align-items: center; gap: 0.5rem; color: inherit; text-decoration: none }

@@ -1,6 +1,6 @@
 // The people and the steps that most scenes need.
 import calls { Seen }
-import server/scenarios { TestClient }
+import server/scenarios { TestClient, move_clock }
 import ../share/seals { Reading, Seal }
 import ./account { signed_in }
 import ./cabinet { Details, Summary }
@@ -25,6 +25,18 @@ pub fn staff_the_office() -> Office {
   (ann, ann_id) = invited("ann")
   (sam, chris) = (invited("sam", :staff).0, invited("chris", :checker).0)
   Office { manager: signed_in("admin"), sam, chris, ann, ann_id }
+}
+
+// Moves the clock on. Sessions don't last for ever, so everyone then signs in again.
+pub fn Office.after(self, time: Duration) -> Office {
+  move_clock(time)
+  Office {
+    ..self,
+    manager: signed_in("admin"),
+    sam: signed_in("sam"),
+    chris: signed_in("chris"),
+    ann: signed_in("ann"),
+  }
 }
 
 // Lodges a key of Ann's, and returns the pouch's id.

@@ -1,13 +1,65 @@
-// The first screen, which lists the pouches that the user may see.
-import ../../src/cabinet
+// The first screen. The office gets the whole cabinet, and a client gets their own keys.
+import icons { Icon }
+import ../../src/account
+import ../../src/cabinet { Summary }
+import ./cabinet_table { CabinetTable }
 import ./layout { Shell }
+import ./marks { LastChecked, StandingBadge }
 
 view Home() at "/" in Shell {
+  live me = await Server.account.me()
   live pouches = await Server.cabinet.list()
 
-  <h1>"Cabinet"</h1>
-  if @pouches.is_empty() { <p class="empty">"No keys have been lodged yet."</p> }
-  <ul class="list">
-    for pouch in @pouches { <li>{pouch.details.property}</li> }
+  if @me.may.has(:see_cabinet) {
+    <Cabinet me={@me} pouches={@pouches}/>
+  } else {
+    <OwnKeys pouches={@pouches}/>
+  }
+}
+
+view Cabinet(me: account.Me, pouches: List<Summary>) {
+  <title>"Cabinet"</title>
+  <header>
+    <hgroup><h1>"Cabinet"</h1><p>"Every spare key that the office holds, hook by hook."</p></hgroup>
+    if me.may.has(:handle_keys) {
+      <a class="button primary" href="/lodge"><Icon name={icons.plus}/>"Lodge a key"</a>
+    }
+  </header>
+  if pouches.is_empty() {
+    <p class="empty">"No keys have been lodged yet."</p>
+  } else {
+    <Totals pouches={pouches}/>
+    <CabinetTable pouches={pouches}/>
+  }
+}
+
+view Totals(pouches: List<Summary>) {
+  live troubled = pouches.count(pouch => pouch.standing is :missing | :unsealed | :unexplained)
+
+  <dl class="stats">
+    <div><dt>"Keys held"</dt><dd>"{pouches.count(pouch => pouch.is_in_cabinet)}"</dd></div>
+    <div><dt>"Need attention"</dt><dd class.danger={@troubled > 0}>"{@troubled}"</dd></div>
+    <div><dt>"Due a check"</dt><dd>"{pouches.count(pouch => pouch.is_due)}"</dd></div>
+  </dl>
+}
+
+view OwnKeys(pouches: List<Summary>) {
+  <title>"Your keys"</title>
+  <hgroup>
+    <h1>"Your keys"</h1>
+    <p>"Each is kept under a numbered seal, which has to be broken to reach it."</p>
+  </hgroup>
+  if pouches.is_empty() { <p class="empty">"No keys have been lodged yet."</p> }
+  <ul class="key-cards">
+    for pouch in pouches.sorted_by(it => not it.is_in_cabinet) {
+      <li class="card stack">
+        <StandingBadge standing={pouch.standing}/>
+        <hgroup>
+          <h2><a href="/pouches/{pouch.id}">{pouch.details.property}</a></h2>
+          <p>{pouch.details.contents}</p>
+        </hgroup>
+        <small class="muted">"Last checked: " <LastChecked pouch={pouch}/></small>
+      </li>
+    }
   </ul>
 }

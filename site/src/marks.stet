@@ -1,0 +1,31 @@
+// The small labels that stand for a seal, a hook or a pouch's state on every screen.
+import icons { Icon }
+import widgets/relative_time { RelativeTime }
+import ../../src/cabinet { Standing, Summary }
+
+pub view HookTag(hook: Str) { <span class="hook">{hook}</span> }
+
+pub table standing_label(standing: Standing) -> Str {
+  :missing     => "Missing"
+  :unsealed    => "Unsealed"
+  :unexplained => "Unexplained mismatch"
+  :sealed      => "Sealed"
+  :handed_back => "Handed back"
+}
+
+pub view StandingBadge(standing: Standing) {
+  label = standing_label(standing)
+
+  match standing {
+    :sealed => <span class="badge success"><Icon name={icons.shield_check}/>{label}</span>
+    :handed_back => <span class="badge">{label}</span>
+    else => <span class="badge danger"><Icon name={icons.triangle_alert}/>{label}</span>
+  }
+}
+
+pub view LastChecked(pouch: Summary) {
+  <span class="last-checked">
+    if pouch.last_checked is some(at) { <RelativeTime at={at} is_past={true}/> } else { "never" }
+    if pouch.is_due { " " <span class="badge warning">"Due"</span> }
+  </span>
+}
