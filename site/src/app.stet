@@ -5,6 +5,7 @@ import site
 import ./layout { Doorstep, Layout }
 import ./account_screen
 import ./home_screen
+import ./lodge_screen
 import ./people_screen
 import ./reset_screens
 import ./sign_in { SignInForm }
