@@ -9,6 +9,7 @@ import ./state { EntryKey, Pouch, State }
 
 pub type Action =
   | see_cabinet
+  | see_current_seal
   | handle_keys  // To lodge a key, open its pouch, correct the pouch's details or hand it back.
   | check_seals
   | manage_clients
@@ -17,6 +18,7 @@ pub type Action =
 // The first row that matches wins.
 table role_may(role: Role, action: Action) -> Bool {
   :manager           | _                               => true
+  :client            | :see_current_seal               => true
   :staff or :checker | :see_cabinet                    => true
   :staff             | :handle_keys or :manage_clients => true
   :checker           | :check_seals                    => true
@@ -24,11 +26,12 @@ table role_may(role: Role, action: Action) -> Bool {
 }
 
 table refusal(action: Action) -> Str {
-  :see_cabinet    => "That's only for people who work in the office."
-  :handle_keys    => "Only staff and managers can handle keys."
-  :check_seals    => "Only a checker or a manager can record a check."
-  :manage_clients => "Only staff and managers can look after accounts."
-  :manage_office  => "Only a manager can do that."
+  :see_cabinet      => "That's only for people who work in the office."
+  :see_current_seal => "Read the number from the pouch."
+  :handle_keys      => "Only staff and managers can handle keys."
+  :check_seals      => "Only a checker or a manager can record a check."
+  :manage_clients   => "Only staff and managers can look after accounts."
+  :manage_office    => "Only a manager can do that."
 }
 
 pub fn may(user: User, action: Action) -> Bool { role_may(roles.with_rank(user.role), action) }
@@ -79,6 +82,11 @@ pub fn pouches(db: State, user: User) -> List<ClientPouch> {
 pub fn entry(db: State, user: User, key: EntryKey) -> Entry {
   if db.entries.get(key) is some(stored) and visible(user, stored) is some(found) { return found }
   fail calls.not_found("There's no such entry.")
+}
+
+// The oldest entry is first.
+pub fn log(db: State, user: User, pouch_id: Str) -> List<Entry> {
+  db.entries.all().under(pouch_id).keys().map(key => entry(db, user, key))
 }
 
 // Returns its number too.

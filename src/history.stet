@@ -1,0 +1,99 @@
+// One pouch's log, as a user may read it.
+import server/backend { Now, User }
+import ../share/seals { Reading, Seal }
+import ./access
+import ./cabinet { Summary }
+import ./entries { Entry, Event, Period }
+import ./state { State }
+
+// Staff and checkers aren't told the number that a pouch is under, or they could copy it from the
+// screen without looking at the seal.
+pub type ShownSeal = number(Text) | concealed | unsealed | missing
+
+pub type Kind = lodged | opened | checked | handed_back
+
+// `expected` is none if the entry before left no seal.
+pub data ShownMismatch { period: Period, expected: ShownSeal? }
+
+pub data ShownEntry {
+  key number: Int,
+  kind: Kind,
+  author: Text,
+  at: Moment,
+  reason: Text?,
+  found: ShownSeal?,
+  fitted: ShownSeal?,
+  mismatch: ShownMismatch?,
+}
+
+// The oldest entry is first. `seal` is none if the pouch has none, or has been handed back.
+pub data History { pouch: Summary, seal: ShownSeal?, entries: List<ShownEntry>, as_of: Moment }
+
+export query of_pouch(user: User, now: Now, db: State, id: Text) -> History {
+  pouch = cabinet.summary(db, user, access.pouch(db, user, id), now)
+  log = access.log(db, user, id)
+  secret = if access.may(user, :see_current_seal) or not pouch.is_in_cabinet {
+    none
+  } else {
+    last_known_seal(log)
+  }
+
+  History {
+    pouch,
+    seal: log.last()?.event.left().map(seal => show_seal(seal, secret)),
+    entries: List.filled_by(log.size, i => show_entry(i + 1, log[i], secret)),
+    as_of: now,
+  }
+}
+
+// A pouch that has gone missing may turn up with this seal still on it.
+fn last_known_seal(log: [Entry]) -> Seal? {
+  log.last_where(entry => entry.event.left() is not none)?.event.left()
+}
+
+fn show_entry(number: Int, entry: Entry, secret: Seal?) -> ShownEntry {
+  ShownEntry {
+    number,
+    kind: kind_of(entry.event),
+    author: entry.signature.name,
+    at: entry.signature.at,
+    reason: reason_for(entry.event),
+    found: entry.event.found().map(found => show_reading(found, secret)),
+    fitted: entry.event.fitted().map(seal => show_seal(seal, secret)),
+    mismatch: show_mismatch(entry, secret),
+  }
+}
+
+fn show_mismatch(entry: Entry, secret: Seal?) -> ShownMismatch? {
+  ShownMismatch {
+    period: try entry.unrecorded_period(),
+    expected: (try entry.mismatch).expected.map(seal => show_seal(seal, secret)),
+  }
+}
+
+fn show_reading(found: Reading, secret: Seal?) -> ShownSeal {
+  match found {
+    :intact(seal) => show_seal(seal, secret)
+    :unsealed => :unsealed
+    :missing => :missing
+  }
+}
+
+fn show_seal(seal: Seal, secret: Seal?) -> ShownSeal {
+  if seal == secret { :concealed } else { :number(seal) }
+}
+
+table kind_of(event: Event) -> Kind {
+  :lodged(_)      => :lodged
+  :opened(_)      => :opened
+  :checked(_)     => :checked
+  :handed_back(_) => :handed_back
+}
+
+fn reason_for(event: Event) -> Text? {
+  match event {
+    :opened(opening) => opening.reason
+    :handed_back(handover) => handover.reason
+    :lodged(_) | :checked(_) => none
+  }
+}

@@ -1,0 +1,64 @@
+import server/scenarios { anonymous, kill, start }
+import server/two_worlds
+import ./cabinet { Details }
+import ./logbook
+import ./main { play }
+import ./office { in_office, staff_the_office }
+import ./people { invited }
+
+with scenarios
+
+test "only managers and its client are told the seal that a pouch is under" {
+  in_office(office => {
+    id = office.lodge("A1", "K100")
+    office.open(id, "K100", "K101")
+    office.check_seal(id, :intact("K110"))
+    office.check_seal(id, :intact("K101"))
+    if each(false, true) { office.check_seal(id, :missing) }
+
+    reading = Server.history.of_pouch(id)
+    for person in [office.manager, office.ann] { expect person.post_call(reading).contains("K101") }
+    for person in [office.sam, office.chris] {
+      reply = person.post_call(reading)
+      expect reply.contains("K100") and not reply.contains("K101")
+    }
+  })
+}
+
+test "a client is refused someone else's pouch as if it didn't exist" {
+  in_office(office => {
+    (bo, _) = invited("bo")
+    for id in [office.lodge("A1", "100"), "no-such-pouch"] {
+      expect bo.send(Server.history.of_pouch(id)) fails e
+        and e.kind is :not_found
+        and e.message == "There's no such pouch."
+    }
+  })
+}
+
+// This runs once with Ann's pouch and once without, and fails if any reply to Bo differs.
+test "nothing tells a client that someone else has a pouch" {
+  set_time_limit(5m)
+  two_worlds.run(play, worlds => {
+    (office, (bo, bo_id)) = (staff_the_office(), invited("bo"))
+    beech = Details { property: "Beech", hook: "B1", contents: "" }
+    _ = office.sam.send(Server.logbook.lodge(bo_id, beech, "200"))
+    _ = worlds.secretly(owner: office.ann, outsiders: [bo, anonymous()], () => {
+      seen = office.position(office.lodge("A1", "100"))
+      office.chris.post_call(Server.logbook.check_seal(seen, :intact("200")))
+    })
+  })
+}
+
+test "the log and its used seals outlast a crash" {
+  in_office(office => {
+    id = office.lodge("A1", "100")
+    office.open(id, "777", "101")
+    before = office.ann.send(Server.history.of_pouch(id)).entries
+    kill()
+    start([])
+    expect office.ann.send(Server.history.of_pouch(id)).entries == before
+    expect office.open(id, "101", "100") fails e and e.field == "fitted"
+    expect office.open(id, "101", "102") is none
+  })
+}
