@@ -10,7 +10,9 @@
 
 .brand { font-family: var(--font-heading) }
 .account { display: flex; align-items: center; gap: 0.5rem; color: inherit; text-decoration: none }
+main:has(.reading-width) { max-width: 58rem; margin-inline: auto; padding-inline: clamp(1rem, 3vw, 2rem); width: 100% }
 .short-form { max-width: 36rem }
+@media print { .screen-only { display: none } }
 
 .doorstep { max-width: 28rem; padding-block-start: 12vh }
 .doorstep > .brand { display: flex; align-items: center; gap: 0.5rem; font-size: 1.25rem; text-decoration: none }

@@ -1,3 +1,5 @@
+.stats { margin-block-end: 2rem }
+
 .key-cards { display: grid; grid-template-columns: repeat(auto-fill, minmax(min(20rem, 100%), 1fr)); gap: 1rem; padding: 0 }
 .key-cards li { position: relative; align-items: start; justify-items: start }
 .key-cards li:hover { border-color: var(--ring) }

@@ -2,6 +2,16 @@
 import icons { Icon }
 import widgets/relative_time { RelativeTime }
 import ../../src/cabinet { Standing, Summary }
+import ../../src/history { ShownSeal }
+
+pub view SealTag(seal: ShownSeal, is_broken: Bool = false) {
+  match seal {
+    :number(number) => <span class="seal" class.broken={is_broken}>{number}</span>
+    :concealed => <span class="seal" role="img" aria-label="A hidden number">"••••••"</span>
+    :unsealed => <strong class="danger">"no intact seal"</strong>
+    :missing => <strong class="danger">"an empty hook"</strong>
+  }
+}
 
 pub view HookTag(hook: Str) { <span class="hook">{hook}</span> }
 

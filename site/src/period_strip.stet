@@ -1,0 +1,60 @@
+// A pouch's life drawn to scale, with a stretch for the time between each entry and the next.
+import locale
+import ../../src/history { History }
+
+table Cover   | label: Str {
+  sealed      | "Seal unbroken"
+  unrecorded  | "Not accounted for"
+  unconfirmed | "Since the last entry"
+}
+
+data Stretch { cover: Cover, from: Moment, until: Moment }
+
+// The server's clock can be set back between two entries.
+fn Stretch.ms(self) -> Int { max(1, (@until - @from).ms()) }
+
+fn stretches_of(log: History) -> List<Stretch> {
+  var stretches = List<Stretch>()
+  var from = log.entries.first()?.at else return []
+  for entry in log.entries[1..] {
+    cover: Cover = if entry.mismatch is none { :sealed } else { :unrecorded }
+    stretches.push(Stretch { cover, from, until: entry.at })
+    from = entry.at
+  }
+
+  if log.pouch.is_in_cabinet {
+    stretches.push(Stretch { cover: :unconfirmed, from, until: log.as_of })
+  }
+
+  stretches
+}
+
+pub view PeriodStrip(log: History) {
+  live stretches = stretches_of(log)
+  live total = @stretches.sum(stretch => stretch.ms())
+
+  first = @stretches.first() else return
+  last = @stretches.last() else return
+
+  <figure>
+    // The history below says the same in words.
+    <div class="strip" aria-hidden="true">
+      for i, stretch in @stretches key i {
+        <span
+          class="cover-{stretch.cover.name}"
+          style.width="{(100.0 * F64(stretch.ms()) / F64(@total)).round_to(1)}%"
+          title="{stretch.cover.label}: {locale.date_time(stretch.from)} to {locale.date_time(stretch.until)}"
+        ></span>
+      }
+    </div>
+    <div class="row">
+      <span>{locale.moment_date(first.from)}</span>
+      <span class="end">{locale.moment_date(last.until)}</span>
+    </div>
+    <figcaption class="row">
+      for cover in Cover.all if @stretches.any(stretch => stretch.cover == cover) {
+        <span><i class="cover-{cover.name}"></i>{cover.label}</span>
+      }
+    </figcaption>
+  </figure>
+}

@@ -1,0 +1,52 @@
+// One pouch, with its whole history.
+import icons { Icon }
+import ../../src/history { History }
+import ./layout { Shell }
+import ./marks { HookTag, LastChecked, SealTag, StandingBadge }
+import ./period_strip { PeriodStrip }
+import ./timeline { Timeline }
+
+view PouchScreen(id: Text) at "/pouches/{id}" in Shell {
+  live log = await Server.history.of_pouch(id)
+  live details = @log.pouch.details
+
+  <title>{@details.property}</title>
+  <header>
+    <hgroup>
+      <h1>{@details.property}</h1>
+      <p>
+        {@log.pouch.client}
+        if not @details.contents.is_blank() { " · {@details.contents}" }
+      </p>
+    </hgroup>
+    <div class="row screen-only">
+      <button class="ghost wide-only" on.click={Window.print()}>
+        <Icon name={icons.printer}/>"Print"
+      </button>
+    </div>
+  </header>
+  <div class="card overview">
+    <Facts log={@log}/>
+    <PeriodStrip log={@log}/>
+  </div>
+  <h2>"History"</h2>
+  <Timeline log={@log}/>
+}
+
+view Facts(log: History) {
+  <dl class="facts">
+    <div><dt>"Status"</dt><dd><StandingBadge standing={log.pouch.standing}/></dd></div>
+    if log.seal is some(seal) {
+      <div><dt>"Seal on record"</dt><dd><SealTag seal={seal}/></dd></div>
+    }
+    if log.pouch.is_in_cabinet {
+      <div><dt>"Hook"</dt><dd><HookTag hook={log.pouch.details.hook}/></dd></div>
+      <div><dt>"Last checked"</dt><dd><LastChecked pouch={log.pouch}/></dd></div>
+    }
+  </dl>
+  if log.seal is some(:concealed) {
+    <small class="muted">
+      "The seal's number is hidden, so that it's always read from the pouch itself."
+    </small>
+  }
+}
