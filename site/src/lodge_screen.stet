@@ -7,7 +7,7 @@ import widgets/toasts
 import ../../src/cabinet { Details }
 import ../../src/logbook
 import ../../src/people { Person }
-import ./layout { Field, Shell }
+import ./layout { Field, FormButtons, Shell }
 import ./seal_fields { SealField, read_seal }
 
 view LodgeScreen() at "/lodge" in Shell {
@@ -77,9 +77,6 @@ view LodgeForm(clients: List<Person>) {
     />
     <Field label="Hook" name="hook" required placeholder="A12" autocomplete="off"/>
     <SealField label="Seal" name="fitted" hint="Each number can only ever be fitted once."/>
-    <footer>
-      <button type="button" on.click={router.push("/")}>"Cancel"</button>
-      <button class="primary">"Lodge key"</button>
-    </footer>
+    <FormButtons submit="Lodge key" on.cancel={router.push("/")}/>
   </form>
 }

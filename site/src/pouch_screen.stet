@@ -1,12 +1,15 @@
 // One pouch, with its whole history.
 import icons { Icon }
+import ../../src/account
 import ../../src/history { History }
 import ./layout { Shell }
 import ./marks { HookTag, LastChecked, SealTag, StandingBadge }
 import ./period_strip { PeriodStrip }
+import ./pouch_actions { PouchActions }
 import ./timeline { Timeline }
 
 view PouchScreen(id: Text) at "/pouches/{id}" in Shell {
+  live me = await Server.account.me()
   live log = await Server.history.of_pouch(id)
   live details = @log.pouch.details
 
@@ -23,6 +26,7 @@ view PouchScreen(id: Text) at "/pouches/{id}" in Shell {
       <button class="ghost wide-only" on.click={Window.print()}>
         <Icon name={icons.printer}/>"Print"
       </button>
+      if @me.may.has(:handle_keys) { <PouchActions pouch={@log.pouch}/> }
     </div>
   </header>
   <div class="card overview">

@@ -1,0 +1,112 @@
+// The forms for the two entries that break a seal. Each reads its numbers back before it saves
+// them.
+import calls
+import widgets/dialog
+import widgets/toasts
+import ../../share/seals { Reading }
+import ../../src/cabinet { Summary }
+import ../../src/entries { Handover, Opening, Period, Remark }
+import ../../src/logbook { LogPosition }
+import ./layout { Field, FormButtons }
+import ./mismatch_card
+import ./seal_fields { SealField, read_seal }
+
+pub fn position_of(pouch: Summary) -> LogPosition {
+  LogPosition { pouch_id: pouch.id, entry_count: pouch.entry_count }
+}
+
+const usual_reasons: List<Text> = [
+  "Viewing",
+  "Repair or maintenance",
+  "Inspection",
+  "Client locked out",
+  "Emergency access",
+]
+
+pub view OpeningDialog(pouch: Summary, on.close) {
+  live decision = calls.deciding_on(position_of(pouch))
+
+  action record(broke: Text?, reason: Remark, fitted: Text) {
+    skip if running
+
+    opening = Opening { found: read_broken(broke), reason, fitted: read_seal(fitted, "fitted") }
+    if not await read_back("You {deed(opening.found)} and fitted {opening.fitted}?") { return }
+    announce(await Server.logbook.open(@decision.seen, opening))
+    await on.close()
+  }
+
+  <dialog.AlertDialog aria-label="Opening" on.close={on.close()}>
+    <form on.submit={record(form)}>
+      <Heading title="Record an opening" pouch={pouch}/>
+      <BrokenSealFields/>
+      <Field label="Reason" name="reason" required list="usual-reasons" autocomplete="off"/>
+      <datalist id="usual-reasons">
+        for reason in usual_reasons { <option value={reason}></option> }
+      </datalist>
+      <SealField label="New seal" name="fitted" hint="Each number can only ever be fitted once."/>
+      <FormButtons submit="Continue" on.cancel={on.close()}/>
+    </form>
+  </dialog.AlertDialog>
+}
+
+pub view HandoverDialog(pouch: Summary, on.close) {
+  live decision = calls.deciding_on(position_of(pouch))
+
+  action record(broke: Text?, reason: Remark) {
+    skip if running
+
+    handover = Handover { found: read_broken(broke), reason }
+    if not await read_back("You {deed(handover.found)} and handed the key back?") { return }
+    announce(await Server.logbook.hand_back(@decision.seen, handover))
+    await on.close()
+  }
+
+  <dialog.AlertDialog aria-label="Handover" on.close={on.close()}>
+    <form on.submit={record(form)}>
+      <Heading title="Hand the key back" pouch={pouch}/>
+      <BrokenSealFields/>
+      <Field label="Who took it, and why" name="reason" required autocomplete="off"/>
+      <p class="muted">"This closes the log. The client can still read it."</p>
+      <FormButtons submit="Continue" on.cancel={on.close()}/>
+    </form>
+  </dialog.AlertDialog>
+}
+
+view Heading(title: Str, pouch: Summary) {
+  <hgroup><h2>{title}</h2><p>"{pouch.details.property}, on hook {pouch.details.hook}"</p></hgroup>
+}
+
+view BrokenSealFields() {
+  var was_unsealed = false
+
+  <SealField
+    label="Seal you broke"
+    name="broke"
+    hint="Read it from the seal itself."
+    disabled={@was_unsealed}
+    autofocus
+  />
+  <label><input type="checkbox" checked={edit @was_unsealed}/> "There was no intact seal"</label>
+}
+
+fn read_broken(typed: Text?) -> Reading { :intact(read_seal(typed else return :unsealed, "broke")) }
+
+fn deed(found: Reading) -> Text {
+  if found is :intact(seal) { "broke seal {seal}" } else { "found no intact seal" }
+}
+
+pub fn read_back(question: Str) -> Bool {
+  detail = "The client can read this entry, and nobody can change it afterward."
+  await dialog.confirm(question, detail: detail, accept: "Record it", decline: "Go back")
+}
+
+fn announce(unrecorded: Period?) {
+  match unrecorded {
+    none => toasts.show("Recorded. The seal matched the log.", kind: :success)
+    some(period) => toasts.show(
+      "Recorded, with a mismatch {mismatch_card.describe(period)}.",
+      kind: :warning,
+      duration: 15s,
+    )
+  }
+}

@@ -1,0 +1,26 @@
+// What staff can do with a pouch that's in the cabinet.
+import icons { Icon }
+import ../../src/cabinet { Summary }
+import ./entry_dialogs { HandoverDialog, OpeningDialog }
+
+type Job = open | hand_back
+
+pub view PouchActions(pouch: Summary) {
+  var job: Job? = none
+
+  if pouch.is_in_cabinet {
+    <button class="ghost" on.click={@job = :hand_back}>
+      <Icon name={icons.handshake}/>"Hand back"
+    </button>
+    <button class="primary" on.click={@job = :open}>
+      <Icon name={icons.scissors}/>"Record opening"
+    </button>
+  }
+
+  // An open form stays if a colleague hands the key back, so that the server can say what happened.
+  match @job {
+    some(:open) => <OpeningDialog pouch={pouch} on.close={@job = none}/>
+    some(:hand_back) => <HandoverDialog pouch={pouch} on.close={@job = none}/>
+    none => {}
+  }
+}

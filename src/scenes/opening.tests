@@ -1,0 +1,98 @@
+// Opening a pouch and handing its key back, through the page.
+import test_tabs { BrowserTab, css }
+import server/scenarios { day, wait }
+import ../office { in_office }
+
+with scenarios, test_tabs
+
+fn fill_in(tab: BrowserTab, broke: Str, fitted: Str) {
+  tab.click("Record opening")
+  tab.type("Seal you broke", broke)
+  tab.type("Reason", "A leak")
+  tab.type("New seal", fitted)
+}
+
+fn send(tab: BrowserTab) {
+  tab.click("Continue")
+  tab.click("Record it")
+}
+
+test "an opening is read back, and is recorded once whatever the network does" {
+  in_office(office => {
+    tab = office.manager.open_tab("/pouches/{office.lodge("A1", "100")}")
+    fill_in(tab, "0100", "10-1")
+    tab.click("Continue")
+    expect tab.is_visible("You broke seal 100 and fitted 101?")
+    tab.set_network(each(:ok, :lost_request(1), :lost_reply(1), :repeat(5s)))
+    tab.click("Record it")
+    wait(45s)
+    expect tab.texts(css(".seals")) == ["Broke 100 Fitted 101", "Fitted 100"]
+    expect tab.count(css("dialog")) == 0 and tab.count(css(".mismatch")) == 0
+  })
+}
+
+test "whoever breaks an unexpected seal is told the period" {
+  in_office(office => {
+    id = office.lodge("A1", "100")
+    tab = office.after(day * 2).sam.open_tab("/pouches/{id}")
+    fill_in(tab, "777", "101")
+    send(tab)
+    expect tab.is_visible(
+      "Recorded, with a mismatch between Mar 1, 2027, 9:00 AM and Mar 3, 2027, 9:00 AM."
+    )
+  })
+}
+
+test "a used seal is refused, and the form stays open for another" {
+  in_office(office => {
+    tab = office.sam.open_tab("/pouches/{office.lodge("A1", "100")}")
+    fill_in(tab, "100", "100")
+    send(tab)
+    expect tab.is_visible("Seal 100 has been used before. Fit a new one.")
+    tab.type("New seal", "101")
+    send(tab)
+    expect tab.is_visible("Recorded. The seal matched the log.")
+  })
+}
+
+test "an opening is stopped once if someone made an entry while it was being typed" {
+  in_office(office => {
+    id = office.lodge("A1", "100")
+    tab = office.sam.open_tab("/pouches/{id}")
+    fill_in(tab, "100", "101")
+    office.check_seal(id, :intact("100"))
+    wait(20s)
+    send(tab)
+    expect tab.has_text(css("dialog"), "changed since") and office.summary(id).entry_count == 2
+    send(tab)
+    expect office.summary(id).entry_count == 3
+  })
+}
+
+test "an unsealed pouch is sealed again by recording an opening" {
+  in_office(office => {
+    tab = office.manager.open_tab("/pouches/{office.lodge("A1", "100")}")
+    fill_in(tab, "", "101")
+    tab.click("There was no intact seal")
+    send(tab)
+    expect tab.texts(css(".seals")) == ["Found no intact seal Fitted 101", "Fitted 100"]
+    expect tab.is_visible("Opened without a record")
+  })
+}
+
+test "only staff are offered the forms, and only until the key is handed back" {
+  in_office(office => {
+    address = "/pouches/{office.lodge("A1", "100")}"
+    for person in [office.ann, office.chris] {
+      expect not person.open_tab(address).is_visible("Record opening")
+    }
+
+    tab = office.sam.open_tab(address)
+    tab.click("Hand back")
+    tab.type("Seal you broke", "100")
+    tab.type("Who took it, and why", "Ann, who has sold the house")
+    send(tab)
+    expect tab.texts(css(".facts dd")) == ["Handed back"]
+    expect tab.is_visible("Ann, who has sold the house") and not tab.is_visible("Record opening")
+  })
+}
