@@ -30,7 +30,7 @@ test "only staff can tell what a member's email address is" with scenarios {
 
 // Each of these lists what the role may use after `except`, so that a later route is refused too.
 const refused_to_staff = """
-  /_calls/people/* /_calls/logbook/*
+  /_calls/people/* /_calls/logbook/* /_calls/cabinet/round
   except /_calls/people/list /_calls/people/invite /_calls/people/withdraw /_calls/people/set_disabled
   /_calls/logbook/lodge /_calls/logbook/open /_calls/logbook/hand_back
   """
@@ -50,7 +50,7 @@ fn set_up_client(name: Str) -> Customer {
   Customer {
     people: [client],
     staff: [copy manager, copy clerk, copy checker],
-    staff_only: ["/_calls/people/*", "/_calls/logbook/*"],
+    staff_only: ["/_calls/people/*", "/_calls/logbook/*", "/_calls/cabinet/round"],
     refused: [
       (signed_out, "/_calls/account/me"),
       (clerk, refused_to_staff),

@@ -6,7 +6,7 @@ import extra/text_order
 import server/backend { Now, User }
 import ./access { ClientPouch }
 import ./account
-import ./entries { Event }
+import ./entries { Event, Period }
 import ./state { Contents, Hook, Pouch, Property, State }
 
 const check_interval = 24h * 30
@@ -40,13 +40,24 @@ pub data Summary {
   is_in_cabinet: Bool,
   entry_count: Int,
   last_checked: Moment?,
+  revealed_by_last_check: Period?,
   is_due: Bool,
 }
 
 pub Summary is fields.Fields
 
-// These are in the order of their hooks, so A2 comes before A10.
-export query list(user: User, now: Now, db: State) -> List<Summary> {
+export query list(user: User, now: Now, db: State) -> List<Summary> { in_hook_order(db, user, now) }
+
+// The pouches that a checker should find in the cabinet.
+pub data Round { pouches: List<Summary>, as_of: Moment }
+
+export query round(user: User, now: Now, db: State) -> Round {
+  access.permit(user, :check_seals)
+  Round { pouches: in_hook_order(db, user, now).filter(it => it.is_in_cabinet), as_of: now }
+}
+
+// A2 comes before A10.
+fn in_hook_order(db: State, user: User, now: Moment) -> List<Summary> {
   var summaries = access.pouches(db, user).map(pouch => summary(db, user, pouch, now))
   text_order.sort_by(edit summaries, it => it.details.hook)
   summaries
@@ -55,7 +66,8 @@ export query list(user: User, now: Now, db: State) -> List<Summary> {
 pub fn summary(db: State, user: User, pouch: ClientPouch, now: Moment) -> Summary {
   (entry_count, last) = access.last_entry(db, user, pouch.id)
   is_in_cabinet = last.event is not :handed_back(_)
-  last_checked = access.last_check(db, user, pouch.id)?.signature.at
+  last_check = access.last_check(db, user, pouch.id)
+  last_checked = last_check?.signature.at
   unchecked_since = last_checked else access.entry(db, user, (pouch.id, 1)).signature.at
   Summary {
     id: pouch.id,
@@ -65,6 +77,7 @@ pub fn summary(db: State, user: User, pouch: ClientPouch, now: Moment) -> Summar
     is_in_cabinet,
     entry_count,
     last_checked,
+    revealed_by_last_check: last_check?.unrecorded_period(),
     is_due: is_in_cabinet and now - unchecked_since >= check_interval,
   }
 }

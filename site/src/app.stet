@@ -4,6 +4,7 @@ import calls { CallError }
 import site
 import ./layout { Doorstep, Layout }
 import ./account_screen
+import ./check_screen
 import ./home_screen
 import ./lodge_screen
 import ./people_screen

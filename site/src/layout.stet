@@ -50,6 +50,11 @@ view OfficeLinks(me: account.Me) {
     <a href="/" aria-current={if @section == "pouches" { "page" }}>
       <Icon name={icons.vault}/>"Cabinet"
     </a>
+    if me.may.has(:check_seals) {
+      <a href="/check" aria-current={if @section == "check" { "page" }}>
+        <Icon name={icons.list_checks}/>"Check"
+      </a>
+    }
     if me.may.has(:manage_clients) {
       <a href="/people" aria-current={if @section == "people" { "page" }}>
         <Icon name={icons.users}/>"People"

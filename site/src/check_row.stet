@@ -1,0 +1,96 @@
+// One pouch in the checker's round: a field for its seal, or else what today's check found.
+import calls
+import icons { Icon }
+import widgets/menus
+import ../../share/seals { Reading }
+import ../../src/cabinet { Summary }
+import ../../src/logbook
+import ./entry_dialogs { position_of, read_back }
+import ./marks { HookTag, LastChecked }
+import ./mismatch_card
+import ./seal_fields { SealInput, read_seal }
+
+pub view CheckRow(pouch: Summary, is_done: Bool, on.sent) {
+  var is_repeating = false
+  live hook = pouch.details.hook
+
+  <li>
+    <HookTag hook={@hook}/>
+    <div class="which">
+      <a href="/pouches/{pouch.id}">{pouch.details.property}</a>
+      <small class="muted">"Last checked: " <LastChecked pouch={pouch}/></small>
+    </div>
+    if is_done and not @is_repeating {
+      <div class="reading">
+        <Outcome pouch={pouch}/>
+        <button
+          class="ghost small"
+          aria-label="Check {@hook} again"
+          on.click={
+            @is_repeating = true
+            Window.focus("seal-{pouch.id}")
+          }
+        >
+          "Check again"
+        </button>
+      </div>
+    } else {
+      <ReadingForm pouch={pouch} on.sent={on.sent()} on.saved={@is_repeating = false}/>
+    }
+  </li>
+}
+
+view Outcome(pouch: Summary) {
+  <p class="outcome">
+    if pouch.revealed_by_last_check is some(period) {
+      <span class="danger"><strong>"Mismatch"</strong> " {mismatch_card.describe(period)}"</span>
+    } else {
+      <span class="badge success"><Icon name={icons.check}/>"Matches"</span>
+    }
+  </p>
+}
+
+view ReadingForm(pouch: Summary, on.sent, on.saved) {
+  live decision = calls.deciding_on(position_of(pouch))
+  live hook = pouch.details.hook
+
+  // The focus moves on before the reply comes, so that a quick typist loses no digits.
+  fn save(found: Reading) {
+    on.sent()
+    _ = await Server.logbook.check_seal(@decision.seen, found)
+    await on.saved()
+  }
+
+  action save_number(number: Text) {
+    skip if running
+
+    await save(:intact(read_seal(number, "number")))
+  }
+
+  action report(found: Reading, question: Text) {
+    skip if running
+
+    if await read_back(question) { await save(found) }
+  }
+
+  <form class="reading" on.submit={save_number(form)}>
+    <div>
+      <SealInput
+        id="seal-{pouch.id}"
+        name="number"
+        aria-label="Seal on {@hook}"
+        placeholder="Seal number"
+      />
+    </div>
+    <button aria-label="Record {@hook}">"Record"</button>
+    <menus.Menu class="ghost icon" aria-label="Report a problem with {@hook}">
+      view label() { <Icon name={icons.flag}/> }
+      <menus.MenuItem on.click={report(:unsealed, "The pouch on {@hook} has no intact seal?")}>
+        "Its seal is broken or gone"
+      </menus.MenuItem>
+      <menus.MenuItem on.click={report(:missing, "The pouch on {@hook} is missing?")}>
+        "The pouch is missing"
+      </menus.MenuItem>
+    </menus.Menu>
+  </form>
+}

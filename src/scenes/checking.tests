@@ -1,0 +1,85 @@
+// The checker's round. A scene starts on March 1, 2027, at 9:00.
+import test_tabs { BrowserTab, css }
+import server/scenarios { day, wait }
+import ../office { in_office }
+
+with scenarios, test_tabs
+
+fn enter(tab: BrowserTab, hook: Str, seal: Str) {
+  tab.type("Seal on {hook}", seal)
+  tab.press_in("Seal on {hook}", "enter")
+}
+
+test "the checker goes along the hooks, and is told what each reading shows" {
+  in_office(office => {
+    office.check_seal(office.lodge("A1", "100"), :intact("100"))
+    office.hand_back(office.lodge("A2", "200"), "200")
+    _ = (office.lodge("A3", "300"), office.lodge("A10", "400"), office.lodge("B1", "500"))
+    tab = office.after(day * 2).chris.open_tab("/")
+    tab.click("Check")
+    expect tab.is_visible("0 of 4 checked today")
+
+    enter(tab, "A1", "0100")
+    expect tab.is_focused("Seal on A3")
+    enter(tab, "A3", "301")
+    expect tab.is_focused("Seal on A10")
+    tab.click("Report a problem with A10")
+    tab.click("The pouch is missing")
+    tab.click("Record it")
+
+    mismatch = "Mismatch between Mar 1, 2027, 9:00 AM and Mar 3, 2027, 9:00 AM"
+    expect tab.texts(css(".outcome")) == ["Matches", mismatch, mismatch]
+    expect tab.is_visible("3 of 4 checked today") and tab.is_visible("2 mismatches")
+    tab.click("Cabinet")
+    expect tab.is_visible("Missing")
+  })
+}
+
+test "a pouch can be checked twice in a day" {
+  in_office(office => {
+    id = office.lodge("A1", "100")
+    tab = office.chris.open_tab("/check")
+    enter(tab, "A1", "100")
+    tab.click("Check A1 again")
+    expect tab.value("Seal on A1") == ""
+    tab.click("Report a problem with A1")
+    tab.click("Its seal is broken or gone")
+    tab.click("Record it")
+    expect tab.is_visible("1 mismatch") and office.summary(id).standing is :unsealed
+  })
+}
+
+test "the round can be narrowed to what's due, or by a search" {
+  in_office(office => {
+    _ = (office.lodge("A1", "100", "Ash"), office.lodge("A2", "200", "Beech"))
+    later = office.after(day * 31)
+    _ = later.lodge("A3", "300", "Cedar")
+    tab = later.chris.open_tab("/check")
+    tab.click("Only those due")
+    enter(tab, "A1", "100")
+    expect tab.texts(css(".round .hook")) == ["A1", "A2"]
+    tab.type("Search", "bee")
+    expect tab.texts(css(".round .hook")) == ["A2"]
+  })
+}
+
+test "a reading that an opening overtakes doesn't become a false mismatch" {
+  in_office(office => {
+    id = office.lodge("A1", "100")
+    tab = office.chris.open_tab("/check")
+    tab.set_network(:late_request(5s))
+    enter(tab, "A1", "100")
+    office.open(id, "100", "101")
+    wait(20s)
+    expect tab.has_text(css("body"), "Someone has just made an entry for this pouch.")
+    expect office.summary(id).standing is :sealed and tab.is_visible("0 of 1 checked today")
+  })
+}
+
+test "staff and clients can't open the round" {
+  in_office(office => {
+    for person in [office.sam, office.ann] {
+      expect person.open_tab("/check").is_visible("Only a checker or a manager can record a check.")
+    }
+  })
+}
