@@ -3,7 +3,7 @@
 import calls
 import server/backend { Tx, User }
 import server/private_rows { Private }
-import ./entries { Entry }
+import ./entries { Entry, Note }
 import ./roles { Role }
 import ./state { EntryKey, Pouch, State }
 
@@ -12,6 +12,8 @@ pub type Action =
   | see_current_seal
   | handle_keys  // To lodge a key, open its pouch, correct the pouch's details or hand it back.
   | check_seals
+  | add_notes
+  | explain_mismatches
   | manage_clients
   | manage_office
 
@@ -19,19 +21,19 @@ pub type Action =
 table role_may(role: Role, action: Action) -> Bool {
   :manager           | _                               => true
   :client            | :see_current_seal               => true
-  :staff or :checker | :see_cabinet                    => true
+  :staff or :checker | :see_cabinet or :add_notes      => true
   :staff             | :handle_keys or :manage_clients => true
   :checker           | :check_seals                    => true
   _                  | _                               => false
 }
 
 table refusal(action: Action) -> Str {
-  :see_cabinet      => "That's only for people who work in the office."
-  :see_current_seal => "Read the number from the pouch."
-  :handle_keys      => "Only staff and managers can handle keys."
-  :check_seals      => "Only a checker or a manager can record a check."
-  :manage_clients   => "Only staff and managers can look after accounts."
-  :manage_office    => "Only a manager can do that."
+  :see_cabinet or :add_notes            => "That's only for people who work in the office."
+  :see_current_seal                     => "Read the number from the pouch."
+  :handle_keys                          => "Only staff and managers can handle keys."
+  :check_seals                          => "Only a checker or a manager can record a check."
+  :manage_clients                       => "Only staff and managers can look after accounts."
+  :manage_office or :explain_mismatches => "Only a manager can do that."
 }
 
 pub fn may(user: User, action: Action) -> Bool { role_may(roles.with_rank(user.role), action) }
@@ -98,4 +100,15 @@ pub fn last_entry(db: State, user: User, pouch_id: Str) -> (Int, Entry) {
 pub fn last_check(db: State, user: User, pouch_id: Str) -> Entry? {
   newest = db.entries.all_with_key(it => it.checks, pouch_id).reversed().limit(1).keys()
   entry(db, user, try newest.first())
+}
+
+// The oldest note is first.
+pub fn notes_on(db: State, user: User, key: EntryKey) -> List<Note> {
+  db.notes.all().under(key).values().filter_map(stored => copy (try visible(user, stored)))
+}
+
+// The keys of a pouch's mismatches that no manager has explained.
+pub fn unexplained(db: State, pouch: ClientPouch) -> List<EntryKey> {
+  mismatches = db.entries.all_with_key(it => it.mismatches, pouch.id).keys()
+  mismatches.filter(key => db.notes.count_by(it => it.verdicts, key) == 0)
 }

@@ -5,6 +5,7 @@ import ./account { signed_in }
 import ./main { play }
 import ./office { Office }
 import ./people { invited }
+import ./notes
 
 // This fails if a client can see or change what's another's, or if anyone can use what isn't for
 // their role. It finds each export by itself.
@@ -30,12 +31,15 @@ test "only staff can tell what a member's email address is" with scenarios {
 
 // Each of these lists what the role may use after `except`, so that a later route is refused too.
 const refused_to_staff = """
-  /_calls/people/* /_calls/logbook/* /_calls/cabinet/round
+  /_calls/people/* /_calls/logbook/* /_calls/notes/* /_calls/cabinet/round
   except /_calls/people/list /_calls/people/invite /_calls/people/withdraw /_calls/people/set_disabled
-  /_calls/logbook/lodge /_calls/logbook/open /_calls/logbook/hand_back
+  /_calls/logbook/lodge /_calls/logbook/open /_calls/logbook/hand_back /_calls/notes/add
   """
 
-const refused_to_checkers = "/_calls/people/* /_calls/logbook/* except /_calls/logbook/check_seal"
+const refused_to_checkers = """
+  /_calls/people/* /_calls/logbook/* /_calls/notes/*
+  except /_calls/logbook/check_seal /_calls/notes/add
+  """
 
 // This is called for each of two clients, on one server. If the test can't make an export work, it
 // prints a line to add here, and a release waits for that.
@@ -50,7 +54,9 @@ fn set_up_client(name: Str) -> Customer {
   Customer {
     people: [client],
     staff: [copy manager, copy clerk, copy checker],
-    staff_only: ["/_calls/people/*", "/_calls/logbook/*", "/_calls/cabinet/round"],
+    staff_only: [
+      "/_calls/people/*", "/_calls/logbook/*", "/_calls/notes/*", "/_calls/cabinet/round",
+    ],
     refused: [
       (signed_out, "/_calls/account/me"),
       (clerk, refused_to_staff),
@@ -67,4 +73,6 @@ fn fill_a_log(office: Office, name: Str) {
   id = office.lodge(hook, "{mark}2", "2 {name} Street")
   office.open(id, "{mark}2", "{mark}3", "A viewing for {name}")
   office.check_seal(id, :intact("{mark}4"))
+  office.sam.send(Server.notes.add(id, 3, "A note for {name}"))
+  office.manager.send(Server.notes.explain(id, 3, :forgotten, "An apology to {name}"))
 }

@@ -73,7 +73,7 @@ pub fn summary(db: State, user: User, pouch: ClientPouch, now: Moment) -> Summar
     id: pouch.id,
     details: Details.of(pouch.details),
     client: account.name_of(db, pouch.client_id),
-    standing: standing_after(last.event, db.entries.count_by(it => it.mismatches, pouch.id) > 0),
+    standing: standing_after(last.event, not access.unexplained(db, pouch).is_empty()),
     is_in_cabinet,
     entry_count,
     last_checked,

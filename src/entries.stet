@@ -76,3 +76,8 @@ spec fn is_same_seal(earlier: Event, later: Event) -> Bool {
     :lodged(_) => false
   }
 }
+
+// What a manager has concluded about a mismatch.
+pub type Verdict = forgotten | mistyped | mishap | breach
+
+pub data Note { text: Remark, verdict: Verdict?, signature: Signature }

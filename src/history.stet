@@ -3,7 +3,7 @@ import server/backend { Now, User }
 import ../share/seals { Reading, Seal }
 import ./access
 import ./cabinet { Summary }
-import ./entries { Entry, Event, Period }
+import ./entries { Entry, Event, Note, Period, Verdict }
 import ./state { State }
 
 // Staff and checkers aren't told the number that a pouch is under, or they could copy it from the
@@ -13,7 +13,9 @@ pub type ShownSeal = number(Text) | concealed | unsealed | missing
 pub type Kind = lodged | opened | checked | handed_back
 
 // `expected` is none if the entry before left no seal.
-pub data ShownMismatch { period: Period, expected: ShownSeal? }
+pub data ShownMismatch { period: Period, expected: ShownSeal?, verdict: Verdict? }
+
+pub data ShownNote { author: Text, at: Moment, text: Text, verdict: Verdict? }
 
 pub data ShownEntry {
   key number: Int,
@@ -24,6 +26,7 @@ pub data ShownEntry {
   found: ShownSeal?,
   fitted: ShownSeal?,
   mismatch: ShownMismatch?,
+  notes: List<ShownNote>,
 }
 
 // The oldest entry is first. `seal` is none if the pouch has none, or has been handed back.
@@ -38,10 +41,16 @@ export query of_pouch(user: User, now: Now, db: State, id: Text) -> History {
     last_known_seal(log)
   }
 
+  var shown = List<ShownEntry>()
+  for index, entry in log {
+    number = index + 1
+    shown.push(show_entry(number, entry, access.notes_on(db, user, (id, number)), secret))
+  }
+
   History {
     pouch,
     seal: log.last()?.event.left().map(seal => show_seal(seal, secret)),
-    entries: List.filled_by(log.size, i => show_entry(i + 1, log[i], secret)),
+    entries: shown,
     as_of: now,
   }
 }
@@ -51,7 +60,7 @@ fn last_known_seal(log: [Entry]) -> Seal? {
   log.last_where(entry => entry.event.left() is not none)?.event.left()
 }
 
-fn show_entry(number: Int, entry: Entry, secret: Seal?) -> ShownEntry {
+fn show_entry(number: Int, entry: Entry, notes: [Note], secret: Seal?) -> ShownEntry {
   ShownEntry {
     number,
     kind: kind_of(entry.event),
@@ -60,14 +69,21 @@ fn show_entry(number: Int, entry: Entry, secret: Seal?) -> ShownEntry {
     reason: reason_for(entry.event),
     found: entry.event.found().map(found => show_reading(found, secret)),
     fitted: entry.event.fitted().map(seal => show_seal(seal, secret)),
-    mismatch: show_mismatch(entry, secret),
+    mismatch: show_mismatch(entry, notes, secret),
+    notes: notes.map(show_note),
   }
 }
 
-fn show_mismatch(entry: Entry, secret: Seal?) -> ShownMismatch? {
+fn show_note(note: Note) -> ShownNote {
+  Note { text, verdict, signature } = note
+  ShownNote { author: signature.name, at: signature.at, text, verdict }
+}
+
+fn show_mismatch(entry: Entry, notes: [Note], secret: Seal?) -> ShownMismatch? {
   ShownMismatch {
     period: try entry.unrecorded_period(),
     expected: (try entry.mismatch).expected.map(seal => show_seal(seal, secret)),
+    verdict: notes.last_where(note => note.verdict is not none)?.verdict,
   }
 }
 

@@ -9,7 +9,7 @@ pub State is saved_state.Stored {
 
   fn rules(before: State, after: State, edit tx: Tx) {
     // A new table won't compile until it's listed here, as a reminder to give it rules.
-    State { names: _, pouches: _, entries: _, seals: _ } = after
+    State { names: _, pouches: _, entries: _, notes: _, seals: _ } = after
 
     kept_clients = tx.keeps_rule(
       "a pouch is never removed or moved to another client",
@@ -54,12 +54,19 @@ fn pouches_keep_their_clients(before: State, after: State) -> Bool {
 
 fn log_only_grows(before: State, after: State) -> Bool {
   after.entries.all_old_rows(before.entries, _ => false)
+    and after.notes.all_old_rows(before.notes, _ => false)
 }
 
 fn log_is_the_clients(before: State, after: State) -> Bool {
-  after.entries.all_changes(before.entries, (key, _, entry) => {
+  owns_entries = after.entries.all_changes(before.entries, (key, _, entry) => {
     entry?.owner == after.pouches.get(key.0)?.owner
   })
+
+  owns_notes = after.notes.all_changes(before.notes, (key, _, note) => {
+    note?.owner == after.pouches.get(key.0)?.owner
+  })
+
+  owns_entries and owns_notes
 }
 
 // A log begins with a lodging, has no gaps, and ends when the key is handed back.
@@ -90,6 +97,7 @@ fn seals_are_fitted_once(before: State, after: State) -> Bool {
 
 fn log_is_signed(before: State, after: State, tx: Tx) -> Bool {
   all_new_entries(before, after, (_, entry) => is_genuine(entry.signature, before, tx))
+    and all_new_notes(before, after, note => is_genuine(note.signature, before, tx))
 }
 
 fn is_genuine(signature: Signature, before: State, tx: Tx) -> Bool {
@@ -101,13 +109,13 @@ fn is_genuine(signature: Signature, before: State, tx: Tx) -> Bool {
 
 // This is kept apart from the table in access.stet, so that one slip can't loosen both.
 fn is_within_role(before: State, after: State, role: Role) -> Bool {
-  after.pouches.all_changes(before.pouches, (_, _, _) => role is :staff | :manager)
+  (handles_keys, checks_seals) = (role is :staff | :manager, role is :checker | :manager)
+  after.pouches.all_changes(before.pouches, (_, _, _) => handles_keys)
     and all_new_entries(before, after, (_, entry) => {
-      if entry.event is :checked(_) {
-        role is :checker | :manager
-      } else {
-        role is :staff | :manager
-      }
+      if entry.event is :checked(_) { checks_seals } else { handles_keys }
+    })
+    and all_new_notes(before, after, note => {
+      if note.verdict is none { role is not :client } else { role is :manager }
     })
 }
 
@@ -115,6 +123,10 @@ fn all_new_entries(before: State, after: State, rule: fn(EntryKey, Entry) -> Boo
   after.entries.all_changes(before.entries, (key, _, stored) => {
     rule(key, contents(stored else return true))
   })
+}
+
+fn all_new_notes(before: State, after: State, rule: fn(Note) -> Bool) -> Bool {
+  after.notes.all_changes(before.notes, (_, _, stored) => rule(contents(stored else return true)))
 }
 
 // Only the rules may call this, as main.stet claims.

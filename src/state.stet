@@ -6,7 +6,7 @@ import server/members
 import server/private_rows { Private }
 import server/saved_state { Tx }
 import server/store
-import ./entries { Entry, Event, Signature }
+import ./entries { Entry, Note, Event, Signature }
 import ./roles { Role }
 
 // A form shows the message that follows each `where`.
@@ -54,11 +54,23 @@ pub EntryIndexes is store.Indexes<EntryKey, Private<Entry>> {
   }
 }
 
+// The entry's key, and then an id that sorts after those of its earlier notes.
+pub type NoteKey = (Text, Int, Text)
+
+pub data NoteIndexes { verdicts: store.Index<EntryKey> }
+
+pub NoteIndexes is store.Indexes<NoteKey, Private<Note>> {
+  fn add_keys(edit self, key: NoteKey, stored: Private<Note>) {
+    if stored.read_for_index(@verdicts).verdict is not none { @verdicts.add((key.0, key.1)) }
+  }
+}
+
 pub type State {
   // By user id. Show these to others, and not email addresses.
   pub names: store.Table<Text, UserName> = store.Table(),
   pub pouches: store.Table<Text, Private<Pouch>, store.InMemory, PouchIndexes> = store.Table(),
   pub entries: store.Table<EntryKey, Private<Entry>, store.InMemory, EntryIndexes> = store.Table(),
+  pub notes: store.Table<NoteKey, Private<Note>, store.InMemory, NoteIndexes> = store.Table(),
 
   // Every seal that has been fitted or found, with the entry that first named it.
   pub seals: store.Table<Text, EntryKey> = store.Table(),

@@ -7,6 +7,7 @@ const elm_street = Pouch { property: "1 Elm Street", hook: "A1", contents: "" }
 const yesterday = Signature { user_id: "sam", name: "Sam", at: Moment.epoch() }
 const today = Signature { ..yesterday, at: Moment.epoch() + 24h }
 const lodging = Entry { event: :lodged("100"), signature: yesterday }
+const remark = Note { text: "A spare fob too", verdict: none, signature: today }
 
 // Ann's pouch "elm" is under seal 100. Her pouch "oak" had seal 200, and has been handed back.
 fn sample_state() -> State {
@@ -17,6 +18,7 @@ fn sample_state() -> State {
   force(edit db, ("oak", 1), Entry { ..lodging, event: :lodged("200") })
   handover = Handover { found: :intact("200"), reason: "Sold" }
   force(edit db, ("oak", 2), Entry { ..lodging, event: :handed_back(handover) })
+  db.notes.put(("elm", 1, "first"), Private("ann", remark))
   db
 }
 
@@ -41,6 +43,10 @@ fn broken_by_adding(entry: Entry, role: Role = :manager) -> Text? {
   broken_by(role, db => force(edit db, ("elm", 2), entry))
 }
 
+fn broken_by_noting(note: Note, role: Role = :manager, owner: Str = "ann") -> Text? {
+  broken_by(role, db => db.notes.put(("elm", 1, "second"), Private(owner, note)))
+}
+
 fn check_finding(seal: Seal) -> Entry { lodging.followed_by(:checked(:intact(seal)), today) }
 
 fn opening(broke: Seal, fitted: Seal) -> Entry {
@@ -55,11 +61,15 @@ test "a pouch is never removed or moved to another client" {
 
 test "nothing in the log is edited or removed" {
   rule = "nothing in the log is edited or removed"
+  reworded = Private("ann", Note { ..remark, text: "No fob" })
+  expect broken_by(db => db.notes.put(("elm", 1, "first"), reworded)) == rule
+  expect broken_by(db => db.notes.remove(("elm", 1, "first"))) == rule
   expect broken_by(db => db.entries.remove(("elm", 1))) == rule
   expect broken_by(db => force(edit db, ("elm", 1), Entry { ..lodging, signature: today })) == rule
 }
 
 test "a pouch's log belongs to its client" {
+  expect broken_by_noting(remark, owner: "bo") == "a pouch's log belongs to its client"
   expect broken_by(db => force(edit db, ("elm", 2), check_finding("100"), owner: "bo"))
     == "a pouch's log belongs to its client"
 }
@@ -99,6 +109,7 @@ test "the log says who wrote in it, and when" {
     each(yesterday, Signature { ..today, user_id: "bo" }, Signature { ..today, name: "Bo" })
   expect broken_by_adding(Entry { ..check_finding("100"), signature })
     == "the log says who wrote in it, and when"
+  expect broken_by_noting(Note { ..remark, signature }) == "the log says who wrote in it, and when"
 }
 
 test "everyone keeps to their role" {
@@ -108,4 +119,6 @@ test "everyone keeps to their role" {
     == (role is :staff | :manager)
   expect (broken_by_adding(opening("100", "101"), role) is none) == (role is :staff | :manager)
   expect (broken_by_adding(check_finding("100"), role) is none) == (role is :checker | :manager)
+  expect (broken_by_noting(remark, role) is none) == (role is not :client)
+  expect (broken_by_noting(Note { ..remark, verdict: :mishap }, role) is none) == (role is :manager)
 }
