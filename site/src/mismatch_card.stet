@@ -1,14 +1,18 @@
 // The report of one period that no seal accounts for.
 import icons { Icon }
 import locale
-import ../../src/entries { Period }
+import ../../src/account { Me }
+import ../../src/entries { Period, Verdict }
 import ../../src/history { ShownEntry, ShownSeal }
 import ./marks { SealTag }
+import ./note_views { Explain, NoteList }
 
-table headline(had_seal: Bool, found: ShownSeal) -> Str {
-  false | _        => "Under no known seal"
-  true  | :missing => "Went missing"
-  true  | _        => "Opened without a record"
+// The first row that matches wins.
+table headline(verdict: Verdict?, expected: ShownSeal?, found: ShownSeal) -> Str {
+  some(:mistyped) | _    | _        => "The numbers didn't match"
+  _               | none | _        => "Under no known seal"
+  _               | _    | :missing => "Went missing"
+  _               | _    | _        => "Opened without a record"
 }
 
 pub fn describe(period: Period) -> Text {
@@ -16,13 +20,25 @@ pub fn describe(period: Period) -> Text {
 }
 
 // `entry` is the one that revealed the mismatch.
-pub view MismatchCard(entry: ShownEntry) {
+pub view MismatchCard(pouch_id: Text, entry: ShownEntry, me: Me) {
   mismatch = entry.mismatch else return
   found = entry.found else return
   period = mismatch.period
 
-  <div class="mismatch">
-    <h3><Icon name={icons.triangle_alert}/>{headline(mismatch.expected is not none, found)}</h3>
+  is_explained = mismatch.verdict is not none
+
+  <div class="mismatch" class.explained={is_explained}>
+    <div class="row">
+      <h3>
+        <Icon name={icons.triangle_alert}/>{headline(mismatch.verdict, mismatch.expected, found)}
+      </h3>
+      if is_explained { <span class="badge">"Explained"</span> }
+      if me.may.has(:explain_mismatches) {
+        <div class="end">
+          <Explain pouch_id={pouch_id} number={entry.number} is_explained={is_explained}/>
+        </div>
+      }
+    </div>
     <p class="period">
       "Between " <strong>{locale.date_time(period.from)}</strong>
       " and " <strong>{locale.date_time(period.until)}</strong>
@@ -33,5 +49,6 @@ pub view MismatchCard(entry: ShownEntry) {
         "Left under " <SealTag seal={expected}/> " and then found " <SealTag seal={found}/>
       </p>
     }
+    <NoteList list={entry.notes}/>
   </div>
 }

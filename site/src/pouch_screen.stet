@@ -34,7 +34,7 @@ view PouchScreen(id: Text) at "/pouches/{id}" in Shell {
     <PeriodStrip log={@log}/>
   </div>
   <h2>"History"</h2>
-  <Timeline log={@log}/>
+  <Timeline log={@log} me={@me}/>
 }
 
 view Facts(log: History) {

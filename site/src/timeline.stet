@@ -1,16 +1,22 @@
 // A pouch's entries, newest first. Each mismatch is drawn between the two entries that bound it.
 import icons { Icon }
 import locale
+import ../../src/account { Me }
 import ../../src/history { History, Kind, ShownEntry }
 import ./marks { SealTag }
 import ./mismatch_card { MismatchCard }
+import ./note_views { AddNote, NoteList }
 
-pub view Timeline(log: History) {
+pub view Timeline(log: History, me: Me) {
   <ol class="timeline reading-width">
     for entry in log.entries.reversed() {
       <li>
-        <EntryRow entry={entry}/>
-        if entry.mismatch is not none { <div class="between"><MismatchCard entry={entry}/></div> }
+        <EntryRow entry={entry}>
+          if me.may.has(:add_notes) { <AddNote pouch_id={log.pouch.id} number={entry.number}/> }
+        </EntryRow>
+        if entry.mismatch is not none {
+          <div class="between"><MismatchCard pouch_id={log.pouch.id} entry={entry} me={me}/></div>
+        }
       </li>
     }
   </ol>
@@ -23,7 +29,7 @@ pub table verb(kind: Kind) -> Str {
   :handed_back => "Handed back"
 }
 
-view EntryRow(entry: ShownEntry) {
+view EntryRow(entry: ShownEntry, children: view()) {
   <span class="dot" class.quiet={entry.kind is :checked}>
     match entry.kind {
       :lodged => <Icon name={icons.key_round}/>
@@ -35,8 +41,14 @@ view EntryRow(entry: ShownEntry) {
   <div class="entry">
     <div class="what">
       <h3>"{verb(entry.kind)} by {entry.author}"</h3>
-      <small class="muted">"Entry {entry.number} · {locale.date_time(entry.at)}"</small>
+      <div class="row">
+        <small class="muted">"Entry {entry.number} · {locale.date_time(entry.at)}"</small>
+        children()
+      </div>
       if entry.reason is some(reason) { <p>{reason}</p> }
+
+      // The notes on a mismatch are in its card.
+      if entry.mismatch is none { <NoteList list={entry.notes}/> }
     </div>
     <Seals entry={entry}/>
   </div>

@@ -1,0 +1,41 @@
+// Adding notes and explaining mismatches, through the page.
+import test_tabs { css }
+import server/scenarios { becomes_true }
+import ../office { in_office }
+
+with scenarios, test_tabs
+
+test "a note corrects an entry, and leaves it as it was" {
+  in_office(office => {
+    id = office.lodge("A1", "100")
+    office.open(id, "100", "101", "A viewing")
+    tab = office.sam.open_tab("/pouches/{id}")
+    tab.click("Add a note to entry 2")
+    tab.type("Note", " ")
+    tab.click("Add note")
+    expect tab.is_visible("Write a few words, up to 500 characters.")
+    tab.type("Note", "It was an inspection.")
+    tab.click("Add note")
+    expect tab.texts(css(".timeline > li:first-child .what p"))
+      == ["A viewing", "It was an inspection."]
+  })
+}
+
+test "a client sees a manager's explanation arrive, and the mismatch stays" {
+  in_office(office => {
+    id = office.lodge("A1", "100")
+    office.check_seal(id, :intact("777"))
+    expect not office.sam.open_tab("/pouches/{id}").is_visible("Explain")
+    (client, manager) =
+      (office.ann.open_tab("/pouches/{id}"), office.manager.open_tab("/pouches/{id}"))
+    expect not client.is_visible("Explain") and not client.is_visible("Add a note to entry 1")
+
+    manager.click("Explain")
+    manager.click("Treated as a breach")
+    manager.type("What you found, and what's been done", "We changed the lock.")
+    manager.click("Save explanation")
+    expect becomes_true(20s, () => client.is_visible("Explained"))
+    expect client.texts(css(".note p")) == ["Treated as a breach. We changed the lock."]
+    expect client.is_visible("Opened without a record")
+  })
+}
