@@ -107,8 +107,11 @@ pub fn notes_on(db: State, user: User, key: EntryKey) -> List<Note> {
   db.notes.all().under(key).values().filter_map(stored => copy (try visible(user, stored)))
 }
 
-// The keys of a pouch's mismatches that no manager has explained.
+pub fn mismatches(db: State, pouch: ClientPouch) -> List<EntryKey> {
+  db.entries.all_with_key(it => it.mismatches, pouch.id).keys()
+}
+
+// The mismatches that no manager has explained.
 pub fn unexplained(db: State, pouch: ClientPouch) -> List<EntryKey> {
-  mismatches = db.entries.all_with_key(it => it.mismatches, pouch.id).keys()
-  mismatches.filter(key => db.notes.count_by(it => it.verdicts, key) == 0)
+  mismatches(db, pouch).filter(key => db.notes.count_by(it => it.verdicts, key) == 0)
 }

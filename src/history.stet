@@ -1,7 +1,7 @@
 // One pouch's log, as a user may read it.
 import server/backend { Now, User }
 import ../share/seals { Reading, Seal }
-import ./access
+import ./access { ClientPouch }
 import ./cabinet { Summary }
 import ./entries { Entry, Event, Note, Period, Verdict }
 import ./state { State }
@@ -33,8 +33,12 @@ pub data ShownEntry {
 pub data History { pouch: Summary, seal: ShownSeal?, entries: List<ShownEntry>, as_of: Moment }
 
 export query of_pouch(user: User, now: Now, db: State, id: Text) -> History {
-  pouch = cabinet.summary(db, user, access.pouch(db, user, id), now)
-  log = access.log(db, user, id)
+  load(db, user, access.pouch(db, user, id), now)
+}
+
+pub fn load(db: State, user: User, saved: ClientPouch, now: Moment) -> History {
+  pouch = cabinet.summary(db, user, saved, now)
+  log = access.log(db, user, pouch.id)
   secret = if access.may(user, :see_current_seal) or not pouch.is_in_cabinet {
     none
   } else {
@@ -44,7 +48,7 @@ export query of_pouch(user: User, now: Now, db: State, id: Text) -> History {
   var shown = List<ShownEntry>()
   for index, entry in log {
     number = index + 1
-    shown.push(show_entry(number, entry, access.notes_on(db, user, (id, number)), secret))
+    shown.push(show_entry(number, entry, access.notes_on(db, user, (pouch.id, number)), secret))
   }
 
   History {

@@ -6,6 +6,7 @@ import ./account_mail
 import ./cabinet
 import ./history
 import ./logbook
+import ./mismatches
 import ./notes
 import ./people
 import ./reset
@@ -24,6 +25,7 @@ pub fn add(edit router: backend.Router) {
   cabinet.add_routes(edit router)
   history.add_routes(edit router)
   logbook.add_routes(edit router)
+  mismatches.add_routes(edit router)
   notes.add_routes(edit router)
   people.add_routes(edit router)
   reset.add_routes(edit router)

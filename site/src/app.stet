@@ -7,6 +7,7 @@ import ./account_screen
 import ./check_screen
 import ./home_screen
 import ./lodge_screen
+import ./mismatches_screen
 import ./people_screen
 import ./pouch_screen
 import ./reset_screens

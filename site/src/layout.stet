@@ -5,6 +5,7 @@ import router
 import widgets/dialog
 import widgets/toasts
 import ../../src/account
+import ../../src/mismatches
 import ./sign_in { SignInAgain }
 
 // Goes around every screen.
@@ -45,9 +46,10 @@ pub view Shell(children: view()) in Layout {
 
 view OfficeLinks(me: account.Me) {
   live section = router.segments().first() else "pouches"
+  live unexplained = Server.mismatches.unexplained_count()
 
   <nav>
-    <a href="/" aria-current={if @section == "pouches" { "page" }}>
+    <a href="/" aria-current={if @section is "pouches" | "lodge" { "page" }}>
       <Icon name={icons.vault}/>"Cabinet"
     </a>
     if me.may.has(:check_seals) {
@@ -55,6 +57,13 @@ view OfficeLinks(me: account.Me) {
         <Icon name={icons.list_checks}/>"Check"
       </a>
     }
+    <a href="/mismatches" aria-current={if @section == "mismatches" { "page" }}>
+      <Icon name={icons.triangle_alert}/>
+      <span>
+        "Mismatches "
+        if @unexplained is some(count) and count > 0 { <span class="badge danger">"{count}"</span> }
+      </span>
+    </a>
     if me.may.has(:manage_clients) {
       <a href="/people" aria-current={if @section == "people" { "page" }}>
         <Icon name={icons.users}/>"People"
