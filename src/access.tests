@@ -37,7 +37,7 @@ const refused_to_staff = """
   """
 
 const refused_to_checkers = """
-  /_calls/people/* /_calls/logbook/* /_calls/notes/*
+  /_calls/people/* /_calls/logbook/* /_calls/notes/* /_calls/corrections/*
   except /_calls/logbook/check_seal /_calls/notes/add
   """
 
@@ -55,8 +55,8 @@ fn set_up_client(name: Str) -> Customer {
     people: [client],
     staff: [copy manager, copy clerk, copy checker],
     staff_only: [
-      "/_calls/people/*", "/_calls/logbook/*", "/_calls/notes/*", "/_calls/mismatches/*",
-      "/_calls/cabinet/round",
+      "/_calls/people/*", "/_calls/logbook/*", "/_calls/notes/*", "/_calls/corrections/*",
+      "/_calls/mismatches/*", "/_calls/cabinet/round",
     ],
     refused: [
       (signed_out, "/_calls/account/me"),

@@ -17,7 +17,7 @@ pub fn Details.to_save(self) -> Pouch {
   Pouch { property: @property, hook: @hook, contents: @contents }
 }
 
-fn Details.of(saved: Pouch) -> Details {
+pub fn Details.of(saved: Pouch) -> Details {
   Details { property: saved.property, hook: saved.hook, contents: saved.contents }
 }
 

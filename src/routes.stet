@@ -4,6 +4,7 @@ import server/http
 import ./account
 import ./account_mail
 import ./cabinet
+import ./corrections
 import ./history
 import ./logbook
 import ./mismatches
@@ -23,6 +24,7 @@ pub fn config() -> http.Config {
 pub fn add(edit router: backend.Router) {
   account.add_routes(edit router)
   cabinet.add_routes(edit router)
+  corrections.add_routes(edit router)
   history.add_routes(edit router)
   logbook.add_routes(edit router)
   mismatches.add_routes(edit router)

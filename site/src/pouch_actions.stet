@@ -1,14 +1,16 @@
 // What staff can do with a pouch that's in the cabinet.
 import icons { Icon }
 import ../../src/cabinet { Summary }
+import ./details_dialog { DetailsDialog }
 import ./entry_dialogs { HandoverDialog, OpeningDialog }
 
-type Job = open | hand_back
+type Job = open | hand_back | correct
 
 pub view PouchActions(pouch: Summary) {
   var job: Job? = none
 
   if pouch.is_in_cabinet {
+    <button class="ghost" on.click={@job = :correct}><Icon name={icons.pencil}/>"Edit"</button>
     <button class="ghost" on.click={@job = :hand_back}>
       <Icon name={icons.handshake}/>"Hand back"
     </button>
@@ -21,6 +23,7 @@ pub view PouchActions(pouch: Summary) {
   match @job {
     some(:open) => <OpeningDialog pouch={pouch} on.close={@job = none}/>
     some(:hand_back) => <HandoverDialog pouch={pouch} on.close={@job = none}/>
+    some(:correct) => <DetailsDialog pouch={pouch} on.close={@job = none}/>
     none => {}
   }
 }
