@@ -7,7 +7,7 @@ import ./state { database, State }
 
 pub type UserName = state.UserName
 
-pub fn name_of(db: State, user_id: Str) -> Text { db.names.get(user_id) else "" }
+pub fn name_of(db: State, user_id: Str) -> UserName { db.names.get(user_id) else "Unknown" }
 
 pub fn signature(db: State, tx: Tx) -> Signature {
   name = db.names.get(tx.user_id) else panic("every account is given a name")

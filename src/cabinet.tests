@@ -2,7 +2,6 @@ import test_tabs { css, role }
 import server/scenarios { day, move_clock }
 import ./office { in_office }
 import ./people { invited }
-import ./logbook
 
 with scenarios, test_tabs
 
@@ -55,8 +54,7 @@ test "a client's first screen has their own keys and nobody else's" {
   in_office(office => {
     (bo, bo_id) = invited("bo")
     _ = office.lodge("A1", "100", "Ash")
-    details = Details { property: "Beech", hook: "A2", contents: "" }
-    _ = office.sam.send(Server.logbook.lodge(bo_id, details, "200"))
+    _ = office.lodge("A2", "200", "Beech", client_id: bo_id)
 
     expect office.ann.open_tab("/").texts(css(".key-cards h2")) == ["Ash"]
     expect bo.open_tab("/").texts(css(".key-cards h2")) == ["Beech"]

@@ -1,6 +1,5 @@
 import server/scenarios { anonymous, kill, start }
 import server/two_worlds
-import ./cabinet { Details }
 import ./logbook
 import ./main { play }
 import ./office { in_office, staff_the_office }
@@ -41,8 +40,7 @@ test "nothing tells a client that someone else has a pouch" {
   set_time_limit(5m)
   two_worlds.run(play, worlds => {
     (office, (bo, bo_id)) = (staff_the_office(), invited("bo"))
-    beech = Details { property: "Beech", hook: "B1", contents: "" }
-    _ = office.sam.send(Server.logbook.lodge(bo_id, beech, "200"))
+    _ = office.lodge("B1", "200", "Beech", client_id: bo_id)
     _ = worlds.secretly(owner: office.ann, outsiders: [bo, anonymous()], () => {
       seen = office.position(office.lodge("A1", "100"))
       office.chris.post_call(Server.logbook.check_seal(seen, :intact("200")))

@@ -39,9 +39,17 @@ pub fn Office.after(self, time: Duration) -> Office {
   }
 }
 
-// Lodges a key of Ann's, and returns the pouch's id.
-pub fn Office.lodge(self, hook: Hook, seal: Seal, property: Property = "1 Elm Street") -> Text {
-  @sam.send(Server.logbook.lodge(@ann_id, Details { property, hook, contents: "" }, seal))
+// Returns the new pouch's id. The key is Ann's, unless another client is named.
+pub fn Office.lodge(
+  self,
+  hook: Hook,
+  seal: Seal,
+  property: Property = "1 Elm Street",
+  client_id: Text? = none,
+) -> Text {
+  @sam.send(
+    Server.logbook.lodge(client_id else @ann_id, Details { property, hook, contents: "" }, seal)
+  )
 }
 
 pub fn Office.open(

@@ -4,6 +4,8 @@
 //
 // Nothing here sets a password or an address, since whoever can do that can sign in as anyone, and
 // read what's private to them. People choose their own passwords, by a link that's mailed to them.
+import calls { Edit }
+import fields
 import server/backend { After, Staff, Tx, User }
 import server/members
 import server/password_reset
@@ -29,13 +31,15 @@ fn permit(staff: Staff, action: Action) { access.permit(User.of_staff(staff), ac
 
 pub data Person {
   key id: Text,
-  name: Text,
+  name: UserName,
   email: Text,
   role: Role,
   is_invited: Bool,
   is_disabled: Bool,
   may_change: Bool,
 }
+
+pub Person is fields.Fields
 
 export query list(staff: Staff) -> List<Person> {
   permit(staff, :manage_clients)
@@ -76,8 +80,20 @@ Invitation is backend.Change {
 // Removes someone who hasn't accepted, which ends their link and frees their address.
 export mutation withdraw(staff: Staff, edit db: State, edit tx: Tx, id: Text) {
   permit(staff, :manage_clients)
+  if db.pouches.count_by(it => it.client, id) > 0 {
+    fail calls.invalid("A key has been lodged for them, so disable their account instead.")
+  }
+
   members.withdraw_invitation(edit tx, id, members.as_staff(staff), database)
   db.names.remove(id)
+}
+
+// Nobody but a manager can change a name, or staff could sign an entry as a colleague.
+export mutation rename(staff: Staff, edit db: State, id: Text, change: Edit<UserName>) -> UserName {
+  permit(staff, :manage_office)
+  name = change.over(db.names.get(id) else fail calls.not_found("There's no such person."))
+  db.names.put(id, name)
+  name
 }
 
 export mutation set_role(staff: Staff, edit _db: State, edit tx: Tx, id: Text, role: Role) {

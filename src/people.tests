@@ -1,7 +1,8 @@
-import test_tabs { open_tab }
+import test_tabs { css }
 import server/scenarios { TestClient, anonymous, checkpoint }
 import ./account { mailed_code, signed_in }
 import ./main { play }
+import ./office { in_office }
 import ./people
 import ./reset
 import ./roles { Role }
@@ -22,19 +23,23 @@ fn id_of(staff: TestClient, name: Str) -> Text {
 test "a manager invites someone as staff, demotes them, and disables them"
     with scenarios, test_tabs {
   play(() => {
-    (office, since) = (signed_in("admin").open_tab("/account"), checkpoint())
-    office.click("People")
-    office.type("Their name", "ann")
-    office.type("Their email", "ann@example.com")
-    office.type("Their role", "staff")
-    office.click("Invite")
+    (tab, since) = (signed_in("admin").open_tab("/account"), checkpoint())
+    tab.click("People")
+    tab.click("Invite someone")
+    tab.type("Their name", "ann")
+    tab.type("Their email", "ann@example.com")
+    tab.type("Their role", "staff")
+    tab.click("Invite")
     anonymous().send(Server.reset.set_password(mailed_code("ann", since), "a-password"))
 
     ann = signed_in("ann")
     expect ann.send(Server.people.list()).size == 2
-    office.click("Make ann@example.com client")
+    tab.click("Change ann@example.com")
+    tab.click("Make client")
+    tab.click("Change role")
     expect ann.send(Server.people.list()) fails e and e.kind is :forbidden
-    office.click("Disable ann@example.com")
+    tab.click("Change ann@example.com")
+    tab.click("Disable")
     expect ann.send(Server.people.list()) fails e and e.kind is :signed_out
   })
 }
@@ -56,5 +61,45 @@ test "a manager can disable another, even the first, but not themselves" with sc
     ann.send(Server.people.set_disabled(id_of(ann, "admin"), true))
     expect first.send(Server.people.list()) fails e and e.kind is :signed_out
     expect ann.send(Server.people.set_disabled(ann_id, true)) fails e and e.kind is :forbidden
+  })
+}
+
+test "staff and a checker can't lock each other out" with scenarios {
+  play(() => {
+    ((sam, sam_id), (chris, chris_id)) = (invited("sam", :staff), invited("chris", :checker))
+    expect sam.send(Server.people.set_disabled(chris_id, true)) fails e and e.kind is :forbidden
+    expect chris.send(Server.people.set_disabled(sam_id, true)) fails e and e.kind is :forbidden
+  })
+}
+
+test "only a manager corrects a name, and earlier entries keep the old one"
+    with scenarios, test_tabs {
+  in_office(office => {
+    id = office.lodge("A1", "100")
+    posing = Server.people.rename(id_of(office.sam, "sam"), Edit.of("sam", "chris"))
+    expect office.sam.send(posing) fails e and e.kind is :forbidden
+
+    tab = office.manager.open_tab("/people")
+    tab.click("Change sam@example.com")
+    tab.click("Correct name")
+    tab.type("Their name", "Sam Okafor")
+    tab.click("Save")
+    office.open(id, "100", "101")
+    tab.visit("/pouches/{id}")
+    expect tab.texts(css(".timeline h3")) == ["Opened by Sam Okafor", "Lodged by sam"]
+  })
+}
+
+test "an invitation can't be withdrawn once a key is lodged for them" with scenarios {
+  in_office(office => {
+    for name in ["bo", "cy"] {
+      office.sam.send(Server.people.invite(name, "{name}@example.com", :client))
+    }
+
+    (bo_id, cy_id) = (id_of(office.sam, "bo"), id_of(office.sam, "cy"))
+    _ = office.lodge("A1", "100", client_id: bo_id)
+    expect office.sam.send(Server.people.withdraw(bo_id)) fails e
+      and e.message.contains("A key has been lodged")
+    office.sam.send(Server.people.withdraw(cy_id))
   })
 }
