@@ -5,6 +5,7 @@ import server/private_rows { Private }
 import ../share/seals { Reading, Seal }
 import ./access
 import ./account
+import ./alerts
 import ./cabinet { Details }
 import ./entries { Entry, Event, Handover, Opening, Period }
 import ./roles
@@ -45,7 +46,7 @@ export mutation open(
   opening: Opening,
 ) -> Period? {
   access.permit_change(tx, :handle_keys)
-  append(edit db, tx, user, seen, :opened(opening))
+  append(edit db, edit tx, user, seen, :opened(opening))
 }
 
 export mutation check_seal(
@@ -56,7 +57,7 @@ export mutation check_seal(
   found: Reading,
 ) -> Period? {
   access.permit_change(tx, :check_seals)
-  append(edit db, tx, user, seen, :checked(found))
+  append(edit db, edit tx, user, seen, :checked(found))
 }
 
 export mutation hand_back(
@@ -67,14 +68,20 @@ export mutation hand_back(
   handover: Handover,
 ) -> Period? {
   access.permit_change(tx, :handle_keys)
-  append(edit db, tx, user, seen, :handed_back(handover))
+  append(edit db, edit tx, user, seen, :handed_back(handover))
 }
 
 const log_has_moved_on =
   "Someone has just made an entry for this pouch. Look at it again before you send yours."
 
 // No refusal here depends on whether the reading matches, so nobody can try one without saving it.
-fn append(edit db: State, tx: Tx, user: User, seen: Seen<LogPosition>, event: Event) -> Period? {
+fn append(
+  edit db: State,
+  edit tx: Tx,
+  user: User,
+  seen: Seen<LogPosition>,
+  event: Event,
+) -> Period? {
   pouch = access.pouch(db, user, seen.value.pouch_id)
   (entry_count, previous) = access.last_entry(db, user, pouch.id)
   if previous.event is :handed_back(_) {
@@ -96,6 +103,7 @@ fn append(edit db: State, tx: Tx, user: User, seen: Seen<LogPosition>, event: Ev
 
   entry = previous.followed_by(event, account.signature(db, tx))
   db.entries.insert(key, Private(pouch.client_id, entry))
+  if entry.mismatch is not none { alerts.tell_managers(edit tx, pouch.id) }
   entry.unrecorded_period()
 }
 

@@ -1,0 +1,36 @@
+import server/scenarios { checkpoint, kill, last_as_reply, set_peer, start, wait }
+import ./office { in_office }
+import ./people { invited }
+
+with scenarios
+
+test "each current manager is mailed about a mismatch, and about nothing else" {
+  in_office(office => {
+    (_, (_, former_id)) = (invited("di", :manager), invited("ed", :manager))
+    office.manager.send(Server.people.set_disabled(former_id, true))
+    (id, since) = (office.lodge("A1", "100"), checkpoint())
+    office.check_seal(id, :intact("100"))
+    office.open(id, "777", "101")
+    wait(1m)
+
+    expect since.outgoing_calls("MAIL").size == 2
+    for name in ["admin", "di"] {
+      mailed = last_as_reply(since.outgoing_calls("MAIL {name}@example.com"))
+      expect mailed.body.lines()[0] == "https://app.example/pouches/{id}"
+    }
+  })
+}
+
+test "the mail goes out after an outage and a crash" {
+  in_office(office => {
+    (id, since) = (office.lodge("A1", "100"), checkpoint())
+    set_peer("smtp", :down)
+    office.check_seal(id, :missing)
+    wait(10s)
+    kill()
+    set_peer("smtp", :ok)
+    start([])
+    wait(15m)
+    expect since.outgoing_calls("MAIL admin@example.com").size == 1
+  })
+}
