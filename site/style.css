@@ -9,8 +9,12 @@
 }
 
 .brand { font-family: var(--font-heading) }
+@media (min-width: 48rem) { .shell nav .badge { padding-inline: 0.45rem; border-radius: 1rem; background: var(--destructive-fill); color: var(--destructive-foreground) } }
 .account { display: flex; align-items: center; gap: 0.5rem; color: inherit; text-decoration: none }
+
+/* A screen of prose and short rows is easier to read in a narrower column than a table needs. */
 main:has(.reading-width) { max-width: 58rem; margin-inline: auto; padding-inline: clamp(1rem, 3vw, 2rem); width: 100% }
+.short-form input { width: 100% }
 .short-form { max-width: 36rem }
 @media print { .screen-only { display: none } }
 

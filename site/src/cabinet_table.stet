@@ -8,7 +8,7 @@ pub view CabinetTable(pouches: List<Summary>) {
     Standing.all.map(it => FilterOption { value: it.name, label: marks.standing_label(it) })
   live columns = [
     data_table.column("details.property", "Property", cell_class: "wrap"),
-    data_table.column("details.hook", "Hook"),
+    data_table.column("details.hook", "Hook", cell_class: "card-top"),
     data_table.column("client", "Client"),
     data_table.column("standing", "Status", options: @standings),
     data_table.column("last_checked", "Last checked"),

@@ -9,7 +9,7 @@ li {
 }
 
 /* A number that's typed in the wrong row can't be taken back, so the current row stands out. */
-li:has(input:focus) { background: var(--selected) }
+li:focus-within { background: var(--selected) }
 
 .which { display: grid; flex: 1 1 12rem; justify-items: start; overflow-wrap: anywhere }
 .which a { color: inherit; font-weight: 500; text-decoration: none }

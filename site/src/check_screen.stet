@@ -23,7 +23,7 @@ view CheckScreen(edit search: Text = "", edit only_due: Bool = false) at "/check
   }
 
   <title>"Check the seals"</title>
-  <hgroup>
+  <hgroup class="reading-width">
     <h1>"Check the seals"</h1>
     <p>
       "Type the number on each pouch. Enter saves it for good, and only then is it compared with the log."
@@ -51,12 +51,12 @@ view Progress(done: List<Summary>, total: Int) {
   live mismatches = done.count(pouch => pouch.revealed_by_last_check is not none)
 
   <div class="card stack">
-    <p class="row" role="status">
+    <div class="row" role="status">
       <strong>"{done.size} of {total} checked today"</strong>
       if @mismatches > 0 {
         <span class="badge danger end">{@mismatches.with_noun("mismatch", "mismatches")}</span>
       }
-    </p>
+    </div>
     <progress aria-label="Checked today" value={done.size} max={total}></progress>
   </div>
 }

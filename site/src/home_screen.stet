@@ -59,7 +59,32 @@ view OwnKeys(pouches: List<Summary>) {
           <p>{pouch.details.contents}</p>
         </hgroup>
         <small class="muted">"Last checked: " <LastChecked pouch={pouch}/></small>
+        <span class="more" aria-hidden="true">"Read its history →"</span>
       </li>
     }
   </ul>
+  <HowItWorks/>
+}
+
+view HowItWorks() {
+  <div class="columns how">
+    <section>
+      <h3><Icon name={icons.scissors}/>"Openings are logged"</h3>
+      <p class="muted">
+        "Whoever needs your key enters the number that they broke, their reason and the new number."
+      </p>
+    </section>
+    <section>
+      <h3><Icon name={icons.eye}/>"Seals are checked"</h3>
+      <p class="muted">
+        "If a number doesn't follow from the last entry, that's a mismatch, and you're shown its dates."
+      </p>
+    </section>
+    <section>
+      <h3><Icon name={icons.lock}/>"Nothing is rewritten"</h3>
+      <p class="muted">
+        "You read the same log as the office does, and nobody can edit or remove an entry."
+      </p>
+    </section>
+  </div>
 }

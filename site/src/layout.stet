@@ -29,7 +29,15 @@ pub view Shell(children: view()) in Layout {
   <div class="shell">
     <header>
       <Brand/>
-      if @me.may.has(:see_cabinet) { <OfficeLinks me={@me}/> }
+      if @me.may.has(:see_cabinet) {
+        <OfficeLinks me={@me}/>
+      } else {
+        <nav>
+          <a href="/" aria-current={if router.segments().is_empty() { "page" }}>
+            <Icon name={icons.house}/>"Your keys"
+          </a>
+        </nav>
+      }
       <div class="row end">
         <a class="account" href="/account" aria-label="Your account">
           <Avatar name={@me.name}/>

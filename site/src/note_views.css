@@ -2,3 +2,4 @@
 .note p { margin: 0; overflow-wrap: anywhere; white-space: pre-line }
 .add-note { font-size: 0.8125rem; font-weight: normal }
 .verdicts { display: grid; gap: 0.5rem }
+.explain:not(:hover) { background: var(--card) }

@@ -54,7 +54,7 @@ pub view AddNote(pouch_id: Text, number: Int) {
 pub view Explain(pouch_id: Text, number: Int, is_explained: Bool) {
   var is_open = false
 
-  <button class="small screen-only" on.click={@is_open = true}>
+  <button class="small explain screen-only" on.click={@is_open = true}>
     if is_explained { "Explain again" } else { "Explain" }
   </button>
   if @is_open {
