@@ -13,14 +13,14 @@
 4. Nobody can edit or remove an entry or a note, or slip an entry in between two others.
 5. Each entry and note has the name of whoever made it and the server's time. Nobody can backdate one.
 6. Clients see only their own pouches. A pouch is never removed or moved to another client.
-7. No entry follows the one that hands a key back.
+7. No entry follows the one that hands a key back or writes it off.
 8. Each person can do only what their role allows:
 
 | | Client | Staff | Checker | Manager |
 |-|-|-|-|-|
 | Read a pouch's history, mismatches and notes | their own | all | all | all |
 | See the number of the seal that a pouch is under | their own | | | yes |
-| Lodge a key, open a pouch, correct its details, hand it back | | yes | | yes |
+| Lodge a key, open a pouch, correct its details, hand it back or write it off | | yes | | yes |
 | Record a check | | | yes | yes |
 | Add a note to an entry | | yes | yes | yes |
 | Explain a mismatch | | | | yes |
@@ -36,5 +36,10 @@
 - An entry is refused if someone else has made one for that pouch since the person began theirs. They look at the pouch again, and send it again.
 - Explaining a mismatch doesn't hide it. A manager can explain it again, and the latest explanation stands.
 - Clients read every reason, note and explanation on their pouches, with its author's name.
+- Each mismatch is mailed to the managers, as a link. Clients aren't mailed, and see it when they sign in.
+- A key can be written off as lost only if its last entry is a check that found it missing.
+- A pouch's property, contents and hook can be corrected until its log is closed. Each change leaves a note on its first entry.
+- A seal's number is hidden from staff and checkers only in the entries of the pouch that it's on. They can still read it in a note, or where it was typed for another pouch.
+- An entry keeps the name that its author had at the time.
 - A hook holds one pouch at a time, whatever the case of its letters. Handing a key back frees its hook.
 - Nobody joins without an invitation. A key can be lodged for a client who hasn't accepted theirs yet, and that invitation can then no longer be withdrawn.

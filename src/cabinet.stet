@@ -6,7 +6,7 @@ import extra/text_order
 import server/backend { Now, User }
 import ./access { ClientPouch }
 import ./account
-import ./entries { Event, Period }
+import ./entries { Event, Handover, Period }
 import ./state { Contents, Hook, Pouch, Property, State }
 
 const check_interval = 24h * 30
@@ -21,14 +21,15 @@ pub fn Details.of(saved: Pouch) -> Details {
   Details { property: saved.property, hook: saved.hook, contents: saved.contents }
 }
 
-pub type Standing = missing | unsealed | unexplained | sealed | handed_back
+pub type Standing = missing | unsealed | unexplained | sealed | handed_back | written_off
 
 table standing_after(last: Event, has_unexplained: Bool) -> Standing {
-  :checked(:missing)  | _    => :missing
-  :checked(:unsealed) | _    => :unsealed
-  _                   | true => :unexplained
-  :handed_back(_)     | _    => :handed_back
-  _                   | _    => :sealed
+  :checked(:missing)  | _                            => :missing
+  :checked(:unsealed) | _                            => :unsealed
+  _                   | true                         => :unexplained
+  :handed_back(Handover { found: :missing, .. }) | _ => :written_off
+  :handed_back(_)     | _                            => :handed_back
+  _                   | _                            => :sealed
 }
 
 // This has no seal numbers, so it can go to anyone who may see the pouch.

@@ -5,6 +5,8 @@ pub type Remark = Text
   where not it.is_blank() and it.char_count() <= 500, "Write a few words, up to 500 characters."
 
 pub data Opening { found: Reading, reason: Remark, fitted: Seal }
+
+// This ends a log. If the pouch is missing, its key is written off as lost.
 pub data Handover { found: Reading, reason: Remark }
 
 pub type Event = lodged(Seal) | opened(Opening) | checked(Reading) | handed_back(Handover)

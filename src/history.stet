@@ -3,14 +3,14 @@ import server/backend { Now, User }
 import ../share/seals { Reading, Seal }
 import ./access { ClientPouch }
 import ./cabinet { Summary }
-import ./entries { Entry, Event, Note, Period, Verdict }
+import ./entries { Entry, Event, Handover, Note, Period, Verdict }
 import ./state { State }
 
 // Staff and checkers aren't told the number that a pouch is under, or they could copy it from the
 // screen without looking at the seal.
 pub type ShownSeal = number(Text) | concealed | unsealed | missing
 
-pub type Kind = lodged | opened | checked | handed_back
+pub type Kind = lodged | opened | checked | handed_back | written_off
 
 // `expected` is none if the entry before left no seal.
 pub data ShownMismatch { period: Period, expected: ShownSeal?, verdict: Verdict? }
@@ -104,10 +104,11 @@ fn show_seal(seal: Seal, secret: Seal?) -> ShownSeal {
 }
 
 table kind_of(event: Event) -> Kind {
-  :lodged(_)      => :lodged
-  :opened(_)      => :opened
-  :checked(_)     => :checked
-  :handed_back(_) => :handed_back
+  :lodged(_)                                     => :lodged
+  :opened(_)                                     => :opened
+  :checked(_)                                    => :checked
+  :handed_back(Handover { found: :missing, .. }) => :written_off
+  :handed_back(_)                                => :handed_back
 }
 
 fn reason_for(event: Event) -> Text? {

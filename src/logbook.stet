@@ -46,6 +46,10 @@ export mutation open(
   opening: Opening,
 ) -> Period? {
   access.permit_change(tx, :handle_keys)
+  if opening.found is :missing {
+    fail calls.invalid("A pouch that's missing can't be opened.")
+  }
+
   append(edit db, edit tx, user, seen, :opened(opening))
 }
 
@@ -68,6 +72,7 @@ export mutation hand_back(
   handover: Handover,
 ) -> Period? {
   access.permit_change(tx, :handle_keys)
+  if handover.found is :missing { check_was_found_missing(db, user, seen.value.pouch_id) }
   append(edit db, edit tx, user, seen, :handed_back(handover))
 }
 
@@ -110,6 +115,13 @@ fn append(
 fn check_is_unused(db: State, seal: Seal) {
   if db.seals.has(seal) {
     fail calls.invalid("Seal {seal} has been used before. Fit a new one.", field: "fitted")
+  }
+}
+
+fn check_was_found_missing(db: State, user: User, pouch_id: Str) {
+  (_, last) = access.last_entry(db, user, pouch_id)
+  if last.event is not :checked(:missing) {
+    fail calls.invalid("A key can only be written off after a check has found it missing.")
   }
 }
 

@@ -67,6 +67,16 @@ test "handing a key back closes its log and frees its hook" {
   })
 }
 
+test "staff can't declare a pouch missing without a check" {
+  in_office(office => {
+    seen = office.position(office.lodge("A1", "100"))
+    opening_it = Server.logbook.open(seen, Opening { ..opening("100", "101"), found: :missing })
+    expect office.sam.send(opening_it) fails e and e.message.contains("can't be opened")
+    writing_it_off = Server.logbook.hand_back(seen, Handover { found: :missing, reason: "Lost" })
+    expect office.sam.send(writing_it_off) fails e and e.message.contains("after a check")
+  })
+}
+
 test "a key is only lodged for a current client" {
   in_office(office => {
     (colleague, former) = (invited("di", :staff).1, invited("bo").1)

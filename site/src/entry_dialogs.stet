@@ -1,5 +1,4 @@
-// The forms for the two entries that break a seal. Each reads its numbers back before it saves
-// them.
+// The forms for the entries that staff make. Each reads the entry back before saving it.
 import calls
 import widgets/dialog
 import widgets/toasts
@@ -66,6 +65,27 @@ pub view HandoverDialog(pouch: Summary, on.close) {
       <Heading title="Hand the key back" pouch={pouch}/>
       <BrokenSealFields/>
       <Field label="Who took it, and why" name="reason" required autocomplete="off"/>
+      <p class="muted">"This closes the log. The client can still read it."</p>
+      <FormButtons submit="Continue" on.cancel={on.close()}/>
+    </form>
+  </dialog.AlertDialog>
+}
+
+pub view WriteOffDialog(pouch: Summary, on.close) {
+  live decision = calls.deciding_on(position_of(pouch))
+
+  action record(reason: Remark) {
+    skip if running
+
+    if not await read_back("This key is lost for good?") { return }
+    announce(await Server.logbook.hand_back(@decision.seen, Handover { found: :missing, reason }))
+    await on.close()
+  }
+
+  <dialog.AlertDialog aria-label="Lost key" on.close={on.close()}>
+    <form on.submit={record(form)}>
+      <Heading title="Write the key off as lost" pouch={pouch}/>
+      <Field label="What's been done about it" name="reason" required autocomplete="off"/>
       <p class="muted">"This closes the log. The client can still read it."</p>
       <FormButtons submit="Continue" on.cancel={on.close()}/>
     </form>

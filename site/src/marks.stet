@@ -21,6 +21,7 @@ pub table standing_label(standing: Standing) -> Str {
   :unexplained => "Unexplained mismatch"
   :sealed      => "Sealed"
   :handed_back => "Handed back"
+  :written_off => "Written off"
 }
 
 pub view StandingBadge(standing: Standing) {
@@ -28,7 +29,7 @@ pub view StandingBadge(standing: Standing) {
 
   match standing {
     :sealed => <span class="badge success"><Icon name={icons.shield_check}/>{label}</span>
-    :handed_back => <span class="badge">{label}</span>
+    :handed_back | :written_off => <span class="badge">{label}</span>
     else => <span class="badge danger"><Icon name={icons.triangle_alert}/>{label}</span>
   }
 }

@@ -27,6 +27,7 @@ pub table verb(kind: Kind) -> Str {
   :opened      => "Opened"
   :checked     => "Checked"
   :handed_back => "Handed back"
+  :written_off => "Written off"
 }
 
 view EntryRow(entry: ShownEntry, children: view()) {
@@ -36,6 +37,7 @@ view EntryRow(entry: ShownEntry, children: view()) {
       :opened => <Icon name={icons.scissors}/>
       :checked => <Icon name={icons.eye}/>
       :handed_back => <Icon name={icons.handshake}/>
+      :written_off => <Icon name={icons.search_x}/>
     }
   </span>
   <div class="entry">

@@ -1,6 +1,7 @@
 // Opening a pouch and handing its key back, through the page.
 import test_tabs { BrowserTab, css }
 import server/scenarios { day, wait }
+import ../notes
 import ../office { in_office }
 
 with scenarios, test_tabs
@@ -94,5 +95,23 @@ test "only staff are offered the forms, and only until the key is handed back" {
     send(tab)
     expect tab.texts(css(".facts dd")) == ["Handed back"]
     expect tab.is_visible("Ann, who has sold the house") and not tab.is_visible("Record opening")
+  })
+}
+
+test "a lost key is written off, and isn't said to have been handed back" {
+  in_office(office => {
+    id = office.lodge("A1", "100")
+    office.check_seal(id, :missing)
+    tab = office.sam.open_tab("/pouches/{id}")
+    tab.click("Write off")
+    tab.type("What's been done about it", "We changed the lock.")
+    send(tab)
+    expect tab.is_visible("Written off by sam")
+
+    for number in [2, 3] {
+      office.manager.send(Server.notes.explain(id, number, :breach, "It's lost."))
+    }
+
+    expect office.ann.open_tab("/").texts(css(".key-cards .badge")) == ["Written off"]
   })
 }
