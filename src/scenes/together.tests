@@ -1,0 +1,100 @@
+// Several people at once, a server that fails, and long runs of entries.
+import tasks
+import server/scenarios { day, move_clock }
+import ../../share/seals { Seal }
+import ../entries { Opening, Period }
+import ../history
+import ../logbook
+import ../office { Office, in_office }
+
+with scenarios
+
+fn opening(broke: Seal, fitted: Seal) -> Opening {
+  Opening { found: :intact(broke), reason: "A viewing", fitted }
+}
+
+test "of two people who fit the same seal at once, just one succeeds" {
+  in_office(office => {
+    people = [office.sam, office.manager]
+    openings = [
+      Server.logbook.open(office.position(office.lodge("A1", "100")), opening("100", "300")),
+      Server.logbook.open(office.position(office.lodge("A2", "200")), opening("200", "300")),
+    ]
+    replies = simulate(only: [], () => tasks.map_index(2, i => people[i].post_call(openings[i])))
+    expect replies.count(reply => reply.status() == 200) == 1
+    expect replies.count(reply => reply.contains("Seal 300 has been used before.")) == 1
+  })
+}
+
+test "an opening and a check that race make one entry, and no mismatch" {
+  in_office(office => {
+    id = office.lodge("A1", "100")
+    people = [office.sam, office.chris]
+    entries = [
+      Server.logbook.open(office.position(id), opening("100", "101")),
+      Server.logbook.check_seal(office.position(id), :intact("100")),
+    ]
+    replies = simulate(only: [], () => tasks.map_index(2, i => people[i].post_call(entries[i])))
+    expect replies.count(reply => reply.contains("Someone has just made an entry")) == 1
+    expect office.summary(id).entry_count == 2 and office.summary(id).standing is :sealed
+  })
+}
+
+test "an opening is saved once, even if the server crashes or its disk fails" {
+  set_time_limit(5m)
+  in_office(office => {
+    id = office.lodge("A1", "100")
+    sam = office.sam.with_header("idempotency-key", "first-opening")
+    call = Server.logbook.open(office.position(id), opening("100", "101"))
+    _ = simulate(() => sam.post_call(call))
+    expect sam.send(call) is none
+    expect office.summary(id).entry_count == 2
+  })
+}
+
+test "entries keep their order when the server's clock is set back" {
+  in_office(office => {
+    id = office.lodge("A1", "100")
+    move_clock(-day)
+    expect office.open(id, "100", "101") is none
+    expect office.check_seal(id, :intact("101")) is none
+  })
+}
+
+// There are so few seals that readings often match, and fittings often clash.
+type SealNumber = Int where 1 <= it <= 6
+
+// A step that fits nothing is a check.
+data Step { is_first_pouch: Bool, found: SealNumber, fitted: SealNumber? }
+
+fn send(office: Office, id: Str, step: Step) -> Period? {
+  match step.fitted {
+    some(fitted) => office.open(id, "{step.found}", "{fitted}")
+    none => office.check_seal(id, :intact("{step.found}"))
+  }
+}
+
+test "the log agrees with a plain model" (steps: [Step; 10]) {
+  set_time_limit(5m)
+  in_office(office => {
+    ids = [office.lodge("A1", "1"), office.lodge("A2", "2")]
+    var on_pouch = [1, 2], used = Set.of([1, 2])
+    for step in steps {
+      pouch = if step.is_first_pouch { 0 } else { 1 }
+      if step.fitted is some(fitted) and (used.has(fitted) or fitted == step.found) {
+        expect send(office, ids[pouch], step) fails e and e.field == "fitted"
+        continue
+      }
+
+      reported = send(office, ids[pouch], step)
+      newest = office.ann.send(Server.history.of_pouch(ids[pouch])).entries.reversed()
+      between = Period { from: newest[1].at, until: newest[0].at }
+      expect reported == if step.found == on_pouch[pouch] { none } else { some(between) }
+      expect newest[0].mismatch?.period == reported
+
+      on_pouch[pouch] = step.fitted else step.found
+      used.add(step.found)
+      used.add(on_pouch[pouch])
+    }
+  })
+}
