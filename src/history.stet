@@ -4,6 +4,7 @@ import ../share/seals { Reading, Seal }
 import ./access { ClientPouch }
 import ./cabinet { Summary }
 import ./entries { Entry, Event, Handover, Note, Period, Verdict }
+import ./roles { Role }
 import ./state { State }
 
 // Staff and checkers aren't told the number that a pouch is under, or they could copy it from the
@@ -33,6 +34,8 @@ pub data ShownEntry {
 pub data History { pouch: Summary, seal: ShownSeal?, entries: List<ShownEntry>, as_of: Moment }
 
 export query of_pouch(user: User, now: Now, db: State, id: Text) -> History {
+  claim if succeeds and user.role == Role.client.rank() { db.pouches.row(id)?.owner == user.id }
+
   load(db, user, access.pouch(db, user, id), now)
 }
 

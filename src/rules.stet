@@ -43,6 +43,10 @@ pub State is saved_state.Stored {
       is_within_role(before, after, roles.with_rank(tx.role)),
     )
     proved require kept_roles
+
+    if not tx.skips_proof {
+      proved require if before.has_every_fitting() { after.has_every_fitting() }
+    }
   }
 }
 
@@ -93,6 +97,25 @@ fn seals_are_fitted_once(before: State, after: State) -> Bool {
       fitted = entry.event.fitted() else return true
       found != fitted and not before.seals.has(fitted) and after.seals.get(fitted) == key
     })
+}
+
+spec fn State.fitted_by(self, key: EntryKey) -> Seal? {
+  contents(try @entries.row(key)).event.fitted()
+}
+
+// This is true of a new State, and `rules` shows that every change keeps it true.
+spec fn State.has_every_fitting(self) -> Bool {
+  every key: EntryKey {
+    if @fitted_by(key) is some(seal) { @seals.row(seal) == key }
+  }
+}
+
+// So no two entries ever fit the same seal, however far apart they are.
+pub proof fn no_two_entries_fit_one_seal(db: State, first: EntryKey, second: EntryKey) {
+  claim State {}.has_every_fitting()
+  claim if db.has_every_fitting() and first != second and db.fitted_by(first) is some(seal) {
+    db.fitted_by(second) != seal
+  }
 }
 
 fn log_is_signed(before: State, after: State, tx: Tx) -> Bool {
