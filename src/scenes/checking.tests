@@ -1,6 +1,7 @@
 // The checker's round. A scene starts on March 1, 2027, at 9:00.
-import test_tabs { BrowserTab, css }
+import test_tabs { BrowserTab, css, open_blank_tab }
 import server/scenarios { day, wait }
+import ../account { sign_in_by_form }
 import ../office { in_office }
 
 with scenarios, test_tabs
@@ -49,6 +50,20 @@ test "a pouch can be checked twice in a day" {
   })
 }
 
+test "a round starts afresh at the checker's own midnight" {
+  in_office(office => {
+    office.check_seal(office.lodge("A1", "100"), :intact("100"))
+    tab = office.after(7h).chris.open_tab("/check")
+    expect tab.is_visible("1 of 1 checked today")
+
+    in_tokyo = open_blank_tab("phone")
+    in_tokyo.set_time_zone("Asia/Tokyo")
+    in_tokyo.visit("/check")
+    sign_in_by_form(in_tokyo, "chris", "a-password")
+    expect in_tokyo.is_visible("0 of 1 checked today")
+  })
+}
+
 test "the round can be narrowed to what's due, or by a search" {
   in_office(office => {
     _ = (office.lodge("A1", "100", "Ash"), office.lodge("A2", "200", "Beech"))
@@ -73,6 +88,23 @@ test "a reading that an opening overtakes doesn't become a false mismatch" {
     wait(20s)
     expect tab.has_text(css("body"), "Someone has just made an entry for this pouch.")
     expect office.summary(id).standing is :sealed and tab.is_visible("0 of 1 checked today")
+  })
+}
+
+test "on a slow network she types on, and a late refusal doesn't interrupt her" {
+  in_office(office => {
+    (first, _, _) =
+      (office.lodge("A1", "100"), office.lodge("A2", "200"), office.lodge("A3", "300"))
+    tab = office.chris.open_tab("/check")
+    tab.set_network(:late_request(5s))
+    enter(tab, "A1", "100")
+    expect tab.is_focused("Seal on A2")
+    enter(tab, "A2", "200")
+    tab.type("Seal on A3", "30")
+    office.open(first, "100", "101")
+    wait(40s)
+    expect tab.is_focused("Seal on A3") and tab.value("Seal on A3") == "30"
+    expect tab.texts(css(".outcome")) == ["Matches"] and tab.is_visible("1 of 3 checked today")
   })
 }
 

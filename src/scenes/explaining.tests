@@ -1,6 +1,7 @@
 // Adding notes and explaining mismatches, through the page.
 import test_tabs { css }
 import server/scenarios { becomes_true }
+import ../notes
 import ../office { in_office }
 
 with scenarios, test_tabs
@@ -37,5 +38,15 @@ test "a client sees a manager's explanation arrive, and the mismatch stays" {
     expect becomes_true(20s, () => client.is_visible("Explained"))
     expect client.texts(css(".note p")) == ["Treated as a breach. We changed the lock."]
     expect client.is_visible("Opened without a record")
+  })
+}
+
+test "a mistyped number is no longer called an opening" {
+  in_office(office => {
+    id = office.lodge("A1", "100")
+    office.check_seal(id, :intact("10"))
+    office.manager.send(Server.notes.explain(id, 2, :mistyped, "Chris left off a zero."))
+    expect office.ann.open_tab("/pouches/{id}").texts(css(".mismatch h3"))
+      == ["The numbers didn't match"]
   })
 }

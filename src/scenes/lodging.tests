@@ -2,6 +2,7 @@
 import test_tabs { BrowserTab, css }
 import server/scenarios { wait }
 import ../office { in_office }
+import ../people { invited }
 
 with scenarios, test_tabs
 
@@ -50,5 +51,14 @@ test "going back from the question saves nothing" {
     tab.click("Go back")
     tab.click("Cancel")
     expect tab.is_visible("No keys have been lodged yet.")
+  })
+}
+
+test "only current clients are offered" {
+  in_office(office => {
+    office.sam.send(Server.people.set_disabled(invited("bo").1, true))
+    tab = office.sam.open_tab("/lodge")
+    tab.type("Client", "example")
+    expect tab.texts(css("[role=option]")) == ["ann (ann@example.com)"]
   })
 }
