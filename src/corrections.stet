@@ -19,7 +19,9 @@ export mutation save(
   access.permit_change(tx, :handle_keys)
   pouch = access.pouch(db, user, id)
   if access.last_entry(db, user, id).1.event is :handed_back(_) {
-    fail calls.invalid("This key has been handed back, so its details can't be changed.")
+    fail calls.invalid(
+      "This key has been handed back or written off, so its details can't be changed."
+    )
   }
 
   before = Details.of(pouch.details)

@@ -90,7 +90,7 @@ fn append(
   pouch = access.pouch(db, user, seen.value.pouch_id)
   (entry_count, previous) = access.last_entry(db, user, pouch.id)
   if previous.event is :handed_back(_) {
-    fail calls.invalid("This key has been handed back, so its log is closed.")
+    fail calls.invalid("This key has been handed back or written off, so its log is closed.")
   }
 
   seen.check_unchanged(LogPosition { pouch_id: pouch.id, entry_count }, log_has_moved_on)

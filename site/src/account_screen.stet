@@ -7,7 +7,7 @@ view AccountScreen() at "/account" in Shell {
   var is_changed = false
 
   <title>"Your account"</title>
-  <hgroup><h1>"Your account"</h1><p>"{@me.name}, {@me.role.name}"</p></hgroup>
+  <hgroup><h1>"Your account"</h1><p>"{@me.name} · Your role is {@me.role.name}."</p></hgroup>
   <form
     class="card short-form"
     on.submit={

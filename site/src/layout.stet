@@ -4,6 +4,7 @@ import icons { Icon }
 import router
 import widgets/dialog
 import widgets/toasts
+import widgets/tooltips
 import ../../src/account
 import ../../src/mismatches
 import ./sign_in { SignInAgain }
@@ -38,7 +39,7 @@ pub view Shell(children: view()) in Layout {
           </a>
         </nav>
       }
-      <div class="row end">
+      <div class="row end screen-only">
         <a class="account" href="/account" aria-label="Your account">
           <Avatar name={@me.name}/>
           <span class="wide-only">{@me.name}</span>
@@ -50,6 +51,7 @@ pub view Shell(children: view()) in Layout {
   </div>
   <dialog.ConfirmDialog/>
   <toasts.ToastList/>
+  <tooltips.Tooltips/>
 }
 
 view OfficeLinks(me: account.Me) {

@@ -43,7 +43,7 @@ pub view PeriodStrip(log: History) {
         <span
           class="cover-{stretch.cover.name}"
           style.width="{(100.0 * F64(stretch.ms()) / F64(@total)).round_to(1)}%"
-          title="{stretch.cover.label}: {locale.date_time(stretch.from)} to {locale.date_time(stretch.until)}"
+          data-tip="{stretch.cover.label}: {locale.date_time(stretch.from)} to {locale.date_time(stretch.until)}"
         ></span>
       }
     </div>
