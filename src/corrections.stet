@@ -28,21 +28,14 @@ export mutation save(
   after = change.over(before)
   cabinet.check_hook_is_free(db, user, after.hook, id)
   db.pouches.put(id, Private(pouch.client_id, after.to_save()))
-  for remark in describe_changes(before, after) {
-    notes.attach(edit db, edit tx, user, (id, 1), remark)
-  }
-
+  note(edit db, edit tx, user, id, describe("property", before.property, after.property))
+  note(edit db, edit tx, user, id, describe("contents", before.contents, after.contents))
+  note(edit db, edit tx, user, id, describe("hook", before.hook, after.hook))
   after
 }
 
-fn describe_changes(before: Details, after: Details) -> List<Remark> {
-  remarks = [
-    describe("property", before.property, after.property),
-    describe("contents", before.contents, after.contents),
-    describe("hook", before.hook, after.hook),
-  ]
-
-  remarks.filter_map(remark => remark)
+fn note(edit db: State, edit tx: Tx, user: User, pouch_id: Str, change: Remark?) {
+  if change is some(remark) { notes.attach(edit db, edit tx, user, (pouch_id, 1), remark) }
 }
 
 fn describe(detail: Str, before: Str, after: Str) -> Remark? {

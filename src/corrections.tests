@@ -1,6 +1,7 @@
 import test_tabs { css }
 import server/scenarios
 import ./office { in_office }
+import ./history
 
 test "a correction is noted in the history" with scenarios, test_tabs {
   in_office(office => {
@@ -20,6 +21,24 @@ test "a correction is noted in the history" with scenarios, test_tabs {
     expect tab.texts(css(".note p")) == [
       "Changed the property from “1 Elm Stret” to “1 Elm Street”.",
       "Changed the hook from “A1” to “A3”.",
+    ]
+  })
+}
+
+test "the client reads a note for each detail that changed, and for no other" with scenarios {
+  in_office(office => {
+    id = office.lodge("A1", "100", "Ash")
+    (first, second) =
+      (office.summary(id).details, Details { property: "Beech", hook: "B2", contents: "A fob" })
+    _ = office.sam.send(Server.corrections.save(id, Edit.of(first, first)))
+    _ = office.sam.send(Server.corrections.save(id, Edit.of(first, second)))
+
+    log = office.ann.send(Server.history.of_pouch(id))
+    expect log.pouch.details == second
+    expect log.entries[0].notes.map(it => it.text) == [
+      "Changed the property from “Ash” to “Beech”.",
+      "Changed the contents from “” to “A fob”.",
+      "Changed the hook from “A1” to “B2”.",
     ]
   })
 }
@@ -46,5 +65,7 @@ test "a correction is refused from the wrong person, an old screen or a closed l
 test "the longest details fit in their notes" {
   before = Details { property: "é".repeat(120), hook: "é".repeat(8), contents: "é".repeat(200) }
   after = Details { property: "ü".repeat(120), hook: "ü".repeat(8), contents: "ü".repeat(200) }
-  expect describe_changes(before, after).size == 3
+  expect describe("property", before.property, after.property) is not none
+  expect describe("contents", before.contents, after.contents) is not none
+  expect describe("hook", before.hook, after.hook) is not none
 }

@@ -44,6 +44,16 @@ pub State is saved_state.Stored {
     )
     proved require kept_roles
 
+    kept_closed = tx.keeps_rule(
+      "a closed pouch's details stay as they are",
+      closed_pouches_are_fixed(before, after),
+    )
+    proved require kept_closed
+
+    kept_corrections =
+      tx.keeps_rule("each corrected detail leaves a note", corrections_are_noted(before, after))
+    proved require kept_corrections
+
     if not tx.skips_proof {
       proved require if before.has_every_fitting() { after.has_every_fitting() }
     }
@@ -140,6 +150,26 @@ fn is_within_role(before: State, after: State, role: Role) -> Bool {
     and all_new_notes(before, after, note => {
       if note.verdict is none { role is not :client } else { role is :manager }
     })
+}
+
+fn closed_pouches_are_fixed(before: State, after: State) -> Bool {
+  after.pouches.all_changes(before.pouches, (id, old_pouch, _) => {
+    if old_pouch is none { return true }
+    last = before.entries.get((id, before.entries.count_under(id))) else return true
+    contents(last).event is not :handed_back(_)
+  })
+}
+
+// The pouch's first entry gains a note for each detail that changes.
+fn corrections_are_noted(before: State, after: State) -> Bool {
+  after.pouches.all_changes(before.pouches, (id, old_pouch, new_pouch) => {
+    was = contents(old_pouch else return true)
+
+    // A new detail won't compile until it's listed here.
+    Pouch { property, hook, contents: held } = contents(new_pouch else return true)
+    changed = Int(property != was.property) + Int(hook != was.hook) + Int(held != was.contents)
+    after.notes.count_under((id, 1)) - before.notes.count_under((id, 1)) >= changed
+  })
 }
 
 fn all_new_entries(before: State, after: State, rule: fn(EntryKey, Entry) -> Bool) -> Bool {

@@ -4,6 +4,7 @@ import ../share/seals { Seal }
 import ./entries { Handover, Mismatch, Opening }
 
 const elm_street = Pouch { property: "1 Elm Street", hook: "A1", contents: "" }
+const rehung = Pouch { ..elm_street, hook: "B2" }
 const yesterday = Signature { user_id: "sam", name: "Sam", at: Moment.epoch() }
 const today = Signature { ..yesterday, at: Moment.epoch() + 24h }
 const lodging = Entry { event: :lodged("100"), signature: yesterday }
@@ -45,6 +46,14 @@ fn broken_by_adding(entry: Entry, role: Role = :manager) -> Text? {
 
 fn broken_by_noting(note: Note, role: Role = :manager, owner: Str = "ann") -> Text? {
   broken_by(role, db => db.notes.put(("elm", 1, "second"), Private(owner, note)))
+}
+
+// Changes a pouch's details, and adds that many notes to the entry `noted`.
+fn correct(edit db: State, id: Str, details: Pouch, noted: EntryKey, note_count: Int) {
+  db.pouches.put(id, Private("ann", details))
+  for i in 0..note_count {
+    db.notes.put((noted.0, noted.1, "{i}"), Private("ann", remark))
+  }
 }
 
 fn check_finding(seal: Seal) -> Entry { lodging.followed_by(:checked(:intact(seal)), today) }
@@ -114,11 +123,28 @@ test "the log says who wrote in it, and when" {
 
 test "everyone keeps to their role" {
   role = each(Role.client, :staff, :checker, :manager)
-  moved = Private("ann", Pouch { ..elm_street, hook: "B2" })
-  expect (broken_by(role, db => db.pouches.put("elm", moved)) is none)
+  expect (broken_by(role, db => correct(edit db, "elm", rehung, ("elm", 1), 1)) is none)
     == (role is :staff | :manager)
   expect (broken_by_adding(opening("100", "101"), role) is none) == (role is :staff | :manager)
   expect (broken_by_adding(check_finding("100"), role) is none) == (role is :checker | :manager)
   expect (broken_by_noting(remark, role) is none) == (role is not :client)
   expect (broken_by_noting(Note { ..remark, verdict: :mishap }, role) is none) == (role is :manager)
+}
+
+test "a closed pouch's details stay as they are" {
+  expect broken_by(db => correct(edit db, "oak", rehung, ("oak", 1), 1))
+    == "a closed pouch's details stay as they are"
+}
+
+test "each corrected detail leaves a note" {
+  rule = "each corrected detail leaves a note"
+  (details, changed) = each(
+    (rehung, 1),
+    (Pouch { ..elm_street, property: "2 Elm Street" }, 1),
+    (Pouch { ..elm_street, contents: "A fob" }, 1),
+    (Pouch { property: "2 Elm Street", hook: "B2", contents: "A fob" }, 3),
+  )
+  expect broken_by(db => correct(edit db, "elm", details, ("elm", 1), changed)) is none
+  expect broken_by(db => correct(edit db, "elm", details, ("elm", 1), changed - 1)) == rule
+  expect broken_by(db => correct(edit db, "elm", details, ("oak", 1), changed)) == rule
 }
