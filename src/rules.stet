@@ -54,6 +54,18 @@ pub State is saved_state.Stored {
       tx.keeps_rule("each corrected detail leaves a note", corrections_are_noted(before, after))
     proved require kept_corrections
 
+    kept_missing = tx.keeps_rule(
+      "only a check can declare a pouch missing",
+      checks_declare_missing(before, after),
+    )
+    proved require kept_missing
+
+    kept_subjects = tx.keeps_rule(
+      "a note is about an entry, and an explanation about a mismatch",
+      notes_have_subjects(before, after),
+    )
+    proved require kept_subjects
+
     if not tx.skips_proof {
       proved require if before.has_every_fitting() { after.has_every_fitting() }
     }
@@ -169,6 +181,27 @@ fn corrections_are_noted(before: State, after: State) -> Bool {
     Pouch { property, hook, contents: held } = contents(new_pouch else return true)
     changed = Int(property != was.property) + Int(hook != was.hook) + Int(held != was.contents)
     after.notes.count_under((id, 1)) - before.notes.count_under((id, 1)) >= changed
+  })
+}
+
+// A key is written off only straight after a check has found it missing, and a missing pouch
+// isn't opened.
+fn checks_declare_missing(before: State, after: State) -> Bool {
+  all_new_entries(before, after, (key, entry) => match entry.event {
+    :opened(opening) => opening.found is not :missing
+    :handed_back(handover) if handover.found is :missing => before.entries.get((key.0, key.1 - 1))
+        is some(previous)
+      and contents(previous).event is :checked(:missing)
+    else => true
+  })
+}
+
+// Otherwise a mismatch could arrive already explained.
+fn notes_have_subjects(before: State, after: State) -> Bool {
+  after.notes.all_changes(before.notes, (key, _, stored) => {
+    note = contents(stored else return true)
+    entry = contents(after.entries.get((key.0, key.1)) else return false)
+    note.verdict is none or entry.mismatch is not none
   })
 }
 

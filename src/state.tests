@@ -8,17 +8,22 @@ const rehung = Pouch { ..elm_street, hook: "B2" }
 const yesterday = Signature { user_id: "sam", name: "Sam", at: Moment.epoch() }
 const today = Signature { ..yesterday, at: Moment.epoch() + 24h }
 const lodging = Entry { event: :lodged("100"), signature: yesterday }
+const ash_lodging = Entry { ..lodging, event: :lodged("400") }
+const ash_missing = ash_lodging.followed_by(:checked(:missing), yesterday)
 const remark = Note { text: "A spare fob too", verdict: none, signature: today }
 
-// Ann's pouch "elm" is under seal 100. Her pouch "oak" had seal 200, and has been handed back.
+// Ann's pouch "elm" is under seal 100. Her pouch "oak" had seal 200, and has been handed back. A
+// check has found "ash" missing.
 fn sample_state() -> State {
   var db = State {}
   db.names.put("sam", "Sam")
-  for id in ["elm", "oak"] { db.pouches.put(id, Private("ann", elm_street)) }
+  for id in ["elm", "oak", "ash"] { db.pouches.put(id, Private("ann", elm_street)) }
   force(edit db, ("elm", 1), lodging)
   force(edit db, ("oak", 1), Entry { ..lodging, event: :lodged("200") })
   handover = Handover { found: :intact("200"), reason: "Sold" }
   force(edit db, ("oak", 2), Entry { ..lodging, event: :handed_back(handover) })
+  force(edit db, ("ash", 1), ash_lodging)
+  force(edit db, ("ash", 2), ash_missing)
   db.notes.put(("elm", 1, "first"), Private("ann", remark))
   db
 }
@@ -45,7 +50,7 @@ fn broken_by_adding(entry: Entry, role: Role = :manager) -> Text? {
 }
 
 fn broken_by_noting(note: Note, role: Role = :manager, owner: Str = "ann") -> Text? {
-  broken_by(role, db => db.notes.put(("elm", 1, "second"), Private(owner, note)))
+  broken_by(role, db => db.notes.put(("ash", 2, "first"), Private(owner, note)))
 }
 
 // Changes a pouch's details, and adds that many notes to the entry `noted`.
@@ -147,4 +152,22 @@ test "each corrected detail leaves a note" {
   expect broken_by(db => correct(edit db, "elm", details, ("elm", 1), changed)) is none
   expect broken_by(db => correct(edit db, "elm", details, ("elm", 1), changed - 1)) == rule
   expect broken_by(db => correct(edit db, "elm", details, ("oak", 1), changed)) == rule
+}
+
+test "only a check can declare a pouch missing" {
+  rule = "only a check can declare a pouch missing"
+  write_off = Event.handed_back(Handover { found: :missing, reason: "Lost" })
+  expect broken_by(db => force(edit db, ("ash", 3), ash_missing.followed_by(write_off, today)))
+    is none
+  expect broken_by_adding(lodging.followed_by(write_off, today)) == rule
+
+  opened = Event.opened(Opening { found: :missing, reason: "A leak", fitted: "401" })
+  expect broken_by(db => force(edit db, ("ash", 3), ash_missing.followed_by(opened, today))) == rule
+}
+
+test "a note is about an entry, and an explanation about a mismatch" {
+  rule = "a note is about an entry, and an explanation about a mismatch"
+  explanation = Private("ann", Note { ..remark, verdict: :mishap })
+  expect broken_by(db => db.notes.put(("elm", 2, "early"), Private("ann", remark))) == rule
+  expect broken_by(db => db.notes.put(("elm", 1, "needless"), explanation)) == rule
 }
