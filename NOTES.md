@@ -43,3 +43,4 @@
 - An entry keeps the name that its author had at the time.
 - A hook holds one pouch at a time, whatever the case of its letters. Handing a key back frees its hook.
 - Nobody joins without an invitation. A key can be lodged for a client who hasn't accepted theirs yet, and that invitation can then no longer be withdrawn.
+- Inviting someone again sends them a new link. Staff have to give the same name as before, since only a manager corrects one.

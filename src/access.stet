@@ -42,10 +42,12 @@ pub fn permit(user: User, action: Action) {
   if not may(user, action) { fail calls.forbidden(refusal(action)) }
 }
 
-// The same for a change to the log. The rules' proofs go by `tx`, and can't tell that it's the
-// user's.
+// These two are the same for a change to a table. The rules' proofs go by `tx`, and can't tell that
+// it's the user's.
+pub fn may_change(tx: Tx, action: Action) -> Bool { role_may(roles.with_rank(tx.role), action) }
+
 pub fn permit_change(tx: Tx, action: Action) {
-  if not role_may(roles.with_rank(tx.role), action) { fail calls.forbidden(refusal(action)) }
+  if not may_change(tx, action) { fail calls.forbidden(refusal(action)) }
 }
 
 // This is the only way for an export to look inside a private row, as main.stet claims.

@@ -23,7 +23,10 @@ pub fn add_first_admin() {
     "ADMIN_PASSWORD",
     database,
     Role.manager.rank(),
-    (draft, manager) => { draft.state.names.insert(manager.id, "Office manager") },
+    (draft, manager) => {
+      if draft.tx.role != Role.manager.rank() { panic("this change is the new manager's own") }
+      draft.state.names.insert(manager.id, "Office manager")
+    },
   )
 }
 
@@ -69,17 +72,26 @@ data Invitation { name: UserName, email: Text, role: Role }
 
 Invitation is backend.Change {
   fn save(self, staff: Staff, edit db: State, edit tx: Tx) {
-    permit(staff, :manage_clients)
-    if @role is not :client { permit(staff, :manage_office) }
+    access.permit_change(tx, :manage_clients)
+    if @role is not :client { access.permit_change(tx, :manage_office) }
     member = password_reset.invite(edit tx, @email, members.as_staff(staff), database)
     members.set_role(edit tx, member.id, @role.rank(), members.as_staff(staff), database)
+    if db.names.get(member.id) is some(known)
+        and known != @name
+        and not access.may_change(tx, :manage_office) {
+      fail calls.invalid(
+        "They were invited as “{known}”, and only a manager can correct a name.",
+        field: "name",
+      )
+    }
+
     db.names.put(member.id, @name)
   }
 }
 
 // Removes someone who hasn't accepted, which ends their link and frees their address.
 export mutation withdraw(staff: Staff, edit db: State, edit tx: Tx, id: Text) {
-  permit(staff, :manage_clients)
+  access.permit_change(tx, :manage_clients)
   if db.pouches.count_by(it => it.client, id) > 0 {
     fail calls.invalid("A key has been lodged for them, so disable their account instead.")
   }
@@ -89,8 +101,14 @@ export mutation withdraw(staff: Staff, edit db: State, edit tx: Tx, id: Text) {
 }
 
 // Nobody but a manager can change a name, or staff could sign an entry as a colleague.
-export mutation rename(staff: Staff, edit db: State, id: Text, change: Edit<UserName>) -> UserName {
-  permit(staff, :manage_office)
+export mutation rename(
+  _: Staff,
+  edit db: State,
+  edit tx: Tx,
+  id: Text,
+  change: Edit<UserName>,
+) -> UserName {
+  access.permit_change(tx, :manage_office)
   name = change.over(db.names.get(id) else fail calls.not_found("There's no such person."))
   db.names.put(id, name)
   name

@@ -90,6 +90,20 @@ test "only a manager corrects a name, and earlier entries keep the old one"
   })
 }
 
+test "staff can invite someone again, but can't change their name that way" with scenarios {
+  in_office(office => {
+    office.sam.send(Server.people.invite("bo", "bo@example.com", :client))
+    id = office.lodge("A1", "100", client_id: id_of(office.sam, "bo"))
+    office.sam.send(Server.people.invite("bo", "bo@example.com", :client))
+
+    renaming = Server.people.invite("cy", "bo@example.com", :client)
+    expect office.sam.send(renaming) fails e and e.field == "name"
+    expect office.summary(id).client == "bo"
+    office.manager.send(renaming)
+    expect office.summary(id).client == "cy"
+  })
+}
+
 test "an invitation can't be withdrawn once a key is lodged for them" with scenarios {
   in_office(office => {
     for name in ["bo", "cy"] {

@@ -1,5 +1,6 @@
-// The rules that every change has to follow, whichever mutation or job makes it. Each is proved for
-// all of them, and is checked again as they run. state.tests breaks each one on purpose.
+// The rules that every change has to follow, whichever mutation or job makes it. Each `keeps_rule`
+// is proved for all of them, and is checked again as they run. state.tests breaks each one on
+// purpose.
 part of state
 
 pub State is saved_state.Stored {
@@ -65,6 +66,15 @@ pub State is saved_state.Stored {
       notes_have_subjects(before, after),
     )
     proved require kept_subjects
+
+    kept_names = tx.keeps_rule(
+      "only a manager changes a name",
+      names_are_within_role(before, after, roles.with_rank(tx.role)),
+    )
+    proved require kept_names
+
+    // This one is only checked, since a proof doesn't know what Stet does to its accounts.
+    tx.guard_rule("a name is only removed with its account", accounts_keep_names(before, after, tx))
 
     if not tx.skips_proof {
       proved require if before.has_every_fitting() { after.has_every_fitting() }
@@ -202,6 +212,20 @@ fn notes_have_subjects(before: State, after: State) -> Bool {
     note = contents(stored else return true)
     entry = contents(after.entries.get((key.0, key.1)) else return false)
     note.verdict is none or entry.mismatch is not none
+  })
+}
+
+// Staff add a name when they invite someone, and remove it when they withdraw the invitation.
+fn names_are_within_role(before: State, after: State, role: Role) -> Bool {
+  after.names.all_changes(before.names, (_, old_name, new_name) => {
+    role is :manager or (role is :staff and (old_name is none or new_name is none))
+  })
+}
+
+// Otherwise staff could sign as someone else, by removing their own name and then adding another.
+fn accounts_keep_names(before: State, after: State, tx: Tx) -> Bool {
+  after.names.all_changes(before.names, (id, _, name) => {
+    name is not none or tx.members.get(id) is none
   })
 }
 

@@ -1,5 +1,6 @@
 // These tests break each rule in rules.stet on purpose. The mutations never do, so nothing else
 // would notice if a rule were weakened or removed.
+import server/password_reset
 import ../share/seals { Seal }
 import ./entries { Handover, Mismatch, Opening }
 
@@ -170,4 +171,22 @@ test "a note is about an entry, and an explanation about a mismatch" {
   explanation = Private("ann", Note { ..remark, verdict: :mishap })
   expect broken_by(db => db.notes.put(("elm", 2, "early"), Private("ann", remark))) == rule
   expect broken_by(db => db.notes.put(("elm", 1, "needless"), explanation)) == rule
+}
+
+test "only a manager changes a name, though staff add and remove them" {
+  role = each(Role.client, :staff, :checker, :manager)
+  expect (broken_by(role, db => db.names.put("sam", "Chris")) is none) == (role is :manager)
+  expect (broken_by(role, db => db.names.put("bo", "Bo")) is none) == (role is :staff | :manager)
+  expect (broken_by(role, db => db.names.remove("sam")) is none) == (role is :staff | :manager)
+}
+
+test "a name is only removed with its account" {
+  var before = State {}, tx = saved_state.fake_tx("sam", today.at, Role.manager.rank())
+  member = password_reset.invite(edit tx, "bo@example.com", members.allowed_by_app(), database)
+  before.names.put(member.id, "Bo")
+  var after = copy before
+  after.names.remove(member.id)
+  saved_state.run_rules(before, after, edit tx)
+  expect tx.broken_rule is some(rule)
+    and "{rule.text()}" == "a name is only removed with its account"
 }
