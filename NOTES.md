@@ -28,7 +28,7 @@
 | Invite and disable colleagues, give roles, correct names | | | | yes |
 
 ## Other rules
-- A seal number has 1 to 20 letters and digits, with at least one digit. Case, spaces, hyphens and zeros at the start don't count, so "00 41-7a" is the seal 417A.
+- A seal number has 1 to 20 letters and digits, with at least one digit. Case, spaces, hyphens and zeros at the start don't count, so "00 41-7a" is the seal 417A, and "0K100" is K100. A seal that's already in the log as 0K100 goes on being shown that way.
 - A number that was only ever found on a pouch can't be fitted either. So an opening that a check has revealed can't be written up afterward as if all were well. Add a note instead.
 - A reading is saved before anyone is told whether it matches, so nobody can try numbers or back away from a mismatch.
 - The log goes on from what was found. So a mistyped check makes one mismatch, and the correct reading after it makes a second.

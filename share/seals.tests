@@ -8,6 +8,11 @@ test "only the zeros that pad a number are dropped" {
   expect parse("k-007") == "K007"
 }
 
+test "a zero before a letter doesn't count either, unless it's the only digit" {
+  expect parse(each("K100", "0K100", "00-k100")) == "K100"
+  expect parse("00A") == "0A"
+}
+
 test "what can't be a seal number is refused" {
   expect parse(each("", " - ", "none", "12.5", "12#", "１２３", "é1")) is none
   expect parse("1".repeat(20)) is not none

@@ -50,7 +50,8 @@ export mutation open(
     fail calls.invalid("A pouch that's missing can't be opened.")
   }
 
-  append(edit db, edit tx, user, seen, :opened(opening))
+  found = as_logged(db, opening.found)
+  append(edit db, edit tx, user, seen, :opened(Opening { ..opening, found }))
 }
 
 export mutation check_seal(
@@ -61,7 +62,8 @@ export mutation check_seal(
   found: Reading,
 ) -> Period? {
   access.permit_change(tx, :check_seals)
-  append(edit db, edit tx, user, seen, :checked(found))
+  reading = as_logged(db, found)
+  append(edit db, edit tx, user, seen, :checked(reading))
 }
 
 export mutation hand_back(
@@ -73,7 +75,8 @@ export mutation hand_back(
 ) -> Period? {
   access.permit_change(tx, :handle_keys)
   if handover.found is :missing { check_was_found_missing(db, user, seen.value.pouch_id) }
-  append(edit db, edit tx, user, seen, :handed_back(handover))
+  found = as_logged(db, handover.found)
+  append(edit db, edit tx, user, seen, :handed_back(Handover { ..handover, found }))
 }
 
 const log_has_moved_on =
@@ -112,8 +115,15 @@ fn append(
   entry.unrecorded_period()
 }
 
+// A seal that the log only knows by its other spelling keeps that one, or it wouldn't match.
+fn as_logged(db: State, found: Reading) -> Reading {
+  :intact(seal) = found else return found
+  other = seals.other_spelling(seal) else return found
+  if db.seals.has(other) and not db.seals.has(seal) { :intact(other) } else { found }
+}
+
 fn check_is_unused(db: State, seal: Seal) {
-  if db.seals.has(seal) {
+  if db.seals.has(seal) or (seals.other_spelling(seal) is some(other) and db.seals.has(other)) {
     fail calls.invalid("Seal {seal} has been used before. Fit a new one.", field: "fitted")
   }
 }

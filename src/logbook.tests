@@ -46,6 +46,21 @@ test "a seal that has been fitted or found anywhere can't be fitted" {
   })
 }
 
+test "a zero before a letter makes neither a new seal nor a mismatch" {
+  spellings: (Seal, Seal) = each(("K100", "0K100"), ("0K100", "K100"))
+  (logged, sent) = spellings
+  in_office(office => {
+    id = office.lodge("A1", logged)
+    expect office.lodge("A2", sent) fails e and e.field == "fitted"
+    expect office.check_seal(id, :intact(sent)) is none
+    if each(true, false) {
+      expect office.open(id, sent, "101") is none
+    } else {
+      expect office.hand_back(id, sent) is none
+    }
+  })
+}
+
 test "a reading from before someone else's opening isn't saved" {
   in_office(office => {
     id = office.lodge("A1", "100")

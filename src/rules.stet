@@ -119,7 +119,7 @@ fn entries_follow_on(before: State, after: State) -> Bool {
 }
 
 // `seals` learns of every number that an entry names and never forgets one, and an entry can only
-// fit a number that wasn't there.
+// fit a number that wasn't there in either spelling.
 fn seals_are_fitted_once(before: State, after: State) -> Bool {
   after.seals.all_old_rows(before.seals, _ => false)
     and all_new_entries(before, after, (key, entry) => {
@@ -127,6 +127,7 @@ fn seals_are_fitted_once(before: State, after: State) -> Bool {
       if found is some(seal) and not after.seals.has(seal) { return false }
 
       fitted = entry.event.fitted() else return true
+      if seals.other_spelling(fitted) is some(other) and after.seals.has(other) { return false }
       found != fitted and not before.seals.has(fitted) and after.seals.get(fitted) == key
     })
 }

@@ -113,6 +113,7 @@ test "no seal is fitted twice" {
   rule = "no seal is fitted twice"
   expect broken_by_adding(opening("100", "101")) is none
   expect broken_by_adding(opening("300", each("100", "200", "300"))) == rule
+  expect broken_by_adding(each(opening("K1", "0K1"), opening("0K1", "K1"))) == rule
   expect broken_by(db => db.seals.remove("200")) == rule
 
   unregistered = Private("ann", each(opening("100", "101"), check_finding("101")))
