@@ -26,3 +26,32 @@ test "a seal can't be saved in a second spelling" {
 test "padding a number doesn't make it another seal" (number: u32, zeros: u8) {
   expect parse("{"0".repeat(zeros)}{number}") == "{number}"
 }
+
+// One character of a seal, and how it's typed.
+type Character = Int where 0 <= it < 36
+type Gap = nothing | space | hyphen
+data Keystroke { character: Character, is_lower_case: Bool, gap: Gap }
+type Keystrokes = List<Keystroke> where it.size <= 18
+type FirstCharacter = Int where 1 <= it < 36
+
+test "a seal of letters and digits reads back, however it's typed" (
+  first: FirstCharacter,
+  middle: Keystrokes,
+  zeros: u8,
+) {
+  alphabet = "0123456789ABCDEFGHIJKLMNOPQRSTUVWXYZ"
+  var printed = "{Char(alphabet[first])}"
+  var typed = "\t{"0".repeat(zeros)}{printed}"
+  for keystroke in middle {
+    character = alphabet[keystroke.character]
+    printed.push(character)
+    typed.push(if keystroke.is_lower_case { character.lower_ascii() } else { character })
+    typed.add(match keystroke.gap {
+      :nothing => ""
+      :space => " "
+      :hyphen => "-"
+    })
+  }
+
+  expect parse("{typed}7\r\n") == "{printed}7"
+}

@@ -1,0 +1,57 @@
+// That each seal has one spelling, and the lemmas that the claims on `parse` need.
+part of seals
+
+// No way of typing a seal turns it into another.
+pub proof fn typing_makes_no_new_seal(start: Str, end: Str) {
+  spec typed = start.bytes + end.bytes
+  claim number_in(start.bytes + [' '] + end.bytes) == number_in(typed)
+  claim number_in(start.bytes + ['-'] + end.bytes) == number_in(typed)
+  claim if start.bytes.any(byte => byte.is_digit()) {
+    number_in(['0'] + start.bytes) == number_in(start)
+  }
+
+  claim number_in(start.bytes.map(byte => byte.lower_ascii())) == number_in(start)
+
+  case_is_ignored(start)
+}
+
+// Of all the values that the server accepts as seals, at most two are the same number, and the rule
+// on fitting a seal looks for both.
+pub proof fn there_is_no_third_spelling(first: Seal, second: Seal) {
+  claim (number_in(first) == number_in(second))
+    == (first == second or other_spelling(first) == second)
+
+  reads_as_itself(first)
+  reads_as_itself(second)
+}
+
+proof fn reads_as_itself(seal: Seal) {
+  claim number_in(seal) == if has_spare_zero(seal) { seal.bytes[1..] } else { seal.bytes }
+
+  filter_all(seal.bytes, counts)
+  prove seal.bytes.map(byte => byte.upper_ascii()) == seal.bytes
+}
+
+proof fn case_is_ignored(text: [u8]) {
+  claim text.map(byte => byte.lower_ascii()).filter(counts).map(byte => byte.upper_ascii())
+    == text.filter(counts).map(byte => byte.upper_ascii())
+}
+
+proof fn trim_keeps_what_counts(text: [u8]) {
+  claim text.trim().filter(counts) == text.filter(counts)
+
+  start = spaces_from(text, 0)
+  end = spaces_back(text, start, text.size)
+  prove text == text[..start] + text[start..end] + text[end..]
+  filter_none(text[..start], counts)
+  filter_none(text[end..], counts)
+}
+
+proof fn filters_join(text: [u8]) {
+  claim text.filter(byte => byte != ' ').filter(byte => byte != '-').filter(counts)
+    == text.filter(counts)
+}
+
+proof fn removal_filters(text: [u8], removed: u8) {
+  claim text.replace([removed], []) == text.filter(byte => byte != removed)
+}
