@@ -67,6 +67,12 @@ pub fn Entry.followed_by(self, event: Event, signature: Signature) -> Entry {
   Entry { event, signature, mismatch: Mismatch { since: @signature.at, expected } }
 }
 
+// The period that has to be reported between two entries, if there is one.
+pub spec fn period_between(earlier: Entry, later: Entry) -> Period? {
+  if is_same_seal(earlier.event, later.event) { return none }
+  Period { from: earlier.signature.at, until: later.signature.at }
+}
+
 // Whether `later` found intact the very seal that `earlier` left. This spells out the cases, so
 // that a slip in `found` or `left` can't change the claim along with the code.
 spec fn is_same_seal(earlier: Event, later: Event) -> Bool {

@@ -19,7 +19,11 @@ import ./state { database }
 
 // Only access.visible and the rules can look inside a client's rows. This doesn't cover a copy of
 // one.
-claim never uses private_rows.read_as except [access.visible, state.State.rules]
+claim never uses private_rows.read_as except [
+  access.visible,
+  state.State.rules,
+  state.State.invariants,
+]
 
 fn main() {
   system.private_file_modes()  // so that this machine's other users can't read what it saves

@@ -75,10 +75,14 @@ pub State is saved_state.Stored {
 
     // This one is only checked, since a proof doesn't know what Stet does to its accounts.
     tx.guard_rule("a name is only removed with its account", accounts_keep_names(before, after, tx))
+  }
 
-    if not tx.skips_proof {
-      proved require if before.has_every_fitting() { after.has_every_fitting() }
-    }
+  // Every change is proved to keep the rows valid. A new release tests the ones that it starts
+  // with, and `before` is empty then.
+  fn invariants(before: State, after: State, edit checks: saved_state.Checks) {
+    are_whole = before.pouches.size() > 0 or after.has_valid_rows()
+    checks.guard_rule("the saved logs are whole", are_whole)
+    proved require if before.is_valid() and are_whole and checks.have_passed() { after.is_valid() }
   }
 }
 
@@ -130,25 +134,6 @@ fn seals_are_fitted_once(before: State, after: State) -> Bool {
       if seals.other_spelling(fitted) is some(other) and after.seals.has(other) { return false }
       found != fitted and not before.seals.has(fitted) and after.seals.get(fitted) == key
     })
-}
-
-spec fn State.fitted_by(self, key: EntryKey) -> Seal? {
-  contents(try @entries.row(key)).event.fitted()
-}
-
-// This is true of a new State, and `rules` shows that every change keeps it true.
-spec fn State.has_every_fitting(self) -> Bool {
-  every key: EntryKey {
-    if @fitted_by(key) is some(seal) { @seals.row(seal) == key }
-  }
-}
-
-// So no two entries ever fit the same seal, however far apart they are.
-pub proof fn no_two_entries_fit_one_seal(db: State, first: EntryKey, second: EntryKey) {
-  claim State {}.has_every_fitting()
-  claim if db.has_every_fitting() and first != second and db.fitted_by(first) is some(seal) {
-    db.fitted_by(second) != seal
-  }
 }
 
 fn log_is_signed(before: State, after: State, tx: Tx) -> Bool {
@@ -240,7 +225,7 @@ fn all_new_notes(before: State, after: State, rule: fn(Note) -> Bool) -> Bool {
   after.notes.all_changes(before.notes, (_, _, stored) => rule(contents(stored else return true)))
 }
 
-// Only the rules may call this, as main.stet claims.
+// Only the rules and the invariants may call this, as main.stet claims.
 fn contents<T: Copy>(stored: Private<T>) -> T {
   stored.read(private_rows.read_as(stored.owner)) else never
 }

@@ -1,4 +1,5 @@
 // What the server saves. rules.stet says how it may change.
+part invariants
 part rules
 
 import unicode

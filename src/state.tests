@@ -191,3 +191,26 @@ test "a name is only removed with its account" {
   expect tx.broken_rule is some(rule)
     and "{rule.text()}" == "a name is only removed with its account"
 }
+
+// Whether a new release would start on the sample's rows, after this damage.
+fn starts_after(damage: fn(edit State)) -> Bool {
+  var db = sample_state()
+  damage(edit db)
+  db.has_valid_rows()
+}
+
+test "a release doesn't start on logs that aren't whole" {
+  expect starts_after(_ => {})
+  expect not starts_after(db => db.pouches.put("fir", Private("ann", elm_street)))
+  expect not starts_after(db => db.pouches.put("elm", Private("bo", elm_street)))
+  expect not starts_after(db => force(edit db, ("elm", 3), check_finding("100")))
+  expect not starts_after(db => force(edit db, ("elm", 2), opening("100", "200")))
+  expect not starts_after(db => force(edit db, ("ash", 2), Entry { ..ash_missing, mismatch: none }))
+}
+
+test "every row is tested when there were no pouches before, as at a start" {
+  var db = State {}, tx = saved_state.fake_tx("sam", today.at, Role.manager.rank())
+  force(edit db, ("elm", 1), lodging)
+  saved_state.run_rules(db, db, edit tx)
+  expect tx.broken_rule is some(rule) and "{rule.text()}" == "the saved logs are whole"
+}
