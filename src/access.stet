@@ -61,6 +61,12 @@ fn visible<T>(user: User, stored: Private<T>) -> read T? {
   stored.read(private_rows.read_as(owner))
 }
 
+// Whether there's such a pouch, and the user is its client or works in the office.
+pub spec fn may_read(db: State, user: User, pouch_id: Str) -> Bool {
+  stored = db.pouches.row(pouch_id) else return false
+  stored.owner == user.id or roles.with_rank(user.role) is not :client
+}
+
 pub data ClientPouch { id: Text, client_id: Text, details: Pouch }
 
 // Someone else's pouch is refused just as one that doesn't exist is.
@@ -90,7 +96,13 @@ pub fn entry(db: State, user: User, key: EntryKey) -> Entry {
 
 // The oldest entry is first.
 pub fn log(db: State, user: User, pouch_id: Str) -> List<Entry> {
-  db.entries.all().under(pouch_id).keys().map(key => entry(db, user, key))
+  claim if db.is_valid() and may_read(db, user, pouch_id) {
+    succeeds and db.has_log(pouch_id, result) and result.size == db.entries.count_under(pouch_id)
+  }
+
+  keys = db.entries.keys_in(:under(pouch_id))
+  proof state.logs_count_from_one(db, pouch_id, keys)
+  keys.map(key => entry(db, user, key))
 }
 
 // Returns its number too.

@@ -65,6 +65,12 @@ fn in_hook_order(db: State, user: User, now: Moment) -> List<Summary> {
 }
 
 pub fn summary(db: State, user: User, pouch: ClientPouch, now: Moment) -> Summary {
+  spec newest = db.saved_entry((pouch.id, db.entries.count_under(pouch.id)))
+  claim if db.is_valid() and access.may_read(db, user, pouch.id) and newest is not none { succeeds }
+  claim if succeeds {
+    result.id == pouch.id and result.is_in_cabinet == (newest?.event is not some(:handed_back(_)))
+  }
+
   (entry_count, last) = access.last_entry(db, user, pouch.id)
   is_in_cabinet = last.event is not :handed_back(_)
   last_check = access.last_check(db, user, pouch.id)

@@ -1,4 +1,6 @@
 // One pouch's log, as a user may read it.
+part history_claims
+
 import server/backend { Now, User }
 import ../share/seals { Reading, Seal }
 import ./access { ClientPouch }
@@ -35,13 +37,26 @@ pub data History { pouch: Summary, seal: ShownSeal?, entries: List<ShownEntry>, 
 
 export query of_pouch(user: User, now: Now, db: State, id: Text) -> History {
   claim if succeeds and user.role == Role.client.rank() { db.pouches.row(id)?.owner == user.id }
+  claim if db.is_valid() { succeeds == access.may_read(db, user, id) }
+  claim if db.is_valid() and succeeds { tells_whole_log(db, id, result.entries) }
+
+  // Wherever a seal doesn't follow from the entry before, the period is shown, and nowhere else.
+  claim if db.is_valid() and succeeds {
+    every entry in result.entries {
+      entry.mismatch?.period == db.period_before((id, entry.number))
+    }
+  }
 
   load(db, user, access.pouch(db, user, id), now)
 }
 
 pub fn load(db: State, user: User, saved: ClientPouch, now: Moment) -> History {
+  claim if db.is_valid() and access.may_read(db, user, saved.id) {
+    succeeds and result.pouch.id == saved.id and tells_whole_log(db, saved.id, result.entries)
+  }
+
+  log = access.log(db, user, saved.id)
   pouch = cabinet.summary(db, user, saved, now)
-  log = access.log(db, user, pouch.id)
   secret = if access.may(user, :see_current_seal) or not pouch.is_in_cabinet {
     none
   } else {
@@ -50,6 +65,9 @@ pub fn load(db: State, user: User, saved: ClientPouch, now: Moment) -> History {
 
   var shown = List<ShownEntry>()
   for index, entry in log {
+    invariant shown.size == index
+    invariant every i in 0..index { tells(shown[i], i + 1, log[i]) }
+
     number = index + 1
     shown.push(show_entry(number, entry, access.notes_on(db, user, (pouch.id, number)), secret))
   }
@@ -68,6 +86,8 @@ fn last_known_seal(log: [Entry]) -> Seal? {
 }
 
 fn show_entry(number: Int, entry: Entry, notes: [Note], secret: Seal?) -> ShownEntry {
+  claim tells(result, number, entry)
+
   ShownEntry {
     number,
     kind: kind_of(entry.event),

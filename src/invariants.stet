@@ -27,6 +27,13 @@ pub proof fn a_new_state_is_valid() { claim State {}.is_valid() }
 
 pub spec fn State.saved_entry(self, key: EntryKey) -> Entry? { contents(try @entries.row(key)) }
 
+// The period that has to be reported between this entry and the one before it. This goes by their
+// seals, and not by the mismatch that was saved.
+pub spec fn State.period_before(self, key: EntryKey) -> Period? {
+  if key.1 <= 1 { return none }
+  entries.period_between(try @saved_entry((key.0, key.1 - 1)), try @saved_entry(key))
+}
+
 spec fn State.fitted_by(self, key: EntryKey) -> Seal? { @saved_entry(key)?.event.fitted() }
 
 // So no two entries ever fit the same seal, however far apart they are.
@@ -34,6 +41,60 @@ pub proof fn no_two_entries_fit_one_seal(db: State, first: EntryKey, second: Ent
   claim if db.is_valid() and first != second and db.fitted_by(first) is some(seal) {
     db.fitted_by(second) != seal
   }
+}
+
+// Whether `log` has each of the pouch's saved entries, in order, and nothing else.
+pub spec fn State.has_log(self, pouch_id: Str, log: [Entry]) -> Bool {
+  @has_entries(pouch_id, log.size)
+    and every index, entry in log { @saved_entry((pouch_id, index + 1)) == entry }
+}
+
+// Whether the pouch's entries are just those that are numbered from 1 to `count`.
+pub spec fn State.has_entries(self, pouch_id: Str, count: Int) -> Bool {
+  every number: Int {
+    (@entries.row((pouch_id, number)) is not none) == (1 <= number <= count)
+  }
+}
+
+// A log has no gaps, so an entry's place in it is its number.
+pub proof fn logs_count_from_one(db: State, pouch_id: Str, keys: [EntryKey]) {
+  require every key in keys { key.0 == pouch_id and db.entries.row(key) is not none }
+  require every number: Int {
+    db.entries.row((pouch_id, number)) is none or keys.has((pouch_id, number))
+  }
+
+  require every i in 1..keys.size { keys[i - 1].1 < keys[i].1 }
+  claim if db.is_valid() {
+    every index, key in keys { key.1 == index + 1 }
+  }
+
+  claim if db.is_valid() { db.has_entries(pouch_id, keys.size) }
+
+  if db.is_valid() {
+    prove every key in keys { key.1 == 1 or keys.has((pouch_id, key.1 - 1)) }
+    rise_by_one(keys, pouch_id)
+    prove every number: Int {
+      if keys.has((pouch_id, number)) { 1 <= number <= keys.size }
+    }
+
+    prove every number in 1..=keys.size {
+      db.entries.row(keys[number - 1]) is not none
+        and db.entries.row((pouch_id, number)) is not none
+    }
+  }
+}
+
+proof fn rise_by_one(keys: [EntryKey], pouch_id: Str) {
+  require every key in keys { key.0 == pouch_id and key.1 >= 1 }
+  require every key in keys { key.1 == 1 or keys.has((pouch_id, key.1 - 1)) }
+  require every i in 1..keys.size { keys[i - 1].1 < keys[i].1 }
+  claim every i in 0..keys.size { keys[i].1 == i + 1 }
+
+  prove every j in 0..keys.size {
+    every i in 0..j { keys[i].1 < keys[j].1 }
+  }
+
+  prove every i in 0..keys.size { keys[i].1 == i + 1 }
 }
 
 fn State.has_valid_rows(self) -> Bool {

@@ -17,3 +17,6 @@ pub table with_rank(rank: Int) -> Role {
   5    => :manager
   else => :client
 }
+
+// The rules and the exports both call `with_rank`, so only this would notice a slip in it.
+claim every role: Role { with_rank(role.rank()) == role }

@@ -8,7 +8,7 @@ import server/private_rows { Private }
 import server/saved_state { Tx }
 import server/store
 import ../share/seals { Seal }
-import ./entries { Entry, Note, Event, Signature }
+import ./entries { Entry, Note, Event, Period, Signature }
 import ./roles { Role }
 
 // A form shows the message that follows each `where`.
