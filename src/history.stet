@@ -5,7 +5,7 @@ import server/backend { Now, User }
 import ../share/seals { Reading, Seal }
 import ./access { ClientPouch }
 import ./cabinet { Summary }
-import ./entries { Entry, Event, Handover, Note, Period, Verdict }
+import ./entries { Entry, Event, Handover, Note, Opening, Period, Verdict }
 import ./roles { Role }
 import ./state { State }
 
@@ -38,7 +38,9 @@ pub data History { pouch: Summary, seal: ShownSeal?, entries: List<ShownEntry>, 
 export query of_pouch(user: User, now: Now, db: State, id: Text) -> History {
   claim if succeeds and user.role == Role.client.rank() { db.pouches.row(id)?.owner == user.id }
   claim if db.is_valid() { succeeds == access.may_read(db, user, id) }
-  claim if db.is_valid() and succeeds { tells_whole_log(db, id, result.entries) }
+  claim if db.is_valid() and succeeds {
+    tells_whole_log(db, id, result.entries, kept_from(user, access.log(db, user, id)))
+  }
 
   // Wherever a seal doesn't follow from the entry before, the period is shown, and nowhere else.
   claim if db.is_valid() and succeeds {
@@ -47,12 +49,31 @@ export query of_pouch(user: User, now: Now, db: State, id: Text) -> History {
     }
   }
 
+  // Staff and checkers can't copy the number that the pouch is under.
+  claim if db.is_valid() and succeeds and kept_from(user, access.log(db, user, id)) is some(seal) {
+    not result.gives_away(seal)
+  }
+
   load(db, user, access.pouch(db, user, id), now)
 }
 
 pub fn load(db: State, user: User, saved: ClientPouch, now: Moment) -> History {
   claim if db.is_valid() and access.may_read(db, user, saved.id) {
-    succeeds and result.pouch.id == saved.id and tells_whole_log(db, saved.id, result.entries)
+    succeeds
+      and result.pouch.id == saved.id
+      and tells_whole_log(
+        db,
+        saved.id,
+        result.entries,
+        kept_from(user, access.log(db, user, saved.id)),
+      )
+  }
+
+  claim if db.is_valid()
+      and access.may_read(db, user, saved.id)
+      and succeeds
+      and kept_from(user, access.log(db, user, saved.id)) is some(seal) {
+    not result.gives_away(seal)
   }
 
   log = access.log(db, user, saved.id)
@@ -63,10 +84,14 @@ pub fn load(db: State, user: User, saved: ClientPouch, now: Moment) -> History {
     last_known_seal(log)
   }
 
+  prove if db.is_valid() and access.may_read(db, user, saved.id) { secret == kept_from(user, log) }
   var shown = List<ShownEntry>()
   for index, entry in log {
     invariant shown.size == index
-    invariant every i in 0..index { tells(shown[i], i + 1, log[i]) }
+    invariant every i in 0..index { tells(shown[i], i + 1, log[i], secret) }
+    invariant if secret is some(seal) {
+      every done in shown { not done.gives_away(seal) }
+    }
 
     number = index + 1
     shown.push(show_entry(number, entry, access.notes_on(db, user, (pouch.id, number)), secret))
@@ -82,11 +107,14 @@ pub fn load(db: State, user: User, saved: ClientPouch, now: Moment) -> History {
 
 // A pouch that has gone missing may turn up with this seal still on it.
 fn last_known_seal(log: [Entry]) -> Seal? {
+  claim result == latest_seal(log)
+
   log.last_where(entry => entry.event.left() is not none)?.event.left()
 }
 
 fn show_entry(number: Int, entry: Entry, notes: [Note], secret: Seal?) -> ShownEntry {
-  claim tells(result, number, entry)
+  claim tells(result, number, entry, secret)
+  claim if secret is some(seal) { not result.gives_away(seal) }
 
   ShownEntry {
     number,

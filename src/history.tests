@@ -24,6 +24,42 @@ test "only managers and its client are told the seal that a pouch is under" {
   })
 }
 
+// This runs once for each of two seals, and fails if any reply to Sam or Chris differs. An entry
+// that's saved is meant to tell, so the scene sends those routes only guesses that are refused.
+test "nothing tells staff or checkers which seal a pouch is under, until they make an entry" {
+  set_time_limit(5m)
+  is_missing = each(false, true)
+  entry_routes: [Str] = [
+    "POST /_calls/logbook/lodge",
+    "POST /_calls/logbook/open",
+    "POST /_calls/logbook/check_seal",
+    "POST /_calls/logbook/hand_back",
+  ]
+
+  two_worlds.run(play, worlds => {
+    office = staff_the_office()
+    id = office.lodge("A1", "K100")
+    stale = office.position(id)
+    opening = Opening { found: :intact("K777"), reason: "A viewing", fitted: "K101" }
+    _ = worlds.secretly_either(
+      owner: office.manager,
+      outsiders: [office.sam, office.chris],
+      () => office.manager.post_call(Server.logbook.open(stale, opening)),
+      () => office.manager.post_call(Server.logbook.open(stale, Opening {
+        ..opening,
+        fitted: "A20202",
+      })),
+    )
+
+    if is_missing { office.check_seal(id, :missing) }
+    guess = Opening { ..opening, found: :intact("K101"), fitted: "K100" }
+    expect office.sam.send(Server.logbook.open(office.position(id), guess)) fails e
+      and e.message == "Seal K100 has been used before. Fit a new one."
+    expect office.chris.send(Server.logbook.check_seal(stale, guess.found)) fails e
+      and e.message.starts_with("Someone has just made an entry")
+  }, except: entry_routes)
+}
+
 test "a client is refused someone else's pouch as if it didn't exist" {
   in_office(office => {
     (bo, _) = invited("bo")

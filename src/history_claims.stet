@@ -2,46 +2,95 @@
 // functions, so that one slip can't change both.
 part of history
 
-// Whether `shown` has each of the pouch's saved entries, in order, and nothing else.
-pub spec fn tells_whole_log(db: State, pouch_id: Str, shown: [ShownEntry]) -> Bool {
+// Whether `shown` has each of the pouch's saved entries, in order, and nothing else. It gives every
+// seal's number but `hidden`.
+pub spec fn tells_whole_log(db: State, pouch_id: Str, shown: [ShownEntry], hidden: Seal?) -> Bool {
   db.has_entries(pouch_id, shown.size) and every index, entry in shown {
-    db.saved_entry((pouch_id, index + 1)) is some(saved) and tells(entry, index + 1, saved)
+    db.saved_entry((pouch_id, index + 1)) is some(saved) and tells(entry, index + 1, saved, hidden)
   }
 }
 
-pub spec fn tells(shown: ShownEntry, number: Int, saved: Entry) -> Bool {
+pub spec fn tells(shown: ShownEntry, number: Int, saved: Entry, hidden: Seal?) -> Bool {
   shown.number == number
     and shown.author == saved.signature.name
     and shown.at == saved.signature.at
     and shown.mismatch?.period == saved.unrecorded_period()
-    and tells_event(shown, saved.event)
+    and tells_event(shown, saved.event, hidden)
+    and if saved.mismatch?.expected is some(seal) {
+      tells_reading(shown.mismatch?.expected, :intact(seal), hidden)
+    } else {
+      shown.mismatch?.expected is none
+    }
 }
 
-spec fn tells_event(shown: ShownEntry, event: Event) -> Bool {
+spec fn tells_event(shown: ShownEntry, event: Event, hidden: Seal?) -> Bool {
   opaque
 
   ShownEntry { kind, reason, found, fitted, .. } = shown
   match event {
-    :lodged(seal) =>
-      kind is :lodged and reason is none and found is none and tells_reading(fitted, :intact(seal))
+    :lodged(seal) => kind is :lodged
+      and reason is none
+      and found is none
+      and tells_reading(fitted, :intact(seal), hidden)
     :opened(opening) => kind is :opened
       and reason == opening.reason
-      and tells_reading(found, opening.found)
-      and tells_reading(fitted, :intact(opening.fitted))
-    :checked(reading) =>
-      kind is :checked and reason is none and tells_reading(found, reading) and fitted is none
+      and tells_reading(found, opening.found, hidden)
+      and tells_reading(fitted, :intact(opening.fitted), hidden)
+    :checked(reading) => kind is :checked
+      and reason is none
+      and tells_reading(found, reading, hidden)
+      and fitted is none
     :handed_back(handover) => kind
         == (if handover.found is :missing { :written_off } else { :handed_back })
       and reason == handover.reason
-      and tells_reading(found, handover.found)
+      and tells_reading(found, handover.found, hidden)
       and fitted is none
   }
 }
 
-spec fn tells_reading(shown: ShownSeal?, reading: Reading) -> Bool {
+spec fn tells_reading(shown: ShownSeal?, reading: Reading, hidden: Seal?) -> Bool {
   match reading {
-    :intact(seal) => shown == :number(seal) or shown == :concealed
+    :intact(seal) => if seal == hidden { shown == :concealed } else { shown == :number(seal) }
     :unsealed => shown == :unsealed
     :missing => shown == :missing
   }
+}
+
+// The seal that this user has to read from the pouch itself.
+pub spec fn kept_from(user: User, log: [Entry]) -> Seal? {
+  if roles.with_rank(user.role) is :client | :manager { return none }
+  if log.last()?.event is some(:handed_back(_)) { none } else { latest_seal(log) }
+}
+
+spec fn latest_seal(log: [Entry]) -> Seal? {
+  match (try log.last()).event {
+    :lodged(seal) | :opened(Opening { fitted: seal, .. }) | :checked(:intact(seal)) => seal
+    else => latest_seal(log[..log.size - 1])
+  }
+}
+
+// Whether an entry gives this seal's number, other than in what people wrote. A new field won't
+// compile until it's listed here.
+pub spec fn ShownEntry.gives_away(self, seal: Seal) -> Bool {
+  ShownEntry {
+    found,
+    fitted,
+    mismatch,
+    number: _,
+    kind: _,
+    author: _,
+    at: _,
+    reason: _,
+    notes: _,
+  } = self
+
+  found == :number(seal)
+    or fitted == :number(seal)
+    or (mismatch is some(ShownMismatch { expected, period: _, verdict: _ })
+      and expected == :number(seal))
+}
+
+spec fn History.gives_away(self, seal: Seal) -> Bool {
+  History { seal: current, entries: shown, pouch: _, as_of: _ } = self
+  current == :number(seal) or any entry in shown { entry.gives_away(seal) }
 }
