@@ -69,6 +69,10 @@ pub spec fn may_read(db: State, user: User, pouch_id: Str) -> Bool {
 
 pub data ClientPouch { id: Text, client_id: Text, details: Pouch }
 
+pub spec fn ClientPouch.is_saved_in(self, db: State) -> Bool {
+  db.pouches.row(@id)?.owner == @client_id and db.saved_details(@id) == @details
+}
+
 // Someone else's pouch is refused just as one that doesn't exist is.
 pub fn pouch(db: State, user: User, id: Str) -> ClientPouch {
   if db.pouches.get(id) is some(stored) and visible(user, stored) is some(details) {
@@ -80,12 +84,21 @@ pub fn pouch(db: State, user: User, id: Str) -> ClientPouch {
 
 // The office gets every pouch, and a client gets their own.
 pub fn pouches(db: State, user: User) -> List<ClientPouch> {
+  claim succeeds and every id: Text {
+    result.count(it => it.id == id) == Int(may_read(db, user, id))
+  }
+
+  claim succeeds and every it in result { may_read(db, user, it.id) and it.is_saved_in(db) }
+
   ids = if may(user, :see_cabinet) {
     db.pouches.all().keys()
   } else {
     db.pouches.all_with_key(it => it.client, user.id).keys()
   }
 
+  prove every id: Text { ids.has(id) == may_read(db, user, id) }
+  prove ids.all_distinct(id => id)
+  prove every id: Text { ids.count(it => it == id) == Int(may_read(db, user, id)) }
   ids.map(id => pouch(db, user, id))
 }
 

@@ -47,7 +47,19 @@ pub data Summary {
 
 pub Summary is fields.Fields
 
-export query list(user: User, now: Now, db: State) -> List<Summary> { in_hook_order(db, user, now) }
+export query list(user: User, now: Now, db: State) -> List<Summary> {
+  // A client gets each of their own pouches once, and no other. The office gets each pouch once.
+  claim if succeeds { has_each_pouch_once(db, user, result) }
+
+  in_hook_order(db, user, now)
+}
+
+spec fn has_each_pouch_once(db: State, user: User, listed: [Summary]) -> Bool {
+  are_as_saved = every it in listed { db.saved_details(it.id) == it.details.to_save() }
+  are_as_saved and every id: Text {
+    listed.count(it => it.id == id) == Int(access.may_read(db, user, id))
+  }
+}
 
 // The pouches that a checker should find in the cabinet.
 pub data Round { pouches: List<Summary>, as_of: Moment }
@@ -59,8 +71,23 @@ export query round(user: User, now: Now, db: State) -> Round {
 
 // A2 comes before A10.
 fn in_hook_order(db: State, user: User, now: Moment) -> List<Summary> {
-  var summaries = access.pouches(db, user).map(pouch => summary(db, user, pouch, now))
+  claim if succeeds { has_each_pouch_once(db, user, result) }
+
+  pouches = access.pouches(db, user)
+  var summaries = pouches.map(pouch => summary(db, user, pouch, now))
+  prove summaries.map(it => it.id) == pouches.map(it => it.id)
+  prove every id: Text {
+    summaries.count(it => it.id == id) == pouches.count(it => it.id == id)
+  }
+
+  prove every it in summaries { db.saved_details(it.id) == it.details.to_save() }
+  spec unsorted = summaries
   text_order.sort_by(edit summaries, it => it.details.hook)
+  prove is_permutation(summaries, unsorted)
+  prove every id: Text {
+    summaries.count(it => it.id == id) == unsorted.count(it => it.id == id)
+  }
+
   summaries
 }
 
@@ -68,7 +95,9 @@ pub fn summary(db: State, user: User, pouch: ClientPouch, now: Moment) -> Summar
   spec newest = db.saved_entry((pouch.id, db.entries.count_under(pouch.id)))
   claim if db.is_valid() and access.may_read(db, user, pouch.id) and newest is not none { succeeds }
   claim if succeeds {
-    result.id == pouch.id and result.is_in_cabinet == (newest?.event is not some(:handed_back(_)))
+    result.id == pouch.id
+      and result.details.to_save() == pouch.details
+      and result.is_in_cabinet == (newest?.event is not some(:handed_back(_)))
   }
 
   (entry_count, last) = access.last_entry(db, user, pouch.id)

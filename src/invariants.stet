@@ -27,6 +27,8 @@ pub proof fn a_new_state_is_valid() { claim State {}.is_valid() }
 
 pub spec fn State.saved_entry(self, key: EntryKey) -> Entry? { contents(try @entries.row(key)) }
 
+pub spec fn State.saved_details(self, id: Str) -> Pouch? { contents(try @pouches.row(id)) }
+
 // The period that has to be reported between this entry and the one before it. This goes by their
 // seals, and not by the mismatch that was saved.
 pub spec fn State.period_before(self, key: EntryKey) -> Period? {
