@@ -135,6 +135,10 @@ pub fn notes_on(db: State, user: User, key: EntryKey) -> List<Note> {
 }
 
 pub fn mismatches(db: State, pouch: ClientPouch) -> List<EntryKey> {
+  claim every number: Int {
+    result.has((pouch.id, number)) == (db.saved_entry((pouch.id, number))?.mismatch is not none)
+  }
+
   db.entries.all_with_key(it => it.mismatches, pouch.id).keys()
 }
 

@@ -36,6 +36,14 @@ pub spec fn State.period_before(self, key: EntryKey) -> Period? {
   entries.period_between(try @saved_entry((key.0, key.1 - 1)), try @saved_entry(key))
 }
 
+pub proof fn saved_mismatches_are_right(db: State) {
+  claim if db.is_valid() {
+    every key: EntryKey {
+      db.saved_entry(key)?.unrecorded_period() == db.period_before(key)
+    }
+  }
+}
+
 spec fn State.fitted_by(self, key: EntryKey) -> Seal? { @saved_entry(key)?.event.fitted() }
 
 // So no two entries ever fit the same seal, however far apart they are.

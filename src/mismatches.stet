@@ -1,9 +1,13 @@
 // Every mismatch in the cabinet, for the office to look into.
+part mismatch_claims
+
 import server/backend { Now, User }
-import ./access
+import ./access { ClientPouch }
 import ./cabinet { Summary }
+import ./entries { Period }
 import ./history { History, ShownEntry }
-import ./state { State }
+import ./state { EntryKey, State }
+import ./roles
 
 // What the rest of the log says about a mismatch's seals. Each number is an entry's. That two seals
 // differ by a digit is no clue, since so does the next one in the box.
@@ -18,14 +22,58 @@ pub data Report { pouch: Summary, earlier: ShownEntry, later: ShownEntry, clue: 
 
 // The newest is first.
 export query list(user: User, now: Now, db: State) -> List<Report> {
-  access.permit(user, :see_cabinet)
-  var reports = List<Report>()
-  for pouch in access.pouches(db, user) {
-    if access.mismatches(db, pouch).is_empty() { continue }
-    reports.append(reports_in(db, user, history.load(db, user, pouch, now)))
+  claim if roles.with_rank(user.role) is :client { fails }
+
+  // Wherever a seal doesn't follow from the entry before, there's one report, and nowhere else.
+  claim if db.is_valid() and succeeds {
+    every key: EntryKey {
+      times_reported(result, key) == Int(db.period_before(key) is not none)
+    }
   }
 
-  reports.sorted_by(report => report.later.at).reversed()
+  claim if db.is_valid() and succeeds {
+    every report in result { report.is_true(db, user) }
+  }
+
+  claim if db.is_valid() and succeeds {
+    every report in result { report.is_discreet(db, user) }
+  }
+
+  access.permit(user, :see_cabinet)
+  pouches = access.pouches(db, user)
+  var reports = List<Report>()
+  for done, pouch in pouches {
+    invariant if db.is_valid() {
+      every key: EntryKey {
+        times_reported(reports, key)
+          == if db.period_before(key) is none {
+            0
+          } else {
+            pouches[..done].count(it => it.id == key.0)
+          }
+      }
+    }
+
+    invariant if db.is_valid() {
+      every report in reports { report.is_true(db, user) and report.is_discreet(db, user) }
+    }
+
+    reports.append(reports_on(db, user, pouch, now))
+  }
+
+  prove if db.is_valid() {
+    every key: EntryKey {
+      db.period_before(key) is none or access.may_read(db, user, key.0)
+    }
+  }
+
+  prove if db.is_valid() {
+    every key: EntryKey {
+      times_reported(reports, key) == Int(db.period_before(key) is not none)
+    }
+  }
+
+  newest_first(reports)
 }
 
 export query unexplained_count(user: User, db: State) -> Int {
@@ -33,9 +81,62 @@ export query unexplained_count(user: User, db: State) -> Int {
   access.pouches(db, user).sum(pouch => access.unexplained(db, pouch).size)
 }
 
+fn newest_first(reports: [Report]) -> List<Report> {
+  claim is_permutation(result, reports)
+  claim every key: EntryKey { times_reported(result, key) == times_reported(reports, key) }
+
+  reports.sorted_by(report => report.later.at).reversed()
+}
+
+fn reports_on(db: State, user: User, pouch: ClientPouch, now: Moment) -> List<Report> {
+  spec is_readable = db.is_valid() and access.may_read(db, user, pouch.id)
+  claim if is_readable and succeeds {
+    every key: EntryKey {
+      times_reported(result, key) == Int(key.0 == pouch.id and db.period_before(key) is not none)
+    }
+  }
+
+  claim if is_readable and succeeds {
+    every report in result { report.is_true(db, user) and report.is_discreet(db, user) }
+  }
+
+  proof state.saved_mismatches_are_right(db)
+  if access.mismatches(db, pouch).is_empty() { return [] }
+  log = history.load(db, user, pouch, now)
+  prove if is_readable {
+    every number: Int {
+      has_mismatch(log, number) == (db.period_before((pouch.id, number)) is not none)
+    }
+  }
+
+  reports_in(db, user, log)
+}
+
 fn reports_in(db: State, user: User, log: History) -> List<Report> {
+  spec is_numbered = every index, entry in log.entries { entry.number == index + 1 }
+  claim if is_numbered and succeeds {
+    every key: EntryKey {
+      times_reported(result, key) == Int(key.0 == log.pouch.id and has_mismatch(log, key.1))
+    }
+  }
+
+  claim if is_numbered and succeeds {
+    every report in result { report.is_from(log, user) }
+  }
+
   var reports = List<Report>()
   for index in 1..log.entries.size {
+    invariant if is_numbered {
+      every key: EntryKey {
+        times_reported(reports, key)
+          == Int(key.0 == log.pouch.id and key.1 <= index and has_mismatch(log, key.1))
+      }
+    }
+
+    invariant if is_numbered {
+      every report in reports { report.is_from(log, user) }
+    }
+
     later = log.entries[index]
     if later.mismatch is none { continue }
 
