@@ -1,7 +1,12 @@
+import calls { Edit, Seen }
 import server/access_test { Customer }
 import server/scenarios { anonymous }
 import server/two_worlds
 import ./account { signed_in }
+import ./cabinet { Details }
+import ./corrections
+import ./entries { Opening }
+import ./logbook { LogPosition }
 import ./main { play }
 import ./office { Office }
 import ./people { invited }
@@ -26,6 +31,16 @@ test "only staff can tell what a member's email address is" with scenarios {
       () => manager.post_call(Server.people.invite("Ann", "ann@example.com", :client)),
       () => manager.post_call(Server.people.invite("Ann", "amy@example.com", :client)),
     )
+
+    // The test can't make up arguments for these three.
+    details = Details { property: "1 Elm Street", hook: "A1", contents: "" }
+    seen = Seen.of(LogPosition { pouch_id: "ann@example.com", entry_count: 1 })
+    opening = Opening { found: :intact("100"), reason: "A viewing", fitted: "101" }
+    for outsider in [bo, anonymous()] {
+      _ = outsider.post_call(Server.logbook.lodge("ann@example.com", details, "100"))
+      _ = outsider.post_call(Server.logbook.open(seen, opening))
+      _ = outsider.post_call(Server.corrections.save("ann@example.com", Edit.of(details, details)))
+    }
   })
 }
 
@@ -49,7 +64,9 @@ fn set_up_client(name: Str) -> Customer {
   (leaver, leaver_id) = invited("left-{name}", :staff)
   signed_out = invited("old-{name}").0
   expect signed_out.post("/_calls/sign_out", "").status() == 204
-  fill_a_log(Office { manager, sam: clerk, chris: checker, ann: client, ann_id: client_id }, name)
+
+  // The manager makes every entry, so that the clerk and the checker can be tried on each first.
+  fill_a_log(Office { manager, sam: manager, chris: manager, ann: client, ann_id: client_id }, name)
 
   Customer {
     people: [client],

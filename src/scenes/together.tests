@@ -1,7 +1,9 @@
 // Several people at once, a server that fails, and long runs of entries.
 import tasks
+import test_tabs { css }
 import server/scenarios { day, move_clock }
 import ../../share/seals { Seal }
+import ../cabinet { Details }
 import ../entries { Opening, Period }
 import ../history
 import ../logbook
@@ -40,6 +42,20 @@ test "an opening and a check that race make one entry, and no mismatch" {
   })
 }
 
+test "of two people who lodge keys on the same hook at once, just one succeeds" {
+  in_office(office => {
+    people = [office.sam, office.manager]
+    ash = Details { property: "Ash", hook: "A1", contents: "" }
+    lodgings = [
+      Server.logbook.lodge(office.ann_id, ash, "100"),
+      Server.logbook.lodge(office.ann_id, Details { ..ash, hook: "a1" }, "200"),
+    ]
+    replies = simulate(only: [], () => tasks.map_index(2, i => people[i].post_call(lodgings[i])))
+    expect replies.count(reply => reply.contains("Another pouch is on hook")) == 1
+    expect office.ann.send(Server.cabinet.list()).size == 1
+  })
+}
+
 test "an opening is saved once, even if the server crashes or its disk fails" {
   set_time_limit(5m)
   in_office(office => {
@@ -58,6 +74,18 @@ test "entries keep their order when the server's clock is set back" {
     move_clock(-day)
     expect office.open(id, "100", "101") is none
     expect office.check_seal(id, :intact("101")) is none
+  })
+}
+
+test "a mismatch is still shown between its two entries when the clock was set back"
+    with test_tabs {
+  in_office(office => {
+    id = office.lodge("A1", "100")
+    move_clock(-day)
+    office.check_seal(id, :intact("101"))
+    expect office.ann.open_tab("/pouches/{id}").count(css(".period")) == 1
+    expect office.manager.open_tab("/mismatches").texts(css(".bounds"))
+      == ["After entry 1 (lodged by sam), and before entry 2 (checked by chris)."]
   })
 }
 
