@@ -19,13 +19,15 @@ spec fn Report.is_true(self, db: State, user: User) -> Bool {
     and @later.mismatch?.period == Period { from: @earlier.at, until: @later.at }
 }
 
+spec fn gets_no_clues(user: User) -> Bool { roles.with_rank(user.role) is :staff | :checker }
+
 // Whether it leaves staff and checkers to read the seal that its pouch is under. A new field won't
 // compile until it's listed here.
 spec fn Report.is_discreet(self, db: State, user: User) -> Bool {
   opaque
 
   Report { pouch, earlier, later, clue } = self
-  if clue is not none and roles.with_rank(user.role) is :staff | :checker { return false }
+  if clue is not none and gets_no_clues(user) { return false }
 
   seal = history.kept_from(user, access.log(db, user, pouch.id) catch _ { return false })
     else return true
@@ -42,5 +44,5 @@ spec fn Report.is_from(self, log: History, user: User) -> Bool {
     and has_mismatch(log, number)
     and identical(@earlier, log.entries[number - 2])
     and identical(@later, log.entries[number - 1])
-    and (@clue is none or roles.with_rank(user.role) is :client | :manager)
+    and (@clue is none or not gets_no_clues(user))
 }

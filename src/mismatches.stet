@@ -24,6 +24,9 @@ pub data Report { pouch: Summary, earlier: ShownEntry, later: ShownEntry, clue: 
 export query list(user: User, now: Now, db: State) -> List<Report> {
   claim if roles.with_rank(user.role) is :client { fails }
 
+  // So no refusal can tell them a seal.
+  claim if db.is_valid() and gets_no_clues(user) { succeeds }
+
   // Wherever a seal doesn't follow from the entry before, there's one report, and nowhere else.
   claim if db.is_valid() and succeeds {
     every key: EntryKey {
@@ -90,6 +93,7 @@ fn newest_first(reports: [Report]) -> List<Report> {
 
 fn reports_on(db: State, user: User, pouch: ClientPouch, now: Moment) -> List<Report> {
   spec is_readable = db.is_valid() and access.may_read(db, user, pouch.id)
+  claim if is_readable and gets_no_clues(user) { succeeds }
   claim if is_readable and succeeds {
     every key: EntryKey {
       times_reported(result, key) == Int(key.0 == pouch.id and db.period_before(key) is not none)
@@ -113,6 +117,7 @@ fn reports_on(db: State, user: User, pouch: ClientPouch, now: Moment) -> List<Re
 }
 
 fn reports_in(db: State, user: User, log: History) -> List<Report> {
+  claim if gets_no_clues(user) { succeeds }
   spec is_numbered = every index, entry in log.entries { entry.number == index + 1 }
   claim if is_numbered and succeeds {
     every key: EntryKey {
