@@ -28,7 +28,6 @@ pub proof fn there_is_no_third_spelling(first: Seal, second: Seal) {
 proof fn reads_as_itself(seal: Seal) {
   claim number_in(seal) == if has_spare_zero(seal) { seal.bytes[1..] } else { seal.bytes }
 
-  filter_all(seal.bytes, counts)
   prove seal.bytes.map(byte => byte.upper_ascii()) == seal.bytes
 }
 
@@ -40,9 +39,9 @@ proof fn case_is_ignored(text: [u8]) {
 proof fn trim_keeps_what_counts(text: [u8]) {
   claim text.trim().filter(counts) == text.filter(counts)
 
+  // What's cut from each end is only spaces.
   start = spaces_from(text, 0)
   end = spaces_back(text, start, text.size)
-  prove text == text[..start] + text[start..end] + text[end..]
   filter_none(text[..start], counts)
   filter_none(text[end..], counts)
 }

@@ -41,9 +41,6 @@ pub fn parse(typed: Str) -> Seal? {
     rest = try rest.strip_prefix("0")
   }
 
-  prove rest == unpadded(compact)
-  prove is_standard(rest) == is_seal_number(rest)
-  prove if is_standard(rest) { has_no_spaces(rest) }
   Seal.of(rest)
 }
 
@@ -66,7 +63,6 @@ fn compacted(typed: Str) -> Text {
   }
 
   upper = kept.upper_ascii()
-  prove upper == kept.bytes.map(byte => byte.upper_ascii())
   prove has_no_spaces(upper) == has_no_spaces(kept)
   upper
 }

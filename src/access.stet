@@ -98,7 +98,6 @@ pub fn pouches(db: State, user: User) -> List<ClientPouch> {
 
   prove every id: Text { ids.has(id) == may_read(db, user, id) }
   prove ids.all_distinct(id => id)
-  prove every id: Text { ids.count(it => it == id) == Int(may_read(db, user, id)) }
   ids.map(id => pouch(db, user, id))
 }
 

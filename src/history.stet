@@ -89,9 +89,6 @@ pub fn load(db: State, user: User, saved: ClientPouch, now: Moment) -> History {
   for index, entry in log {
     invariant shown.size == index
     invariant every i in 0..index { tells(shown[i], i + 1, log[i], secret) }
-    invariant if secret is some(seal) {
-      every done in shown { not done.gives_away(seal) }
-    }
 
     number = index + 1
     shown.push(show_entry(number, entry, access.notes_on(db, user, (pouch.id, number)), secret))

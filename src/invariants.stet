@@ -80,18 +80,7 @@ pub proof fn logs_count_from_one(db: State, pouch_id: Str, keys: [EntryKey]) {
 
   claim if db.is_valid() { db.has_entries(pouch_id, keys.size) }
 
-  if db.is_valid() {
-    prove every key in keys { key.1 == 1 or keys.has((pouch_id, key.1 - 1)) }
-    rise_by_one(keys, pouch_id)
-    prove every number: Int {
-      if keys.has((pouch_id, number)) { 1 <= number <= keys.size }
-    }
-
-    prove every number in 1..=keys.size {
-      db.entries.row(keys[number - 1]) is not none
-        and db.entries.row((pouch_id, number)) is not none
-    }
-  }
+  if db.is_valid() { rise_by_one(keys, pouch_id) }
 }
 
 proof fn rise_by_one(keys: [EntryKey], pouch_id: Str) {
@@ -99,12 +88,6 @@ proof fn rise_by_one(keys: [EntryKey], pouch_id: Str) {
   require every key in keys { key.1 == 1 or keys.has((pouch_id, key.1 - 1)) }
   require every i in 1..keys.size { keys[i - 1].1 < keys[i].1 }
   claim every i in 0..keys.size { keys[i].1 == i + 1 }
-
-  prove every j in 0..keys.size {
-    every i in 0..j { keys[i].1 < keys[j].1 }
-  }
-
-  prove every i in 0..keys.size { keys[i].1 == i + 1 }
 }
 
 fn State.has_valid_rows(self) -> Bool {

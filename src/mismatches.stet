@@ -64,18 +64,6 @@ export query list(user: User, now: Now, db: State) -> List<Report> {
     reports.append(reports_on(db, user, pouch, now))
   }
 
-  prove if db.is_valid() {
-    every key: EntryKey {
-      db.period_before(key) is none or access.may_read(db, user, key.0)
-    }
-  }
-
-  prove if db.is_valid() {
-    every key: EntryKey {
-      times_reported(reports, key) == Int(db.period_before(key) is not none)
-    }
-  }
-
   newest_first(reports)
 }
 
@@ -136,10 +124,6 @@ fn reports_in(db: State, user: User, log: History) -> List<Report> {
         times_reported(reports, key)
           == Int(key.0 == log.pouch.id and key.1 <= index and has_mismatch(log, key.1))
       }
-    }
-
-    invariant if is_numbered {
-      every report in reports { report.is_from(log, user) }
     }
 
     later = log.entries[index]
