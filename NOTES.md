@@ -2,6 +2,7 @@
 
 ## Open questions
 - **Should the office be shown the seal that a pouch is under?** The brief doesn't say. Anyone who can copy a number from the screen needn't look at the pouch, so staff and checkers aren't shown it. Managers and the pouch's client are.
+- **Is that hiding enough?** Staff can learn whether a number has been used, since fitting it is refused, though not on which pouch. And a wrong reading shows the seal that was expected, at the price of a permanent mismatch.
 - **What about a key that's out for the afternoon?** The brief has the broken seal and the new one in a single entry, so an opening is recorded when the pouch is sealed again. A checker who records the pouch as unsealed meanwhile raises a mismatch.
 - **How often is "periodically"?** A pouch is due 30 days after its last check, or after it was lodged if it has had none.
 - **May one person both open and check?** Staff can't check and checkers can't open. A manager can do both, and can explain a mismatch next to their own entry, since a small office may have only one.
@@ -14,7 +15,9 @@
 5. Each entry and note has the name of whoever made it and the server's time. Nobody can backdate one.
 6. Clients see only their own pouches. A pouch is never removed or moved to another client.
 7. No entry follows the one that hands a key back or writes it off.
-8. Each person can do only what their role allows:
+8. A key can be written off as lost only if its last entry is a check that found it missing.
+9. A pouch's property, contents and hook can be corrected until its log is closed. Each change leaves a note on its first entry.
+10. Each person can do only what their role allows:
 
 | | Client | Staff | Checker | Manager |
 |-|-|-|-|-|
@@ -37,8 +40,6 @@
 - Explaining a mismatch doesn't hide it. A manager can explain it again, and the latest explanation stands.
 - Clients read every reason, note and explanation on their pouches, with its author's name.
 - Each mismatch is mailed to the managers, as a link. Clients aren't mailed, and see it when they sign in.
-- A key can be written off as lost only if its last entry is a check that found it missing.
-- A pouch's property, contents and hook can be corrected until its log is closed. Each change leaves a note on its first entry.
 - A seal's number is hidden from staff and checkers only in the entries of the pouch that it's on. They can still read it in a note, or where it was typed for another pouch.
 - An entry keeps the name that its author had at the time.
 - A hook holds one pouch at a time, whatever the case of its letters. Handing a key back frees its hook.

@@ -13,27 +13,45 @@ Open http://127.0.0.1:8081 and sign in as that manager. On People, correct your 
 `stet test` runs the tests, and `stet prove` the proofs. The tests and `--watch` need Node 22.15 or later.
 
 ## What's proved
-These are proved for every mutation, and are checked again as each one runs (src/rules.stet):
-- No two entries fit the same seal, and nobody fits a seal that has been found on a pouch.
-- An entry is saved as a mismatch exactly when it doesn't find, intact, the seal that the entry before it left. The mismatch's period runs from that earlier entry to this one.
+**What's saved.** These are proved for every mutation, and are checked again as each one runs (src/rules.stet):
+- No two entries fit the same seal, and nobody fits a seal that has been found on a pouch, however it's spelled.
+- An entry is saved as a mismatch exactly when it doesn't find, intact, the seal that the entry before it left. The mismatch's period runs from that earlier entry to this one. That K100 matches a seal which was logged as 0K100 is only tested.
 - No entry or note is edited or removed, and no entry follows the one that closes a log.
 - Each entry and note has its author's name and the server's time, and comes from a role that may make it.
+- Only a manager changes a name, and only staff and managers add or remove one.
 - A pouch is never removed or moved to another client, and its entries and notes belong to that client.
+- A closed pouch's details don't change. Any other's first entry gains a note for each detail that does. What the note says is only tested.
+- A key is written off only straight after a check has found it missing, and no opening records its pouch as missing.
+- A note is on an entry that exists, and an explanation is on a mismatch.
 
-It's also proved that a client who asks for a history gets it only if the pouch is theirs, and that the one function through which exports look inside a pouch, an entry or a note shows a client only their own.
+**What's sent.** These are claims on the queries themselves (src/history.stet, mismatches.stet and cabinet.stet):
+- A pouch's history is given to its client and to the office, and is refused to anyone else.
+- It has every saved entry, in order, with its author, time, kind, reason and seals. It shows a period wherever a seal doesn't follow from the entry before, and nowhere else. Its notes are only tested.
+- The list of mismatches has each one once, with the two entries that it lies between and their period, and has nothing else. Clients are refused it, and staff and checkers aren't. That managers get it is only tested, as is its order.
+- A client's list of pouches has each of their own once, with its saved details, and no other. The office's has every pouch once. That this list isn't refused is only tested, as is the rest of each row.
+- While a pouch's log is open, staff and checkers aren't sent its last known seal as one that was fitted, found or expected, in its history or in its own mismatches. Nor are they sent any clue. This doesn't cover a number that someone wrote in a reason or a note, or typed for another pouch.
 
-The proofs cover what the app does, and not someone who edits its data folder or sets the machine's clock. They take Stet's store and sign-in on trust.
+Those about entries rest on the logs being whole: every pouch has one, with no gaps, and each entry has been compared with the one before. Every mutation is proved to keep them so (src/invariants.stet).
+
+**What's typed.** Two typed numbers that are accepted give the same seal exactly when they differ only in case, spaces, hyphens and zeros at the start. A number is accepted exactly when 1 to 20 letters and digits are left, with a digit among them (share/seals.stet). Whether one with a tab or a line break is accepted isn't proved, and that the page's fields are read in this way is only tested.
+
+The proofs cover what the app does, and not someone who edits its data folder or sets the machine's clock. They don't rule out a panic, and they take Stet's store and sign-in on trust.
+
+## What's only checked as it runs
+- A name is only removed along with its account.
+- A new release doesn't start on saved logs that aren't whole.
 
 ## What's only tested
-- That a proper entry is accepted, and saved once, through races, lost replies and crashes.
-- That the different ways of typing a number give the same seal.
-- That no list, count or refusal tells a client about someone else's pouch.
-- That staff and checkers aren't sent a pouch's current seal in its history.
-- The way from a saved mismatch to the screen, and everything else that the page shows.
-- Due dates, hooks, clues, corrections, accounts and mail.
+Besides what's named above:
+- That a proper entry is accepted, and saved once and as it was sent, through races, lost replies and crashes.
+- That no count or refusal tells a client about someone else's pouch.
+- That no other reply tells staff or checkers which seal a pouch is under, and that a refused entry doesn't say whether its reading matched.
+- The period that's shown to whoever makes an entry, the seal that a mismatch says was expected, and the count of unexplained mismatches.
+- The way from a reply to the screen, and everything else that the page shows.
+- Due dates, hooks, the checker's round, clues, accounts and mail.
 
 ## Finding your way
-- src/ is the server. Start with entries.stet, state.stet and rules.stet. access.stet says who may do what, and logbook.stet makes the entries.
+- src/ is the server. Start with entries.stet, state.stet and rules.stet. access.stet says who may do what, and logbook.stet makes the entries. The two _claims.stet files define the words in the claims about replies.
 - site/ is the page, which starts in site/src/app.stet. share/ has the seal numbers, which both sides use.
 - The .tests files are the tests. Those in src/scenes/ follow a job from start to end.
 
