@@ -2,6 +2,7 @@ import server/scenarios { anonymous, kill, start }
 import server/two_worlds
 import ./logbook
 import ./main { play }
+import ./mismatches
 import ./office { in_office, staff_the_office }
 import ./people { invited }
 
@@ -21,6 +22,27 @@ test "only managers and its client are told the seal that a pouch is under" {
       reply = person.post_call(reading)
       expect reply.contains("K100") and not reply.contains("K101")
     }
+  })
+}
+
+test "a wrong reading doesn't show staff or checkers the seal that was expected" {
+  in_office(office => {
+    id = office.lodge("A1", "K100")
+    office.check_seal(id, :intact("K7"))
+    person = each(office.sam, office.chris)
+    expect not person.post_call(Server.history.of_pouch(id)).contains("K100")
+    expect not person.post_call(Server.mismatches.list()).contains("K100")
+  })
+}
+
+test "nor does typing a pouch's seal in its neighbor's row, even once that log is closed" {
+  in_office(office => {
+    (_, neighbor) = (office.lodge("A1", "K100"), office.lodge("A2", "K200"))
+    office.check_seal(neighbor, :intact("K100"))
+    office.check_seal(neighbor, :intact("K200"))
+    if each(false, true) { office.hand_back(neighbor, "K200") }
+    expect not office.sam.post_call(Server.history.of_pouch(neighbor)).contains("K100")
+    expect not office.sam.post_call(Server.mismatches.list()).contains("K100")
   })
 }
 
