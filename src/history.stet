@@ -54,6 +54,12 @@ export query of_pouch(user: User, now: Now, db: State, id: Text) -> History {
     not result.gives_away(seal)
   }
 
+  claim if db.is_valid() and succeeds {
+    every seal: Seal {
+      if is_kept_from(user, access.log(db, user, id), seal) { not result.gives_away(seal) }
+    }
+  }
+
   load(db, user, access.pouch(db, user, id), now)
 }
 

@@ -62,6 +62,25 @@ pub spec fn kept_from(user: User, log: [Entry]) -> Seal? {
   if log.last()?.event is some(:handed_back(_)) { none } else { latest_seal(log) }
 }
 
+// Whether this user has to read the seal from a pouch, since it may still be on one.
+pub spec fn is_kept_from(user: User, log: [Entry], seal: Seal) -> Bool {
+  if roles.with_rank(user.role) is :client | :manager { return false }
+  if log.last()?.event is not some(:handed_back(_)) and latest_seal(log) == seal { return true }
+
+  was_fitted = any entry in log { fits(entry.event, seal) }
+  was_broken = any entry in log { breaks(entry.event, seal) }
+  not (was_fitted and was_broken)
+}
+
+spec fn fits(event: Event, seal: Seal) -> Bool {
+  event is :lodged(fitted) | :opened(Opening { fitted, .. }) and fitted == seal
+}
+
+spec fn breaks(event: Event, seal: Seal) -> Bool {
+  event is :opened(Opening { found, .. }) | :handed_back(Handover { found, .. })
+    and found == :intact(seal)
+}
+
 spec fn latest_seal(log: [Entry]) -> Seal? {
   match (try log.last()).event {
     :lodged(seal) | :opened(Opening { fitted: seal, .. }) | :checked(:intact(seal)) => seal

@@ -4,7 +4,7 @@ import server/scenarios
 import ../../share/seals { Reading, Seal }
 import ../cabinet
 import ../entries { Handover, Opening }
-import ../history { ShownSeal }
+import ../history { ShownEntry, ShownSeal }
 import ../logbook
 import ../mismatches
 import ../notes
@@ -24,6 +24,8 @@ data ModelPouch {
   id: Text,
   last_known: Seal,
   left: Reading,
+  fitted: List<Seal>,
+  broken: List<Seal> = [],
   entry_count: Int = 1,
   is_closed: Bool = false,
   mismatches: List<Int> = [],
@@ -55,9 +57,11 @@ fn ModelPouch.apply(edit self, deed: Deed, edit used: Set<Text>) -> Bool {
   if deed is :open(_, fitted) {
     if found is :missing or found == :intact("{fitted}") or used.has("{fitted}") { return false }
     used.add("{fitted}")
+    @fitted.push("{fitted}")
   }
 
   if found is :intact(seal) { used.add(seal) }
+  if found is :intact(seal) and deed is not :inspect(_) { @broken.push(seal) }
   @entry_count += 1
   if found is not :intact(_) or found != @left { @mismatches.push(@entry_count) }
   @left = if deed is :open(_, fitted) { :intact("{fitted}") } else { found }
@@ -103,12 +107,51 @@ fn expect_agreement(office: Office, pouches: [ModelPouch]) {
   }
 }
 
+fn numbers_in(shown: [ShownEntry]) -> Set<Text> {
+  var numbers = Set<Text>()
+  for entry in shown {
+    for seal in [entry.found, entry.fitted, entry.mismatch?.expected] {
+      if seal is some(:number(number)) { numbers.add(number) }
+    }
+  }
+
+  numbers
+}
+
+// Staff and checkers are shown the seals that are in the bin, and none that may be on a pouch.
+fn expect_discretion(office: Office, pouches: [ModelPouch]) {
+  reports = office.sam.send(Server.mismatches.list())
+  for pouch in pouches {
+    var binned = Set<Text>()
+    for seal in pouch.fitted {
+      if pouch.broken.has(seal) and (pouch.is_closed or seal != pouch.last_known) {
+        binned.add(seal)
+      }
+    }
+
+    expect numbers_in(office.chris.send(Server.history.of_pouch(pouch.id)).entries) == binned
+    for report in reports.filter(it => it.pouch.id == pouch.id) {
+      expect binned.has_all(numbers_in([report.earlier, report.later]))
+    }
+  }
+}
+
 fn compare(steps: [Step]) {
   in_office(office => {
     var used = Set<Text>.of(["1", "2"])
     var pouches = [
-      ModelPouch { id: office.lodge("A1", "1"), last_known: "1", left: :intact("1") },
-      ModelPouch { id: office.lodge("A2", "2"), last_known: "2", left: :intact("2") },
+      ModelPouch {
+        id: office.lodge("A1", "1"),
+        last_known: "1",
+        left: :intact("1"),
+        fitted: ["1"],
+      },
+      ModelPouch {
+        id: office.lodge("A2", "2"),
+        last_known: "2",
+        left: :intact("2"),
+        fitted: ["2"],
+      },
     ]
 
     for step in steps {
@@ -121,6 +164,7 @@ fn compare(steps: [Step]) {
       }
 
       expect_agreement(office, pouches)
+      expect_discretion(office, pouches)
     }
   })
 }
