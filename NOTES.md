@@ -2,7 +2,7 @@
 
 ## Open questions
 - **Should the office be shown the seal that a pouch is under?** The brief doesn't say. Anyone who can copy a number from the screen needn't look at the pouch, so staff and checkers aren't shown it. Managers and the pouch's client are.
-- **Is that hiding enough?** Staff can learn whether a number has been used, since fitting it is refused, though not on which pouch. And a wrong reading shows the seal that was expected, at the price of a permanent mismatch.
+- **Is that hiding enough?** Staff can learn whether a number has been used, since fitting it is refused, though not on which pouch. If seals are taken from the box in order, they can also guess one from those that were fitted around it.
 - **What about a key that's out for the afternoon?** The brief has the broken seal and the new one in a single entry, so an opening is recorded when the pouch is sealed again. A checker who records the pouch as unsealed meanwhile raises a mismatch.
 - **How often is "periodically"?** A pouch is due 30 days after its last check, or after it was lodged if it has had none.
 - **May one person both open and check?** Staff can't check and checkers can't open. A manager can do both, and can explain a mismatch next to their own entry, since a small office may have only one.
@@ -40,7 +40,7 @@
 - Explaining a mismatch doesn't hide it. A manager can explain it again, and the latest explanation stands.
 - Clients read every reason, note and explanation on their pouches, with its author's name.
 - Each mismatch is mailed to the managers, as a link. Clients aren't mailed, and see it when they sign in.
-- A seal's number is hidden from staff and checkers only in the entries of the pouch that it's on. They can still read it in a note, or where it was typed for another pouch.
+- Staff and checkers are shown a number only once that pouch's log has recorded both fitting it and breaking it, and not while it's again the last one found there. So a seal that nobody recorded breaking stays hidden, even in a closed log. They can still read a number that someone wrote in a reason or a note.
 - An entry keeps the name that its author had at the time.
 - A hook holds one pouch at a time, whatever the case of its letters. Handing a key back frees its hook.
 - Nobody joins without an invitation. A key can be lodged for a client who hasn't accepted theirs yet, and that invitation can then no longer be withdrawn.

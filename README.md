@@ -29,7 +29,7 @@ Open http://127.0.0.1:8081 and sign in as that manager. On People, correct your 
 - It has every saved entry, in order, with its author, time, kind, reason and seals. It shows a period wherever a seal doesn't follow from the entry before, and nowhere else. Its notes are only tested.
 - The list of mismatches has each one once, with the two entries that it lies between and their period, and has nothing else. Clients are refused it, and staff and checkers aren't. That managers get it is only tested, as is its order.
 - A client's list of pouches has each of their own once, with its saved details, and no other. The office's has every pouch once. That this list isn't refused is only tested, as is the rest of each row.
-- While a pouch's log is open, staff and checkers aren't sent its last known seal as one that was fitted, found or expected, in its history or in its own mismatches. Nor are they sent any clue. This doesn't cover a number that someone wrote in a reason or a note, or typed for another pouch.
+- In a history or the list of mismatches, staff and checkers are only sent a seal that the same pouch's log has both fitted and broken, and never an open log's last known seal. Nor are they sent any clue. This doesn't cover a number that someone wrote in a reason, a note or a pouch's details.
 
 Those about entries rest on the logs being whole: every pouch has one, with no gaps, and each entry has been compared with the one before. Every mutation is proved to keep them so (src/invariants.stet).
 

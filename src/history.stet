@@ -9,9 +9,19 @@ import ./entries { Entry, Event, Handover, Note, Opening, Period, Verdict }
 import ./roles { Role }
 import ./state { State }
 
-// Staff and checkers aren't told the number that a pouch is under, or they could copy it from the
-// screen without looking at the seal.
+// Staff and checkers aren't told a number that may still be on a pouch, or they could copy it from
+// the screen without looking at the seal.
 pub type ShownSeal = number(Text) | concealed | unsealed | missing
+
+// The seals in one log whose numbers a user is told.
+pub type Sight = every_seal | only(Set<Text>)
+
+fn Sight.has(self, seal: Seal) -> Bool {
+  match self {
+    :every_seal => true
+    :only(numbers) => numbers.has(seal)
+  }
+}
 
 pub type Kind = lodged | opened | checked | handed_back | written_off
 
@@ -39,7 +49,7 @@ export query of_pouch(user: User, now: Now, db: State, id: Text) -> History {
   claim if succeeds and user.role == Role.client.rank() { db.pouches.row(id)?.owner == user.id }
   claim if db.is_valid() { succeeds == access.may_read(db, user, id) }
   claim if db.is_valid() and succeeds {
-    tells_whole_log(db, id, result.entries, kept_from(user, access.log(db, user, id)))
+    tells_whole_log(db, id, result.entries, sight_of(user, access.log(db, user, id)))
   }
 
   // Wherever a seal doesn't follow from the entry before, the period is shown, and nowhere else.
@@ -49,11 +59,7 @@ export query of_pouch(user: User, now: Now, db: State, id: Text) -> History {
     }
   }
 
-  // Staff and checkers can't copy the number that the pouch is under.
-  claim if db.is_valid() and succeeds and kept_from(user, access.log(db, user, id)) is some(seal) {
-    not result.gives_away(seal)
-  }
-
+  // Staff and checkers can't copy a number that may still be on a pouch.
   claim if db.is_valid() and succeeds {
     every seal: Seal {
       if is_kept_from(user, access.log(db, user, id), seal) { not result.gives_away(seal) }
@@ -71,41 +77,70 @@ pub fn load(db: State, user: User, saved: ClientPouch, now: Moment) -> History {
         db,
         saved.id,
         result.entries,
-        kept_from(user, access.log(db, user, saved.id)),
+        sight_of(user, access.log(db, user, saved.id)),
       )
   }
 
-  claim if db.is_valid()
-      and access.may_read(db, user, saved.id)
-      and succeeds
-      and kept_from(user, access.log(db, user, saved.id)) is some(seal) {
-    not result.gives_away(seal)
+  claim if db.is_valid() and access.may_read(db, user, saved.id) and succeeds {
+    every seal: Seal {
+      if is_kept_from(user, access.log(db, user, saved.id), seal) { not result.gives_away(seal) }
+    }
   }
 
   log = access.log(db, user, saved.id)
   pouch = cabinet.summary(db, user, saved, now)
-  secret = if access.may(user, :see_current_seal) or not pouch.is_in_cabinet {
-    none
-  } else {
-    last_known_seal(log)
-  }
-
-  prove if db.is_valid() and access.may_read(db, user, saved.id) { secret == kept_from(user, log) }
+  sight = sight_of(user, log)
   var shown = List<ShownEntry>()
   for index, entry in log {
     invariant shown.size == index
-    invariant every i in 0..index { tells(shown[i], i + 1, log[i], secret) }
+    invariant every i in 0..index { tells(shown[i], i + 1, log[i], sight) }
 
     number = index + 1
-    shown.push(show_entry(number, entry, access.notes_on(db, user, (pouch.id, number)), secret))
+    shown.push(show_entry(number, entry, access.notes_on(db, user, (pouch.id, number)), sight))
   }
 
   History {
     pouch,
-    seal: log.last()?.event.left().map(seal => show_seal(seal, secret)),
+    seal: log.last()?.event.left().map(seal => show_seal(seal, sight)),
     entries: shown,
     as_of: now,
   }
+}
+
+// Any reading may be a slip or another pouch's number, so what was last typed doesn't say which
+// seals are out of use. Those that this log has both fitted and broken are.
+pub fn sight_of(user: User, log: [Entry]) -> Sight {
+  claim every seal: Seal { result.has(seal) != is_kept_from(user, log, seal) }
+
+  if access.may(user, :see_current_seal) { return :every_seal }
+
+  var spent = spent_seals(log)
+  if log.last()?.event is not some(:handed_back(_)) and last_known_seal(log) is some(seal) {
+    spent.swap_remove(seal)
+  }
+
+  :only(spent)
+}
+
+fn spent_seals(log: [Entry]) -> Set<Text> {
+  claim every seal: Seal { result.has(seal) == is_spent(log, seal) }
+
+  var fitted = Set<Text>(), broken = Set<Text>()
+  for done, entry in log {
+    invariant every seal: Seal {
+      fitted.has(seal) == log[..done].any(it => fits(it.event, seal))
+    }
+
+    invariant every seal: Seal {
+      broken.has(seal) == log[..done].any(it => breaks(it.event, seal))
+    }
+
+    event = entry.event
+    if event.fitted() is some(seal) { fitted.add(seal) }
+    if event is not :checked(_) and event.found()?.seal() is some(seal) { broken.add(seal) }
+  }
+
+  fitted.intersection(broken)
 }
 
 // A pouch that has gone missing may turn up with this seal still on it.
@@ -115,9 +150,9 @@ fn last_known_seal(log: [Entry]) -> Seal? {
   log.last_where(entry => entry.event.left() is not none)?.event.left()
 }
 
-fn show_entry(number: Int, entry: Entry, notes: [Note], secret: Seal?) -> ShownEntry {
-  claim tells(result, number, entry, secret)
-  claim if secret is some(seal) { not result.gives_away(seal) }
+fn show_entry(number: Int, entry: Entry, notes: [Note], sight: Sight) -> ShownEntry {
+  claim tells(result, number, entry, sight)
+  claim every seal: Seal { sight.has(seal) or not result.gives_away(seal) }
 
   ShownEntry {
     number,
@@ -125,9 +160,9 @@ fn show_entry(number: Int, entry: Entry, notes: [Note], secret: Seal?) -> ShownE
     author: entry.signature.name,
     at: entry.signature.at,
     reason: reason_for(entry.event),
-    found: entry.event.found().map(found => show_reading(found, secret)),
-    fitted: entry.event.fitted().map(seal => show_seal(seal, secret)),
-    mismatch: show_mismatch(entry, notes, secret),
+    found: entry.event.found().map(found => show_reading(found, sight)),
+    fitted: entry.event.fitted().map(seal => show_seal(seal, sight)),
+    mismatch: show_mismatch(entry, notes, sight),
     notes: notes.map(show_note),
   }
 }
@@ -137,24 +172,24 @@ fn show_note(note: Note) -> ShownNote {
   ShownNote { author: signature.name, at: signature.at, text, verdict }
 }
 
-fn show_mismatch(entry: Entry, notes: [Note], secret: Seal?) -> ShownMismatch? {
+fn show_mismatch(entry: Entry, notes: [Note], sight: Sight) -> ShownMismatch? {
   ShownMismatch {
     period: try entry.unrecorded_period(),
-    expected: (try entry.mismatch).expected.map(seal => show_seal(seal, secret)),
+    expected: (try entry.mismatch).expected.map(seal => show_seal(seal, sight)),
     verdict: notes.last_where(note => note.verdict is not none)?.verdict,
   }
 }
 
-fn show_reading(found: Reading, secret: Seal?) -> ShownSeal {
+fn show_reading(found: Reading, sight: Sight) -> ShownSeal {
   match found {
-    :intact(seal) => show_seal(seal, secret)
+    :intact(seal) => show_seal(seal, sight)
     :unsealed => :unsealed
     :missing => :missing
   }
 }
 
-fn show_seal(seal: Seal, secret: Seal?) -> ShownSeal {
-  if seal == secret { :concealed } else { :number(seal) }
+fn show_seal(seal: Seal, sight: Sight) -> ShownSeal {
+  if sight.has(seal) { :number(seal) } else { :concealed }
 }
 
 table kind_of(event: Event) -> Kind {

@@ -1,29 +1,29 @@
-// What the claims on a history mean. These spell out the cases and use none of history.stet's
-// functions, so that one slip can't change both.
+// What the claims on a history mean. These spell out the cases, and only share `Sight.has` with
+// history.stet, so that one slip can't change both.
 part of history
 
-// Whether `shown` has each of the pouch's saved entries, in order, and nothing else. It gives every
-// seal's number but `hidden`.
-pub spec fn tells_whole_log(db: State, pouch_id: Str, shown: [ShownEntry], hidden: Seal?) -> Bool {
+// Whether `shown` has each of the pouch's saved entries, in order, and nothing else. It gives just
+// the numbers that are in `sight`.
+pub spec fn tells_whole_log(db: State, pouch_id: Str, shown: [ShownEntry], sight: Sight) -> Bool {
   db.has_entries(pouch_id, shown.size) and every index, entry in shown {
-    db.saved_entry((pouch_id, index + 1)) is some(saved) and tells(entry, index + 1, saved, hidden)
+    db.saved_entry((pouch_id, index + 1)) is some(saved) and tells(entry, index + 1, saved, sight)
   }
 }
 
-pub spec fn tells(shown: ShownEntry, number: Int, saved: Entry, hidden: Seal?) -> Bool {
+pub spec fn tells(shown: ShownEntry, number: Int, saved: Entry, sight: Sight) -> Bool {
   shown.number == number
     and shown.author == saved.signature.name
     and shown.at == saved.signature.at
     and shown.mismatch?.period == saved.unrecorded_period()
-    and tells_event(shown, saved.event, hidden)
+    and tells_event(shown, saved.event, sight)
     and if saved.mismatch?.expected is some(seal) {
-      tells_reading(shown.mismatch?.expected, :intact(seal), hidden)
+      tells_reading(shown.mismatch?.expected, :intact(seal), sight)
     } else {
       shown.mismatch?.expected is none
     }
 }
 
-spec fn tells_event(shown: ShownEntry, event: Event, hidden: Seal?) -> Bool {
+spec fn tells_event(shown: ShownEntry, event: Event, sight: Sight) -> Bool {
   opaque
 
   ShownEntry { kind, reason, found, fitted, .. } = shown
@@ -31,45 +31,40 @@ spec fn tells_event(shown: ShownEntry, event: Event, hidden: Seal?) -> Bool {
     :lodged(seal) => kind is :lodged
       and reason is none
       and found is none
-      and tells_reading(fitted, :intact(seal), hidden)
+      and tells_reading(fitted, :intact(seal), sight)
     :opened(opening) => kind is :opened
       and reason == opening.reason
-      and tells_reading(found, opening.found, hidden)
-      and tells_reading(fitted, :intact(opening.fitted), hidden)
+      and tells_reading(found, opening.found, sight)
+      and tells_reading(fitted, :intact(opening.fitted), sight)
     :checked(reading) => kind is :checked
       and reason is none
-      and tells_reading(found, reading, hidden)
+      and tells_reading(found, reading, sight)
       and fitted is none
     :handed_back(handover) => kind
         == (if handover.found is :missing { :written_off } else { :handed_back })
       and reason == handover.reason
-      and tells_reading(found, handover.found, hidden)
+      and tells_reading(found, handover.found, sight)
       and fitted is none
   }
 }
 
-spec fn tells_reading(shown: ShownSeal?, reading: Reading, hidden: Seal?) -> Bool {
+spec fn tells_reading(shown: ShownSeal?, reading: Reading, sight: Sight) -> Bool {
   match reading {
-    :intact(seal) => if seal == hidden { shown == :concealed } else { shown == :number(seal) }
+    :intact(seal) => if sight.has(seal) { shown == :number(seal) } else { shown == :concealed }
     :unsealed => shown == :unsealed
     :missing => shown == :missing
   }
-}
-
-// The seal that this user has to read from the pouch itself.
-pub spec fn kept_from(user: User, log: [Entry]) -> Seal? {
-  if roles.with_rank(user.role) is :client | :manager { return none }
-  if log.last()?.event is some(:handed_back(_)) { none } else { latest_seal(log) }
 }
 
 // Whether this user has to read the seal from a pouch, since it may still be on one.
 pub spec fn is_kept_from(user: User, log: [Entry], seal: Seal) -> Bool {
   if roles.with_rank(user.role) is :client | :manager { return false }
   if log.last()?.event is not some(:handed_back(_)) and latest_seal(log) == seal { return true }
+  not is_spent(log, seal)
+}
 
-  was_fitted = any entry in log { fits(entry.event, seal) }
-  was_broken = any entry in log { breaks(entry.event, seal) }
-  not (was_fitted and was_broken)
+spec fn is_spent(log: [Entry], seal: Seal) -> Bool {
+  log.any(it => fits(it.event, seal)) and log.any(it => breaks(it.event, seal))
 }
 
 spec fn fits(event: Event, seal: Seal) -> Bool {

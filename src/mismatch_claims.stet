@@ -9,19 +9,19 @@ spec fn times_reported(reports: [Report], key: EntryKey) -> Int {
 spec fn Report.is_true(self, db: State, user: User) -> Bool {
   opaque
 
-  hidden = history.kept_from(user, access.log(db, user, @pouch.id) catch _ { return false })
+  sight = history.sight_of(user, access.log(db, user, @pouch.id) catch _ { return false })
   number = @later.number
   number > 1
     and db.saved_entry((@pouch.id, number - 1)) is some(first)
     and db.saved_entry((@pouch.id, number)) is some(second)
-    and history.tells(@earlier, number - 1, first, hidden)
-    and history.tells(@later, number, second, hidden)
+    and history.tells(@earlier, number - 1, first, sight)
+    and history.tells(@later, number, second, sight)
     and @later.mismatch?.period == Period { from: @earlier.at, until: @later.at }
 }
 
 spec fn gets_no_clues(user: User) -> Bool { roles.with_rank(user.role) is :staff | :checker }
 
-// Whether it leaves staff and checkers to read the seal that its pouch is under. A new field won't
+// Whether it leaves staff and checkers to read any seal that may be on a pouch. A new field won't
 // compile until it's listed here.
 spec fn Report.is_discreet(self, db: State, user: User) -> Bool {
   opaque
@@ -29,9 +29,12 @@ spec fn Report.is_discreet(self, db: State, user: User) -> Bool {
   Report { pouch, earlier, later, clue } = self
   if clue is not none and gets_no_clues(user) { return false }
 
-  seal = history.kept_from(user, access.log(db, user, pouch.id) catch _ { return false })
-    else return true
-  not earlier.gives_away(seal) and not later.gives_away(seal)
+  log = access.log(db, user, pouch.id) catch _ { return false }
+  every seal: Seal {
+    if history.is_kept_from(user, log, seal) {
+      not earlier.gives_away(seal) and not later.gives_away(seal)
+    }
+  }
 }
 
 spec fn has_mismatch(log: History, number: Int) -> Bool {

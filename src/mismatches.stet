@@ -2,6 +2,7 @@
 part mismatch_claims
 
 import server/backend { Now, User }
+import ../share/seals { Seal }
 import ./access { ClientPouch }
 import ./cabinet { Summary }
 import ./entries { Period }
