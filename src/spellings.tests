@@ -1,0 +1,43 @@
+// The first release took K100 and 0K100 for two seals, so a log that it saved may have both. No
+// scene can get there, so these tests call the mutations on rows that they've made.
+import calls { Seen }
+import server/backend { fake_user }
+import server/private_rows { Private }
+import server/saved_state
+import ../share/seals { Seal }
+import ./entries { Entry, Signature }
+import ./logbook { LogPosition }
+import ./roles { Role }
+import ./state { Pouch, State }
+
+const signature = Signature { user_id: "sam", name: "Sam", at: Moment.epoch() }
+
+// The pouch "elm" is lodged under the first seal, and checks find the others. It's Sam's own, since
+// a fake user has no role.
+fn old_log(numbers: [Seal]) -> State {
+  var db = State {}, entry = Entry { event: :lodged(numbers[0]), signature }
+  db.names.put("sam", "Sam")
+  db.pouches.put("elm", Private("sam", Pouch { property: "Elm", hook: "A1", contents: "" }))
+  for index, seal in numbers {
+    if index > 0 {
+      entry = entry.followed_by(:checked(:intact(seal)), signature)
+    }
+
+    db.entries.put(("elm", index + 1), Private("sam", entry))
+    if not db.seals.has(seal) { db.seals.put(seal, ("elm", index + 1)) }
+  }
+
+  db
+}
+
+fn position(db: State) -> Seen<LogPosition> {
+  Seen.of(LogPosition { pouch_id: "elm", entry_count: db.entries.size() })
+}
+
+test "a pouch under 0K100 still matches, though K100 was once typed for it" {
+  var db = old_log(["0K100", "K100", "0K100"])
+  var tx = saved_state.fake_tx("sam", signature.at, Role.manager.rank())
+  seen = position(db)
+  typed = seals.parse("0K100") else panic("not a seal")
+  expect logbook.check_seal(fake_user("sam"), edit db, edit tx, seen, :intact(typed)) is none
+}
