@@ -45,6 +45,8 @@ export mutation open(
   seen: Seen<LogPosition>,
   opening: Opening,
 ) -> Period? {
+  claim if succeeds { (result is none) == is_as_left(old db, seen.value.pouch_id, opening.found) }
+
   access.permit_change(tx, :handle_keys)
   if opening.found is :missing {
     fail calls.invalid("A pouch that's missing can't be opened.")
@@ -61,6 +63,8 @@ export mutation check_seal(
   seen: Seen<LogPosition>,
   found: Reading,
 ) -> Period? {
+  claim if succeeds { (result is none) == is_as_left(old db, seen.value.pouch_id, found) }
+
   access.permit_change(tx, :check_seals)
   reading = as_logged(db, found)
   append(edit db, edit tx, user, seen, :checked(reading))
@@ -73,10 +77,19 @@ export mutation hand_back(
   seen: Seen<LogPosition>,
   handover: Handover,
 ) -> Period? {
+  claim if succeeds { (result is none) == is_as_left(old db, seen.value.pouch_id, handover.found) }
+
   access.permit_change(tx, :handle_keys)
   if handover.found is :missing { check_was_found_missing(db, user, seen.value.pouch_id) }
   found = as_logged(db, handover.found)
   append(edit db, edit tx, user, seen, :handed_back(Handover { ..handover, found }))
+}
+
+// Whether this is the seal that the pouch's last entry left, however either of them is spelled.
+spec fn is_as_left(db: State, pouch_id: Str, found: Reading) -> Bool {
+  last = db.saved_entry((pouch_id, db.entries.count_under(pouch_id))) else return false
+  left = last.event.left() else return false
+  found is :intact(seal) and seals.number_in(seal) == seals.number_in(left)
 }
 
 const log_has_moved_on =

@@ -4,8 +4,8 @@ import calls { Seen }
 import server/backend { fake_user }
 import server/private_rows { Private }
 import server/saved_state
-import ../share/seals { Seal }
-import ./entries { Entry, Signature }
+import ../share/seals { Reading, Seal }
+import ./entries { Entry, Handover, Opening, Signature }
 import ./logbook { LogPosition }
 import ./roles { Role }
 import ./state { Pouch, State }
@@ -40,4 +40,26 @@ test "a pouch under 0K100 still matches, though K100 was once typed for it" {
   seen = position(db)
   typed = seals.parse("0K100") else panic("not a seal")
   expect logbook.check_seal(fake_user("sam"), edit db, edit tx, seen, :intact(typed)) is none
+}
+
+test "every kind of entry goes by the number, whichever spellings the log has" {
+  (first, second, left, sent) = (
+    each("K100", "0K100"),
+    each("K100", "0K100", "K2"),
+    each("K100", "0K100", "K2"),
+    each("K100", "0K100", "K2"),
+  )
+  var db = old_log([first, second, left])
+  var tx = saved_state.fake_tx("sam", signature.at, Role.manager.rank())
+  (user, seen, found) = (fake_user("sam"), position(db), Reading.intact(sent))
+  (opening, handover) =
+    (Opening { found, reason: "A leak", fitted: "K3" }, Handover { found, reason: "Sold" })
+
+  period = match each("check", "open", "hand back") {
+    "check" => logbook.check_seal(user, edit db, edit tx, seen, found)
+    "open" => logbook.open(user, edit db, edit tx, seen, opening)
+    else => logbook.hand_back(user, edit db, edit tx, seen, handover)
+  }
+
+  expect (period is none) == ((left == "K2") == (sent == "K2"))
 }
