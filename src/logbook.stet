@@ -45,14 +45,16 @@ export mutation open(
   seen: Seen<LogPosition>,
   opening: Opening,
 ) -> Period? {
-  claim if succeeds { (result is none) == is_as_left(old db, seen.value.pouch_id, opening.found) }
+  claim if succeeds {
+    (result is none) == is_as_left(old db, seen.value.pouch_id, opening.found)
+  }
 
   access.permit_change(tx, :handle_keys)
   if opening.found is :missing {
     fail calls.invalid("A pouch that's missing can't be opened.")
   }
 
-  found = as_logged(db, opening.found)
+  found = as_logged(db, user, seen.value.pouch_id, opening.found)
   append(edit db, edit tx, user, seen, :opened(Opening { ..opening, found }))
 }
 
@@ -63,10 +65,12 @@ export mutation check_seal(
   seen: Seen<LogPosition>,
   found: Reading,
 ) -> Period? {
-  claim if succeeds { (result is none) == is_as_left(old db, seen.value.pouch_id, found) }
+  claim if succeeds {
+    (result is none) == is_as_left(old db, seen.value.pouch_id, found)
+  }
 
   access.permit_change(tx, :check_seals)
-  reading = as_logged(db, found)
+  reading = as_logged(db, user, seen.value.pouch_id, found)
   append(edit db, edit tx, user, seen, :checked(reading))
 }
 
@@ -77,19 +81,24 @@ export mutation hand_back(
   seen: Seen<LogPosition>,
   handover: Handover,
 ) -> Period? {
-  claim if succeeds { (result is none) == is_as_left(old db, seen.value.pouch_id, handover.found) }
+  claim if succeeds {
+    (result is none) == is_as_left(old db, seen.value.pouch_id, handover.found)
+  }
 
   access.permit_change(tx, :handle_keys)
   if handover.found is :missing { check_was_found_missing(db, user, seen.value.pouch_id) }
-  found = as_logged(db, handover.found)
+  found = as_logged(db, user, seen.value.pouch_id, handover.found)
   append(edit db, edit tx, user, seen, :handed_back(Handover { ..handover, found }))
 }
 
 // Whether this is the seal that the pouch's last entry left, however either of them is spelled.
 spec fn is_as_left(db: State, pouch_id: Str, found: Reading) -> Bool {
-  last = db.saved_entry((pouch_id, db.entries.count_under(pouch_id))) else return false
-  left = last.event.left() else return false
+  left = seal_left(db, pouch_id) else return false
   found is :intact(seal) and seals.number_in(seal) == seals.number_in(left)
+}
+
+spec fn seal_left(db: State, pouch_id: Str) -> Seal? {
+  db.saved_entry((pouch_id, db.entries.count_under(pouch_id)))?.event.left()
 }
 
 const log_has_moved_on =
@@ -128,11 +137,24 @@ fn append(
   entry.unrecorded_period()
 }
 
-// A seal that the log only knows by its other spelling keeps that one, or it wouldn't match.
-fn as_logged(db: State, found: Reading) -> Reading {
+// Spells a seal as the pouch's last entry did, or it wouldn't match. Any other seal keeps the
+// spelling that it's known by.
+fn as_logged(db: State, user: User, pouch_id: Str, found: Reading) -> Reading {
+  claim if succeeds {
+    (result is :intact(seal) and seal == seal_left(db, pouch_id)) == is_as_left(db, pouch_id, found)
+  }
+
   :intact(seal) = found else return found
+  left = access.last_entry(db, user, pouch_id).1.event.left()
+  if left is some(expected) {
+    proof seals.there_is_no_third_spelling(seal, expected)
+  }
+
+  if left == seal { return found }
+
   other = seals.other_spelling(seal) else return found
-  if db.seals.has(other) and not db.seals.has(seal) { :intact(other) } else { found }
+  is_known_as_other = db.seals.has(other) and not db.seals.has(seal)
+  if left == other or is_known_as_other { :intact(other) } else { found }
 }
 
 fn check_is_unused(db: State, seal: Seal) {
