@@ -1,9 +1,10 @@
 // The people and the steps that most scenes need.
-import calls { Seen }
+import calls { Edit, Seen }
 import server/scenarios { TestClient, move_clock }
 import ../share/seals { Reading, Seal }
 import ./account { signed_in }
 import ./cabinet { Details, Summary }
+import ./corrections
 import ./entries { Handover, Opening, Period, Remark }
 import ./logbook { LogPosition }
 import ./main { play }
@@ -71,6 +72,13 @@ pub fn Office.hand_back(self, id: Str, broke: Seal) -> ignorable Period? {
     found: :intact(broke),
     reason: "Sold",
   }))
+}
+
+pub fn Office.correct(self, id: Str, change: fn(edit Details)) {
+  before = @summary(id).details
+  var after = copy before
+  change(edit after)
+  _ = @sam.send(Server.corrections.save(id, Edit.of(before, after)))
 }
 
 pub fn Office.summary(self, id: Str) -> Summary {

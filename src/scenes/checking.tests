@@ -91,6 +91,22 @@ test "a reading that an opening overtakes doesn't become a false mismatch" {
   })
 }
 
+test "a pouch that has just moved to another hook isn't recorded as missing" {
+  in_office(office => {
+    id = office.lodge("A1", "100")
+    tab = office.chris.open_tab("/check")
+    tab.click("Report a problem with A1")
+    tab.click("The pouch is missing")
+    office.correct(id, details => { details.hook = "B2" })
+    wait(each(0s, 20s))
+    tab.click("Record it")
+    expect office.summary(id).standing is :sealed and tab.is_visible("Seal on B2")
+
+    enter(tab, "B2", "100")
+    expect tab.texts(css(".outcome")) == ["Matches"]
+  })
+}
+
 test "on a slow network she types on, and a late refusal doesn't interrupt her" {
   in_office(office => {
     (first, _, _) =
