@@ -71,6 +71,28 @@ test "a reading from before someone else's opening isn't saved" {
   })
 }
 
+test "no entry is saved if the details that the pouch was picked by have changed since" {
+  in_office(office => {
+    id = office.lodge("A1", "100")
+    seen = office.position(id)
+    corrected = each("hook", "property", "contents")
+    office.correct(id, details => match corrected {
+      "hook" => details.hook = "B2"
+      "property" => details.property = "2 Oak Road"
+      else => details.contents = "A fob"
+    })
+
+    late_entry = each(
+      Server.logbook.check_seal(seen, :intact("200")),
+      Server.logbook.open(seen, opening("200", "201")),
+      Server.logbook.hand_back(seen, Handover { found: :intact("200"), reason: "Sold" }),
+    )
+    expect office.manager.send(late_entry) fails e and e.code == "changed_elsewhere"
+    expect office.summary(id).entry_count == 1
+    expect office.check_seal(id, :intact("100")) is none
+  })
+}
+
 test "handing a key back closes its log and frees its hook" {
   in_office(office => {
     id = office.lodge("A1", "100")
