@@ -34,7 +34,7 @@ test "only staff can tell what a member's email address is" with scenarios {
 
     // The test can't make up arguments for these three.
     details = Details { property: "1 Elm Street", hook: "A1", contents: "" }
-    seen = Seen.of(LogPosition { pouch_id: "ann@example.com", entry_count: 1 })
+    seen = Seen.of(LogPosition { pouch_id: "ann@example.com", entry_count: 1, details })
     opening = Opening { found: :intact("100"), reason: "A viewing", fitted: "101" }
     for outsider in [bo, anonymous()] {
       _ = outsider.post_call(Server.logbook.lodge("ann@example.com", details, "100"))

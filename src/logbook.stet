@@ -11,9 +11,9 @@ import ./entries { Entry, Event, Handover, Opening, Period }
 import ./roles
 import ./state { State }
 
-// How far a log had got when someone looked at the pouch. If another entry has been made since,
-// what they read may be out of date, and saving it could report an opening that never happened.
-pub data LogPosition { pouch_id: Text, entry_count: Int }
+// How far a log had got when someone looked at the pouch, and the details that they picked it by.
+// If either has changed since, saving what they read could report an opening that never happened.
+pub data LogPosition { pouch_id: Text, entry_count: Int, details: Details }
 
 // Starts a log, and returns the new pouch's id.
 export mutation lodge(
@@ -104,6 +104,9 @@ spec fn seal_left(db: State, pouch_id: Str) -> Seal? {
 const log_has_moved_on =
   "Someone has just made an entry for this pouch. Look at it again before you send yours."
 
+const details_have_changed =
+  "Someone has just changed this pouch's hook or details. Look at it again before you send this."
+
 // No refusal here depends on whether the reading matches, so nobody can try one without saving it.
 fn append(
   edit db: State,
@@ -118,7 +121,10 @@ fn append(
     fail calls.invalid("This key has been handed back or written off, so its log is closed.")
   }
 
-  seen.check_unchanged(LogPosition { pouch_id: pouch.id, entry_count }, log_has_moved_on)
+  seen.check_unchanged(
+    LogPosition { pouch_id: pouch.id, entry_count, details: Details.of(pouch.details) },
+    if entry_count == seen.value.entry_count { details_have_changed } else { log_has_moved_on },
+  )
   key = (pouch.id, entry_count + 1)
 
   // The seal that was found is used up first, so that it can't also be the new one.

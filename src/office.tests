@@ -87,5 +87,6 @@ pub fn Office.summary(self, id: Str) -> Summary {
 }
 
 pub fn Office.position(self, id: Str) -> Seen<LogPosition> {
-  Seen.of(LogPosition { pouch_id: id, entry_count: @summary(id).entry_count })
+  Summary { entry_count, details, .. } = @summary(id)
+  Seen.of(LogPosition { pouch_id: id, entry_count, details })
 }

@@ -5,11 +5,13 @@ import server/backend { fake_user }
 import server/private_rows { Private }
 import server/saved_state
 import ../share/seals { Reading, Seal }
+import ./cabinet { Details }
 import ./entries { Entry, Handover, Opening, Signature }
 import ./logbook { LogPosition }
 import ./roles { Role }
-import ./state { Pouch, State }
+import ./state { State }
 
+const details = Details { property: "Elm", hook: "A1", contents: "" }
 const signature = Signature { user_id: "sam", name: "Sam", at: Moment.epoch() }
 
 // The pouch "elm" is lodged under the first seal, and checks find the others. It's Sam's own, since
@@ -17,7 +19,7 @@ const signature = Signature { user_id: "sam", name: "Sam", at: Moment.epoch() }
 fn old_log(numbers: [Seal]) -> State {
   var db = State {}, entry = Entry { event: :lodged(numbers[0]), signature }
   db.names.put("sam", "Sam")
-  db.pouches.put("elm", Private("sam", Pouch { property: "Elm", hook: "A1", contents: "" }))
+  db.pouches.put("elm", Private("sam", details.to_save()))
   for index, seal in numbers {
     if index > 0 {
       entry = entry.followed_by(:checked(:intact(seal)), signature)
@@ -31,7 +33,7 @@ fn old_log(numbers: [Seal]) -> State {
 }
 
 fn position(db: State) -> Seen<LogPosition> {
-  Seen.of(LogPosition { pouch_id: "elm", entry_count: db.entries.size() })
+  Seen.of(LogPosition { pouch_id: "elm", entry_count: db.entries.size(), details })
 }
 
 test "a pouch under 0K100 still matches, though K100 was once typed for it" {

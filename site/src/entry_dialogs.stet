@@ -11,7 +11,7 @@ import ./mismatch_card
 import ./seal_fields { SealField, read_seal }
 
 pub fn position_of(pouch: Summary) -> LogPosition {
-  LogPosition { pouch_id: pouch.id, entry_count: pouch.entry_count }
+  LogPosition { pouch_id: pouch.id, entry_count: pouch.entry_count, details: pouch.details }
 }
 
 const usual_reasons: List<Text> = [
