@@ -50,6 +50,17 @@ test "a pouch can be checked twice in a day" {
   })
 }
 
+test "reading an unexpected seal a second time doesn't clear its mismatch" {
+  in_office(office => {
+    _ = office.lodge("A1", "100")
+    tab = office.chris.open_tab("/check")
+    enter(tab, "A1", "777")
+    tab.click("Check A1 again")
+    enter(tab, "A1", "777")
+    expect tab.is_visible("1 mismatch") and not tab.is_visible("Matches")
+  })
+}
+
 test "a round starts afresh at the checker's own midnight" {
   in_office(office => {
     office.check_seal(office.lodge("A1", "100"), :intact("100"))
