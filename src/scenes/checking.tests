@@ -2,6 +2,7 @@
 import test_tabs { BrowserTab, css, open_blank_tab }
 import server/scenarios { day, wait }
 import ../account { sign_in_by_form }
+import ../notes
 import ../office { in_office }
 
 with scenarios, test_tabs
@@ -58,6 +59,33 @@ test "reading an unexpected seal a second time doesn't clear its mismatch" {
     tab.click("Check A1 again")
     enter(tab, "A1", "777")
     expect tab.is_visible("1 mismatch") and not tab.is_visible("Matches")
+  })
+}
+
+test "the round only gives the all-clear to a pouch that the cabinet shows as sealed" {
+  in_office(office => {
+    id = office.lodge("A1", "100")
+    tab = office.chris.open_tab("/check")
+    enter(tab, "A1", "100")
+    match each("another seal", "an opening", "missing") {
+      "another seal" => office.check_seal(id, :intact("101"))
+      "an opening" => office.open(id, "777", "101")
+      else => {
+        office.check_seal(id, :missing)
+        office.check_seal(id, :intact("101"))
+        office.manager.send(Server.notes.explain(id, 4, :mishap, "It turned up."))
+      }
+    }
+
+    tab.reload()
+    expect tab.is_visible("1 mismatch") and not tab.is_visible("Matches")
+    tab.click("Check A1 again")
+    enter(tab, "A1", "101")
+    expect tab.is_visible("1 mismatch") and not tab.is_visible("Matches")
+
+    office.manager.send(Server.notes.explain(id, 3, :forgotten, "Sam forgot."))
+    tab.reload()
+    expect tab.texts(css(".outcome")) == ["Matches"] and not tab.is_visible("1 mismatch")
   })
 }
 
