@@ -37,6 +37,7 @@
 - The log goes on from what was found. So a mistyped check makes one mismatch, and the correct reading after it makes a second.
 - A pouch that's found unsealed or missing is a mismatch, and so is each later entry up to the one that seals it again, since no seal vouches for that time.
 - An entry is refused if someone else has made one for that pouch, or corrected its details, since the person began theirs. They look at the pouch again, and send it again.
+- The round says "Matches" only if today's last check matched and the pouch has no unexplained mismatch. Its count of mismatches is of the other pouches that were checked today.
 - Explaining a mismatch doesn't hide it. A manager can explain it again, and the latest explanation stands.
 - Clients read every reason, note and explanation on their pouches, with its author's name.
 - Each mismatch is mailed to the managers, as a link. Clients aren't mailed, and see it when they sign in.

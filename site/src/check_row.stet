@@ -6,7 +6,7 @@ import ../../share/seals { Reading }
 import ../../src/cabinet { Summary }
 import ../../src/logbook
 import ./entry_dialogs { position_of, read_back }
-import ./marks { HookTag, LastChecked }
+import ./marks { HookTag, LastChecked, StandingBadge }
 import ./mismatch_card
 import ./seal_fields { SealInput, read_seal }
 
@@ -40,10 +40,17 @@ pub view CheckRow(pouch: Summary, is_done: Bool, on.sent) {
   </li>
 }
 
+// The log goes on from what was found, so a second reading of an unexpected seal matches the first.
+pub fn has_mismatch(pouch: Summary) -> Bool {
+  pouch.revealed_by_last_check is not none or pouch.standing is :unexplained
+}
+
 view Outcome(pouch: Summary) {
   <p class="outcome">
     if pouch.revealed_by_last_check is some(period) {
       <span class="danger"><strong>"Mismatch"</strong> " {mismatch_card.describe(period)}"</span>
+    } else if has_mismatch(pouch) {
+      <StandingBadge standing={pouch.standing}/>
     } else {
       <span class="badge success"><Icon name={icons.check}/>"Matches"</span>
     }

@@ -2,7 +2,7 @@
 import locale
 import text_search
 import ../../src/cabinet { Summary }
-import ./check_row { CheckRow }
+import ./check_row { CheckRow, has_mismatch }
 import ./layout { Shell }
 
 view CheckScreen(edit search: Text = "", edit only_due: Bool = false) at "/check" in Shell {
@@ -48,7 +48,7 @@ fn is_checked_on(day: Moment, pouch: Summary) -> Bool {
 }
 
 view Progress(done: List<Summary>, total: Int) {
-  live mismatches = done.count(pouch => pouch.revealed_by_last_check is not none)
+  live mismatches = done.count(has_mismatch)
 
   <div class="card stack">
     <div class="row" role="status">
