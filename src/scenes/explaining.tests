@@ -50,3 +50,12 @@ test "a mistyped number is no longer called an opening" {
       == ["The numbers didn't match"]
   })
 }
+
+test "a pouch that went missing isn't said to have had the wrong number" {
+  in_office(office => {
+    id = office.lodge("A1", "100")
+    office.check_seal(id, :missing)
+    office.manager.send(Server.notes.explain(id, 2, :mistyped, "Just a slip."))
+    expect office.ann.open_tab("/pouches/{id}").texts(css(".mismatch h3")) == ["Went missing"]
+  })
+}
