@@ -15,6 +15,13 @@ table headline(verdict: Verdict?, expected: ShownSeal?, found: ShownSeal) -> Str
   _               | _    | _        => "Opened without a record"
 }
 
+// An explanation can only reword a mismatch that's between two numbers.
+pub proof fn verdicts_leave_the_facts(verdict: Verdict, expected: ShownSeal?, found: ShownSeal) {
+  claim if expected is none or found is :unsealed | :missing {
+    headline(verdict, expected, found) == headline(none, expected, found)
+  }
+}
+
 pub fn describe(period: Period) -> Text {
   "between {locale.date_time(period.from)} and {locale.date_time(period.until)}"
 }
