@@ -1,4 +1,4 @@
-import server/scenarios { checkpoint, kill, last_as_reply, set_peer, start, wait }
+import server/scenarios { checkpoint, day, kill, last_as_reply, move_clock, set_peer, start, wait }
 import ./office { in_office }
 import ./people { invited }
 
@@ -30,6 +30,33 @@ test "the mail goes out after an outage and a crash" {
     kill()
     set_peer("smtp", :ok)
     start([])
+    wait(15m)
+    expect since.outgoing_calls("MAIL admin@example.com").size == 1
+  })
+}
+
+test "the mail goes out however long the relay was down" {
+  in_office(office => {
+    (id, since) = (office.lodge("A1", "100"), checkpoint())
+    set_peer("smtp", :down)
+    office.check_seal(id, :missing)
+    wait(1m)
+    move_clock(day * each(4, 60))
+    wait(15m)
+    set_peer("smtp", :ok)
+    wait(15m)
+    expect since.outgoing_calls("MAIL admin@example.com").size == 1
+  })
+}
+
+test "a mail that the relay refuses is sent again" {
+  in_office(office => {
+    id = office.lodge("A1", "100")
+    set_peer("smtp", :status(550))
+    office.check_seal(id, :missing)
+    wait(1m)
+    set_peer("smtp", :ok)
+    since = checkpoint()
     wait(15m)
     expect since.outgoing_calls("MAIL admin@example.com").size == 1
   })
