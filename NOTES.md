@@ -40,7 +40,7 @@
 - The round says "Matches" only if today's last check matched and the pouch has no unexplained mismatch. Its count of mismatches is of the other pouches that were checked today.
 - Explaining a mismatch doesn't hide it. A manager can explain it again, and the latest explanation stands.
 - Clients read every reason, note and explanation on their pouches, with its author's name.
-- Each mismatch is mailed to the managers, as a link. Clients aren't mailed, and see it when they sign in.
+- Each mismatch is mailed to the managers, as a link. A mail is tried until the relay takes it, or they stop being an active manager. Clients aren't mailed, and see it when they sign in.
 - Staff and checkers are shown a number only once that pouch's log has recorded both fitting it and breaking it, and not while it's again the last one found there. So a seal that nobody recorded breaking stays hidden, even in a closed log. They can still read a number that someone wrote in a reason or a note.
 - An entry keeps the name that its author had at the time.
 - A hook holds one pouch at a time, whatever the case of its letters. Handing a key back frees its hook.

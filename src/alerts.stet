@@ -37,7 +37,10 @@ fn is_active_manager(member: Member) -> Bool {
 // Runs until the server stops. account_mail.stet logs what's wrong with the settings.
 pub fn send_queued() {
   (mailer, site_url) = (mail_settings.mailer(), mail_settings.site_url()) catch _ { return }
-  Alerts {}.run_calls(database, :one_peer, job => send(mailer, site_url, job.value))
+
+  // A relay's refusal may only mean a full mailbox. Disabling a manager ends the tries.
+  options = jobs.Options { give_up: :not_ever }
+  Alerts {}.run_calls(database, :one_peer, job => send(mailer, site_url, job.value), options)
 }
 
 fn send(mailer: Mailer, site_url: Href, alert: Alert) {
