@@ -1,0 +1,93 @@
+#!/usr/bin/env node
+// Gives one pouch a very long log, with a mismatch in every entry. Nobody can remove those, so this
+// fails if a query's time grows much faster than the log does.
+import assert from "node:assert/strict";
+import { spawn } from "node:child_process";
+import { once } from "node:events";
+import { setTimeout as sleep } from "node:timers/promises";
+
+const { PROGRAM, URL: site } = process.env;
+const login = { email: "admin@example.com", password: "a-long-password-9" };
+const details = { property: "1 Elm Street", hook: "A1", contents: "" };
+const [shortLog, longLog] = [2_000, 16_000];
+let cookie = "";
+
+async function call(name, args = {}) {
+  const reply = await fetch(`${site}/_calls/${name}`, {
+    method: "POST",
+    headers: {
+      "content-type": "application/json",
+      "idempotency-key": crypto.randomUUID(),
+      origin: site,
+      cookie,
+    },
+    body: JSON.stringify(args),
+  });
+  const text = await reply.text();
+  assert(reply.ok, `${name}: ${reply.status} ${text}`);
+  cookie ||= reply.headers.getSetCookie().map(it => it.split(";")[0]).join("; ");
+  return text;
+}
+
+async function signIn() {
+  for (let tries = 0; tries < 300; tries++) {
+    if (await fetch(`${site}/healthz`).catch(() => false)) break;
+    await sleep(100);
+  }
+
+  await call("account/sign_in", login);
+}
+
+async function lodge() {
+  await call("people/invite", { name: "Ann", email: "ann@example.com", role: "client" });
+  const client = JSON.parse(await call("people/list")).find(it => it.role === "client");
+  return JSON.parse(await call("logbook/lodge", { client_id: client.id, details, fitted: "1" }));
+}
+
+async function growLog(id, from, to) {
+  for (let count = from; count < to; count++) {
+    const seen = { pouch_id: id, entry_count: count, details };
+    await call("logbook/check_seal", { seen, found: { intact: `${count}`.padStart(20, "K") } });
+  }
+}
+
+// The best of several tries, since other work on the machine can only slow one down.
+async function bestMs([name, args]) {
+  let best = Infinity;
+  for (let tries = 0; tries < 7; tries++) {
+    const start = performance.now();
+    await call(name, args);
+    best = Math.min(best, performance.now() - start);
+  }
+
+  return Math.ceil(best);
+}
+
+const server = spawn(PROGRAM, {
+  env: { ...process.env, ADMIN_EMAIL: login.email, ADMIN_PASSWORD: login.password, SMTP: "log" },
+  stdio: "ignore",
+  timeout: 300_000,
+});
+const stopped = once(server, "exit");
+
+try {
+  await signIn();
+  const id = await lodge();
+  const queries = [["mismatches/list"]];
+
+  await growLog(id, 1, shortLog);
+  const shortMs = new Map();
+  for (const query of queries) shortMs.set(query, await bestMs(query));
+
+  await growLog(id, shortLog, longLog);
+  assert.equal(JSON.parse(await call("mismatches/list")).length, longLog - 1);
+  for (const [query, before] of shortMs) {
+    const after = await bestMs(query);
+    const report = `${query[0]}: ${before} ms for ${shortLog} entries, ${after} ms for ${longLog}`;
+    console.log(report);
+    assert(after < 3 * (longLog / shortLog) * before + 100, report);
+  }
+} finally {
+  server.kill();
+  await stopped;
+}
