@@ -31,6 +31,16 @@ test "each mismatch is listed with its two entries and a clue, newest first" {
   })
 }
 
+test "a clue names the first later entry that found the expected seal, and no earlier one" {
+  in_office(office => {
+    id = office.lodge("A1", "100")
+    readings: List<Seal> = ["100", "7", "100", "100", "8"]
+    for seal in readings { office.check_seal(id, :intact(seal)) }
+    expect office.manager.send(Server.mismatches.list()).filter_map(report => report.clue)
+      == [:never_fitted, :here_before(1), :expected_found_again(4)]
+  })
+}
+
 test "an explained mismatch moves to the other tab, and leaves the count" {
   in_office(office => {
     expect office.sam.open_tab("/mismatches")

@@ -73,7 +73,13 @@ const stopped = once(server, "exit");
 try {
   await signIn();
   const id = await lodge();
-  const queries = [["mismatches/list"]];
+  const queries = [
+    ["cabinet/list"],
+    ["cabinet/round"],
+    ["history/of_pouch", { id }],
+    ["mismatches/unexplained_count"],
+    ["mismatches/list"],
+  ];
 
   await growLog(id, 1, shortLog);
   const shortMs = new Map();
