@@ -118,6 +118,7 @@ fn reports_in(db: State, user: User, log: History) -> List<Report> {
     every report in result { report.is_from(log, user) }
   }
 
+  sightings = sightings_in(log)
   var reports = List<Report>()
   for index in 1..log.entries.size {
     invariant if is_numbered {
@@ -131,22 +132,46 @@ fn reports_in(db: State, user: User, log: History) -> List<Report> {
     if later.mismatch is none { continue }
 
     // A clue could give away the seal that a pouch is under.
-    clue = if access.may(user, :see_current_seal) { find_clue(db, user, log, later) } else { none }
+    clue = if access.may(user, :see_current_seal) {
+      find_clue(db, user, log.pouch.id, sightings, later)
+    } else {
+      none
+    }
+
     reports.push(Report { pouch: log.pouch, earlier: log.entries[index - 1], later, clue })
   }
 
   reports
 }
 
-fn find_clue(db: State, user: User, log: History, entry: ShownEntry) -> Clue? {
-  if entry.mismatch?.expected is some(expected) {
-    found_again = log.entries.first_where(it => it.number > entry.number and it.found == expected)
-    if found_again is some(later) { return :expected_found_again(later.number) }
+// For each seal, the numbers of the entries that found it, in order.
+type Sightings = Map<Text, List<Int>>
+
+fn sightings_in(log: History) -> Sightings {
+  var sightings: Sightings = Map()
+  for entry in log.entries {
+    if entry.found is some(:number(seal)) { sightings.get_or_insert(seal, []).push(entry.number) }
+  }
+
+  sightings
+}
+
+fn find_clue(
+  db: State,
+  user: User,
+  this_pouch: Str,
+  sightings: Sightings,
+  entry: ShownEntry,
+) -> Clue? {
+  if entry.mismatch?.expected is some(:number(expected))
+      and sightings.get(expected) is some(numbers) {
+    next = numbers.partition_point(number => number <= entry.number)
+    if numbers.get(next) is some(later) { return :expected_found_again(later) }
   }
 
   :number(found) = try entry.found else return none
   (pouch_id, number) = db.seals.get(found) else panic("every seal that's found is saved")
-  if pouch_id != log.pouch.id {
+  if pouch_id != this_pouch {
     return :from_other_pouch(pouch_id, access.pouch(db, user, pouch_id).details.property)
   }
 
