@@ -4,6 +4,8 @@
 import assert from "node:assert/strict";
 import { spawn } from "node:child_process";
 import { once } from "node:events";
+import { request } from "node:http";
+import { text } from "node:stream/consumers";
 import { setTimeout as sleep } from "node:timers/promises";
 
 const { PROGRAM, URL: site } = process.env;
@@ -12,21 +14,20 @@ const details = { property: "1 Elm Street", hook: "A1", contents: "" };
 const [shortLog, longLog] = [2_000, 16_000];
 let cookie = "";
 
+// `fetch` would take most of a minute over this many calls.
 async function call(name, args = {}) {
-  const reply = await fetch(`${site}/_calls/${name}`, {
-    method: "POST",
-    headers: {
-      "content-type": "application/json",
-      "idempotency-key": crypto.randomUUID(),
-      origin: site,
-      cookie,
-    },
-    body: JSON.stringify(args),
-  });
-  const text = await reply.text();
-  assert(reply.ok, `${name}: ${reply.status} ${text}`);
-  cookie ||= reply.headers.getSetCookie().map(it => it.split(";")[0]).join("; ");
-  return text;
+  const headers = {
+    "content-type": "application/json",
+    "idempotency-key": crypto.randomUUID(),
+    origin: site,
+    cookie,
+  };
+  const sending = request(`${site}/_calls/${name}`, { method: "POST", headers });
+  const [reply] = await once(sending.end(JSON.stringify(args)), "response");
+  const body = await text(reply);
+  assert(reply.statusCode < 300, `${name}: ${reply.statusCode} ${body}`);
+  cookie ||= reply.headers["set-cookie"].map(it => it.split(";")[0]).join("; ");
+  return body;
 }
 
 async function signIn() {
