@@ -61,3 +61,19 @@ test "a mail that the relay refuses is sent again" {
     expect since.outgoing_calls("MAIL admin@example.com").size == 1
   })
 }
+
+test "a mail that's waiting isn't sent to someone who is no longer a manager" {
+  in_office(office => {
+    (id, (_, di_id)) = (office.lodge("A1", "100"), invited("di", :manager))
+    since = checkpoint()
+    set_peer("smtp", :down)
+    office.check_seal(id, :missing)
+    office.manager.send(
+      each(Server.people.set_role(di_id, :client), Server.people.set_disabled(di_id, true))
+    )
+    set_peer("smtp", :ok)
+    wait(15m)
+    expect since.outgoing_calls("MAIL").size == 1
+    expect since.outgoing_calls("MAIL admin@example.com").size == 1
+  })
+}

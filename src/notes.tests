@@ -21,6 +21,9 @@ test "a pouch needs attention until a manager has explained each of its mismatch
     second = copy office.ann.send(Server.history.of_pouch(id)).entries[1]
     expect second.mismatch?.verdict == :mistyped
     expect second.notes.map(note => note.text) == ["Nobody knows.", "Chris left off a zero."]
+
+    third = copy office.ann.send(Server.history.of_pouch(id)).entries[2]
+    expect third.notes.map(note => note.author) == ["chris", "Office manager"]
   })
 }
 

@@ -9,10 +9,10 @@ import ./note_views { Explain, NoteList }
 
 // The first row that matches wins.
 table headline(verdict: Verdict?, expected: ShownSeal?, found: ShownSeal) -> Str {
-  _ | none | _ => "Under no known seal"
-  _ | _ | :missing => "Went missing"
-  some(:mistyped) | _ | :number(_) or :concealed => "The numbers didn't match"
-  _ | _ | _ => "Opened without a record"
+  _               | none | _                        => "Under no known seal"
+  _               | _    | :missing                 => "Went missing"
+  some(:mistyped) | _    | :number(_) or :concealed => "The numbers didn't match"
+  _               | _    | _                        => "Opened without a record"
 }
 
 // An explanation can only reword a mismatch that's between two numbers.

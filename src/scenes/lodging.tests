@@ -1,13 +1,14 @@
 // Lodging a key through the page.
 import test_tabs { BrowserTab, css }
 import server/scenarios { wait }
+import ../cabinet
 import ../office { in_office }
 import ../people { invited }
 
 with scenarios, test_tabs
 
-fn fill_in(tab: BrowserTab, hook: Str, seal: Str) {
-  tab.type("Client", "ann (ann@example.com)")
+fn fill_in(tab: BrowserTab, hook: Str, seal: Str, client: Str = "ann") {
+  tab.type("Client", "{client} ({client}@example.com)")
   tab.type("Property", "2 Oak Road")
   tab.type("Hook", hook)
   tab.type("Seal", seal)
@@ -25,6 +26,18 @@ test "a key is lodged once, whatever the network does" {
     wait(45s)
     expect tab.texts(css(".row-link")) == ["2 Oak Road"]
     expect office.ann.open_tab("/", browser: "phone").is_visible("2 Oak Road")
+  })
+}
+
+test "a key goes to the client who was chosen, and to no other" {
+  in_office(office => {
+    clients = [("ann", office.ann), ("bo", invited("bo").0), ("cy", invited("cy").0)]
+    tab = office.sam.open_tab("/lodge")
+    fill_in(tab, "A1", "100", client: "bo")
+    tab.click("Lodge it")
+    for (name, client) in clients {
+      expect client.send(Server.cabinet.list()).size == Int(name == "bo")
+    }
   })
 }
 

@@ -36,7 +36,14 @@ test "whoever breaks an unexpected seal is told the period" {
   in_office(office => {
     id = office.lodge("A1", "100")
     tab = office.after(day * 2).sam.open_tab("/pouches/{id}")
-    fill_in(tab, "777", "101")
+    if each(true, false) {
+      fill_in(tab, "777", "101")
+    } else {
+      tab.click("Hand back")
+      tab.type("Seal you broke", "777")
+      tab.type("Who took it, and why", "Ann, who has sold the house")
+    }
+
     send(tab)
     expect tab.is_visible(
       "Recorded, with a mismatch between Mar 1, 2027, 9:00 AM and Mar 3, 2027, 9:00 AM."
