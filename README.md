@@ -14,8 +14,8 @@ Open http://127.0.0.1:8081 and sign in as that manager. On People, correct your 
 
 ## What's proved
 **What's saved.** These are proved for every mutation, and are checked again as each one runs (src/rules.stet):
-- No two entries fit the same seal, and nobody fits a seal that has been found on a pouch, however it's spelled.
-- An entry is saved as a mismatch exactly when it doesn't find, intact, the seal that the entry before it left. The mismatch's period runs from that earlier entry to this one. That K100 matches a seal which was logged as 0K100 is only tested.
+- No entry fits a seal that has already been fitted or found on a pouch, however it's spelled. A log from the first release may have fitted both K100 and 0K100.
+- An entry is saved as a mismatch exactly when it doesn't find, intact, the seal that the entry before it left. The mismatch's period runs from that earlier entry to this one.
 - No entry or note is edited or removed, and no entry follows the one that closes a log.
 - Each entry and note has its author's name and the server's time, and comes from a role that may make it.
 - Only a manager changes a name, and only staff and managers add or remove one.
@@ -33,6 +33,8 @@ Open http://127.0.0.1:8081 and sign in as that manager. On People, correct your 
 
 Those about entries rest on the logs being whole: every pouch has one, with no gaps, and each entry has been compared with the one before. Every mutation is proved to keep them so (src/invariants.stet).
 
+**What an entry's author is told.** An opening, a check or a handover that's accepted returns a mismatch exactly when the reading that was sent isn't the seal that the last entry left, in either spelling (src/logbook.stet).
+
 **What's typed.** Two typed numbers that are accepted give the same seal exactly when they differ only in case, spaces, hyphens and zeros at the start. A number is accepted exactly when 1 to 20 letters and digits are left, with a digit among them (share/seals.stet). Whether one with a tab or a line break is accepted isn't proved, and that the page's fields are read in this way is only tested.
 
 The proofs cover what the app does, and not someone who edits its data folder or sets the machine's clock. They don't rule out a panic, and they take Stet's store and sign-in on trust.
@@ -44,9 +46,11 @@ The proofs cover what the app does, and not someone who edits its data folder or
 ## What's only tested
 Besides what's named above:
 - That a proper entry is accepted, and saved once and as it was sent, through races, lost replies and crashes.
+- That an entry is refused if its pouch's log or details have changed since it was begun.
+- That no query's time grows much faster than a log does, up to 16,000 entries (test/long_log.mjs).
 - That no count or refusal tells a client about someone else's pouch.
 - That no other reply tells staff or checkers which seal a pouch is under, and that a refused entry doesn't say whether its reading matched.
-- The period that's shown to whoever makes an entry, the seal that a mismatch says was expected, and the count of unexplained mismatches.
+- The times in the period that's shown to whoever makes an entry, the seal that a mismatch says was expected, and the count of unexplained mismatches.
 - The way from a reply to the screen, and everything else that the page shows.
 - Due dates, hooks, the checker's round, clues, accounts and mail.
 
