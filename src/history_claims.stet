@@ -1,5 +1,5 @@
-// What the claims on a history mean. These spell out the cases, and only share `Sight.has` with
-// history.stet, so that one slip can't change both.
+// What the claims on a history mean. These spell out the cases, so that one slip can't change both
+// them and the code. They share a `Sight` with it, which the claim on `sight_of` pins down.
 part of history
 
 // Whether `shown` has each of the pouch's saved entries, in order, and nothing else. It gives just
