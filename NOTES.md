@@ -1,15 +1,9 @@
 # Notes
 
 ## Open questions
-- **Should the office be shown the seal that a pouch is under?** The brief doesn't say. Anyone who can copy a number from the screen needn't look at the pouch, so staff and checkers aren't shown it. Managers and the pouch's client are.
-- **Is that hiding enough?** Staff can learn whether a number has been used, since fitting it is refused, though not on which pouch. If seals are taken from the box in order, they can also guess one from those that were fitted around it.
 - **Should a pouch that's found under a used seal have to be resealed?** If it's found under a number that was broken earlier, or that's on another pouch, that's one mismatch. Later checks then match, and once it's explained the pouch shows as sealed, so two pouches can be under one number. The alternative is to flag it until someone fits a new seal.
 - **Should staff be able to lock a client out?** They can disable any client, even one with an unexplained mismatch, and can enable one whom a manager disabled. The history doesn't show it, and clients aren't mailed. The alternative is to leave both to managers.
 - **Should an entry be refused while the server's clock is behind the log?** It's saved in the right order with the clock's time, so a mismatch's period can run backward. Refusing it would stop the office's work until the clock caught up.
-- **Should there be a limit on what one person writes?** There's none. A script with a checker's password can add 40,000 permanent mismatches in a minute, each with its mail, and the list of mismatches is always sent whole.
-- **What about a key that's out for the afternoon?** The brief has the broken seal and the new one in a single entry, so an opening is recorded when the pouch is sealed again. A checker who records the pouch as unsealed meanwhile raises a mismatch.
-- **How often is "periodically"?** A pouch is due 30 days after its last check, or after it was lodged if it has had none.
-- **May one person both open and check?** Staff can't check and checkers can't open. A manager can do both, and can explain a mismatch next to their own entry, since a small office may have only one. A manager is shown the seals too, so nothing stops them from recording a check without looking.
 
 ## Rules that always hold
 1. No seal number is fitted twice, on the same pouch or on any other.
@@ -45,7 +39,12 @@
 - Explaining a mismatch doesn't hide it. If it's between two numbers and is put down to mistyping, it's no longer called an opening. A manager can explain it again, and the latest explanation stands.
 - Clients read every reason, note and explanation on their pouches, with its author's name.
 - Each mismatch is mailed to the managers, as a link. A mail is tried until the relay takes it, or they stop being an active manager. Clients aren't mailed, and see it when they sign in.
+- Staff and checkers aren't shown the seal that a pouch is under, and nothing more is done to hide it. Staff can learn that a number has been used, since fitting it is refused, though not on which pouch.
 - Staff and checkers are shown a number only once that pouch's log has recorded both fitting it and breaking it, and not while it's again the last one found there. So a seal that nobody recorded breaking stays hidden, even in a closed log. They can still read a number that someone wrote in a reason or a note.
+- A pouch is due a check 30 days after its last one, or after it was lodged if it has had none.
+- A manager may open a pouch, check it and explain a mismatch next to their own entry.
+- There's no limit on how much one person writes.
+- An opening is recorded when the pouch is sealed again, so a check that finds it unsealed meanwhile is a mismatch. A key that's out will have a ticket of its own.
 - An entry keeps the name that its author had at the time.
 - A hook holds one pouch at a time, whatever the case of its letters, though A2, A02 and "A 2" are three hooks. Handing a key back frees its hook.
 - Nobody joins without an invitation. A key can be lodged for a client who hasn't accepted theirs yet, and that invitation can then no longer be withdrawn.

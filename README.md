@@ -2,7 +2,9 @@
 
 A property office's log of the spare keys that it keeps in sealed pouches. Staff record the seal that they broke, their reason and the seal that they fitted. A checker goes along the hooks and types what she finds. When a number doesn't follow from the last entry, the app shows the period in which the pouch was opened unrecorded, and mails the managers, who add an explanation. Clients read their own keys' histories.
 
-Staff and checkers aren't shown the number that a pouch is under, so they have to read it from the seal. [NOTES.md](NOTES.md) has the open questions, the roles and the other rules.
+Staff and checkers aren't shown the number that a pouch is under, so they have to read it from the seal. To keep it that way, take seals from the box out of order, so that one number doesn't suggest the next, and keep their numbers out of reasons and notes, which the whole office reads.
+
+[NOTES.md](NOTES.md) has any open questions, the roles and the other rules.
 
 ## Starting it
 
