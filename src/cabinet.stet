@@ -1,12 +1,15 @@
 // The pouches that a user may see, and how each of them stands.
+part cabinet_claims
+
 import calls
 import fields
 import unicode
 import extra/text_order
 import server/backend { Now, User }
+import ../share/seals { Seal }
 import ./access { ClientPouch }
 import ./account
-import ./entries { Event, Handover, Period }
+import ./entries { Event, Handover, Opening, Period }
 import ./state { Contents, Hook, Pouch, Property, State }
 
 const check_interval = 24h * 30
@@ -50,6 +53,9 @@ pub Summary is fields.Fields
 export query list(user: User, now: Now, db: State) -> List<Summary> {
   // A client gets each of their own pouches once, and no other. The office gets each pouch once.
   claim if succeeds { has_each_pouch_once(db, user, result) }
+  claim if db.is_valid() and succeeds {
+    every it in result { it.gives_no_false_comfort(db) }
+  }
 
   in_hook_order(db, user, now)
 }
@@ -65,6 +71,10 @@ spec fn has_each_pouch_once(db: State, user: User, listed: [Summary]) -> Bool {
 pub data Round { pouches: List<Summary>, as_of: Moment }
 
 export query round(user: User, now: Now, db: State) -> Round {
+  claim if db.is_valid() and succeeds {
+    every it in result.pouches { it.gives_no_false_comfort(db) }
+  }
+
   access.permit(user, :check_seals)
   Round { pouches: in_hook_order(db, user, now).filter(it => it.is_in_cabinet), as_of: now }
 }
@@ -72,6 +82,9 @@ export query round(user: User, now: Now, db: State) -> Round {
 // A2 comes before A10.
 fn in_hook_order(db: State, user: User, now: Moment) -> List<Summary> {
   claim if succeeds { has_each_pouch_once(db, user, result) }
+  claim if db.is_valid() and succeeds {
+    every it in result { it.gives_no_false_comfort(db) }
+  }
 
   pouches = access.pouches(db, user)
   var summaries = pouches.map(pouch => summary(db, user, pouch, now))
@@ -99,6 +112,8 @@ pub fn summary(db: State, user: User, pouch: ClientPouch, now: Moment) -> Summar
       and result.details.to_save() == pouch.details
       and result.is_in_cabinet == (newest?.event is not some(:handed_back(_)))
   }
+
+  claim if db.is_valid() and succeeds { result.gives_no_false_comfort(db) }
 
   (entry_count, last) = access.last_entry(db, user, pouch.id)
   is_in_cabinet = last.event is not :handed_back(_)

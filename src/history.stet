@@ -66,6 +66,8 @@ export query of_pouch(user: User, now: Now, db: State, id: Text) -> History {
     }
   }
 
+  claim if db.is_valid() and succeeds { result.pouch.gives_no_false_comfort(db) }
+
   load(db, user, access.pouch(db, user, id), now)
 }
 
@@ -86,6 +88,8 @@ pub fn load(db: State, user: User, saved: ClientPouch, now: Moment) -> History {
       if is_kept_from(user, access.log(db, user, saved.id), seal) { not result.gives_away(seal) }
     }
   }
+
+  claim if db.is_valid() and succeeds { result.pouch.gives_no_false_comfort(db) }
 
   log = access.log(db, user, saved.id)
   pouch = cabinet.summary(db, user, saved, now)
