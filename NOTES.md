@@ -1,7 +1,6 @@
 # Notes
 
 ## Open questions
-- **Should a pouch that's found under a used seal have to be resealed?** If it's found under a number that was broken earlier, or that's on another pouch, that's one mismatch. Later checks then match, and once it's explained the pouch shows as sealed, so two pouches can be under one number. The alternative is to flag it until someone fits a new seal.
 - **Should staff be able to lock a client out?** They can disable any client, even one with an unexplained mismatch, and can enable one whom a manager disabled. The history doesn't show it, and clients aren't mailed. The alternative is to leave both to managers.
 - **Should an entry be refused while the server's clock is behind the log?** It's saved in the right order with the clock's time, so a mismatch's period can run backward. Refusing it would stop the office's work until the clock caught up.
 
@@ -15,7 +14,8 @@
 7. No entry follows the one that hands a key back or writes it off.
 8. A key can be written off as lost only if its last entry is a check that found it missing.
 9. A pouch's property, contents and hook can be corrected until its log is closed. Each change leaves a note on its first entry.
-10. Each person can do only what their role allows:
+10. A pouch shows as "Sealed" only if the seal last known to be on it is the last one that the office recorded fitting there.
+11. Each person can do only what their role allows:
 
 | | Client | Staff | Checker | Manager |
 |-|-|-|-|-|
@@ -35,7 +35,9 @@
 - The log goes on from what was found. So a mistyped check makes one mismatch, and the correct reading after it makes a second.
 - A pouch that's found unsealed or missing is a mismatch, and so is each later entry up to the one that seals it again or finds a seal on it, since no seal vouches for that time.
 - An entry is refused if someone else has made one for that pouch, or corrected its details, since the person began theirs. They look at the pouch again, and send it again.
-- The round says "Matches" only if today's last check matched and the pouch has no unexplained mismatch. Its count of mismatches is of the other pouches that were checked today.
+- A pouch needs a new seal while its last entry is a check that found an intact seal, used or unknown, other than the one last fitted on it. No explanation ends that. An opening or a handover does, as does a check that finds the seal that was last fitted.
+- Such a pouch's status is "Needs a new seal", though "Unexplained mismatch" comes first. Either way it counts under "Need attention", and its page tells the office, but not its client, to check it again or reseal it.
+- The round says "Matches" only if today's last check matched, and the pouch has no unexplained mismatch and needs no new seal. Its count of mismatches is of the other pouches that were checked today.
 - Explaining a mismatch doesn't hide it. If it's between two numbers and is put down to mistyping, it's no longer called an opening. A manager can explain it again, and the latest explanation stands.
 - Clients read every reason, note and explanation on their pouches, with its author's name.
 - Each mismatch is mailed to the managers, as a link. A mail is tried until the relay takes it, or they stop being an active manager. Clients aren't mailed, and see it when they sign in.

@@ -1,6 +1,6 @@
 # Sealed Spare Keys
 
-A property office's log of the spare keys that it keeps in sealed pouches. Staff record the seal that they broke, their reason and the seal that they fitted. A checker goes along the hooks and types what she finds. When a number doesn't follow from the last entry, the app shows the period in which the pouch was opened unrecorded, and mails the managers, who add an explanation. Clients read their own keys' histories.
+A property office's log of the spare keys that it keeps in sealed pouches. Staff record the seal that they broke, their reason and the seal that they fitted. A checker goes along the hooks and types what she finds. When a number doesn't follow from the last entry, the app shows the period in which the pouch was opened unrecorded, and mails the managers, who add an explanation. A pouch that's found under a seal which the office didn't last fit on it is marked as needing a new one. Clients read their own keys' histories.
 
 Staff and checkers aren't shown the number that a pouch is under, so they have to read it from the seal. To keep it that way, take seals from the box out of order, so that one number doesn't suggest the next, and keep their numbers out of reasons and notes, which the whole office reads.
 
@@ -30,7 +30,8 @@ Open http://127.0.0.1:8081 and sign in as that manager. On People, correct your 
 - A pouch's history is given to its client and to the office, and is refused to anyone else.
 - It has every saved entry, in order, with its author, time, kind, reason and seals. It shows a period wherever a seal doesn't follow from the entry before, and nowhere else. Its notes are only tested.
 - The list of mismatches has each one once, with the two entries that it lies between and their period, and has nothing else. Clients are refused it, and staff and checkers aren't. That managers get it is only tested, as is its order.
-- A client's list of pouches has each of their own once, with its saved details, and no other. The office's has every pouch once. That this list isn't refused is only tested, as is the rest of each row.
+- A client's list of pouches has each of their own once, with its saved details, and no other. The office's has every pouch once. That this list isn't refused is only tested.
+- In those lists, the round and a history, a pouch is "Sealed" only if its last entry fitted a seal, or is a check that found the one last fitted on it, in either spelling. It's marked as needing a new seal exactly when its last entry is a check that found any other. Its status is then "Needs a new seal", which no other pouch has, or "Unexplained mismatch". Which of those two is only tested, as are the other statuses and the rest of each row.
 - In a history or the list of mismatches, staff and checkers are only sent a seal that the same pouch's log has both fitted and broken, and never an open log's last known seal. Nor are they sent any clue. This doesn't cover a number that someone wrote in a reason, a note or a pouch's details.
 
 Those about entries rest on the logs being whole: every pouch has one, with no gaps, and each entry has been compared with the one before. Every mutation is proved to keep them so (src/invariants.stet).
@@ -57,7 +58,7 @@ Besides what's named above:
 - Due dates, hooks, the checker's round, clues, accounts and mail.
 
 ## Finding your way
-- src/ is the server. Start with entries.stet, state.stet and rules.stet. access.stet says who may do what, and logbook.stet makes the entries. The two _claims.stet files define the words in the claims about replies.
+- src/ is the server. Start with entries.stet, state.stet and rules.stet. access.stet says who may do what, and logbook.stet makes the entries. The _claims.stet files define the words in the claims about replies.
 - site/ is the page, which starts in site/src/app.stet. share/ has the seal numbers, which both sides use.
 - The .tests files are the tests. Those in src/scenes/ follow a job from start to end.
 

@@ -128,6 +128,14 @@ pub fn last_check(db: State, user: User, pouch_id: Str) -> Entry? {
   entry(db, user, try newest.first())
 }
 
+// The entry that most recently fitted a seal on the pouch.
+pub fn last_fitting(db: State, pouch_id: Str) -> EntryKey {
+  claim result.0 == pouch_id and db.is_last_fitting(result)
+
+  newest = db.entries.all_with_key(it => it.fittings, pouch_id).reversed().limit(1).keys()
+  copy (newest.first() else panic("every log begins by fitting a seal"))
+}
+
 // The oldest note is first.
 pub fn notes_on(db: State, user: User, key: EntryKey) -> List<Note> {
   db.notes.all().under(key).values().filter_map(stored => copy (try visible(user, stored)))

@@ -24,6 +24,7 @@ pub fn Event.found(self) -> Reading? {
 pub fn Event.fitted(self) -> Seal? {
   // The rules and the mutations both call this, so only this claim would notice a slip in it.
   claim if self is :lodged(seal) | :opened(Opening { fitted: seal, .. }) { result == seal }
+  claim if self is :checked(_) | :handed_back(_) { result is none }
 
   match self {
     :lodged(seal) => seal

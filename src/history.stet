@@ -66,7 +66,7 @@ export query of_pouch(user: User, now: Now, db: State, id: Text) -> History {
     }
   }
 
-  claim if db.is_valid() and succeeds { result.pouch.gives_no_false_comfort(db) }
+  claim if db.is_valid() and succeeds { result.pouch.has_true_status(db) }
 
   load(db, user, access.pouch(db, user, id), now)
 }
@@ -89,7 +89,7 @@ pub fn load(db: State, user: User, saved: ClientPouch, now: Moment) -> History {
     }
   }
 
-  claim if db.is_valid() and succeeds { result.pouch.gives_no_false_comfort(db) }
+  claim if db.is_valid() and succeeds { result.pouch.has_true_status(db) }
 
   log = access.log(db, user, saved.id)
   pouch = cabinet.summary(db, user, saved, now)

@@ -44,7 +44,12 @@ pub proof fn saved_mismatches_are_right(db: State) {
   }
 }
 
-spec fn State.fitted_by(self, key: EntryKey) -> Seal? { @saved_entry(key)?.event.fitted() }
+pub spec fn State.fitted_by(self, key: EntryKey) -> Seal? { @saved_entry(key)?.event.fitted() }
+
+pub spec fn State.is_last_fitting(self, key: EntryKey) -> Bool {
+  @fitted_by(key) is not none
+    and every later: Int { later <= key.1 or @fitted_by((key.0, later)) is none }
+}
 
 // So no two entries ever fit the same seal, however far apart they are.
 pub proof fn no_two_entries_fit_one_seal(db: State, first: EntryKey, second: EntryKey) {

@@ -5,6 +5,7 @@ import server/backend { fake_user }
 import server/private_rows { Private }
 import server/saved_state
 import ../share/seals { Reading, Seal }
+import ./access
 import ./cabinet { Details }
 import ./entries { Entry, Handover, Opening, Signature }
 import ./logbook { LogPosition }
@@ -64,4 +65,11 @@ test "every kind of entry goes by the number, whichever spellings the log has" {
   }
 
   expect (period is none) == ((left == "K2") == (sent == "K2"))
+}
+
+test "a pouch needs a new seal just when the numbers differ, whichever spellings the log has" {
+  (fitted, found) = (each("K100", "0K100", "K2"), each("K100", "0K100", "K2"))
+  (db, user) = (old_log([fitted, "K3", found]), fake_user("sam"))
+  summary = cabinet.summary(db, user, access.pouch(db, user, "elm"), signature.at)
+  expect summary.needs_new_seal == ((fitted == "K2") != (found == "K2"))
 }

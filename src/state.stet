@@ -38,9 +38,10 @@ pub PouchIndexes is store.Indexes<Text, Private<Pouch>> {
 // A pouch's id, and the entry's number in that pouch's log, which counts from 1.
 pub type EntryKey = (Text, Int)
 
-// `checks` and `mismatches` go by the pouch's id.
+// `checks`, `fittings` and `mismatches` go by the pouch's id.
 pub data EntryIndexes {
   checks: store.Index<Text>,
+  fittings: store.Index<Text>,
   mismatches: store.Index<Text>,
   fitted: store.Index<Text>,
 }
@@ -49,6 +50,7 @@ pub EntryIndexes is store.Indexes<EntryKey, Private<Entry>> {
   fn add_keys(edit self, key: EntryKey, stored: Private<Entry>) {
     entry = stored.read_for_index(@checks)
     if entry.event is :checked(_) { @checks.add(key.0) }
+    if entry.event.fitted() is not none { @fittings.add(key.0) }
     if entry.mismatch is not none { @mismatches.add(key.0) }
 
     // With this the store itself refuses a second fitting, whatever `State.seals` says.

@@ -42,7 +42,7 @@ pub view CheckRow(pouch: Summary, is_done: Bool, on.sent) {
 
 // The log goes on from what was found, so a second reading of an unexpected seal matches the first.
 pub fn has_mismatch(pouch: Summary) -> Bool {
-  pouch.revealed_by_last_check is not none or pouch.standing is :unexplained
+  pouch.revealed_by_last_check is not none or pouch.standing is :unexplained | :needs_new_seal
 }
 
 view Outcome(pouch: Summary) {

@@ -34,7 +34,8 @@ view Cabinet(me: account.Me, pouches: List<Summary>) {
 }
 
 view Totals(pouches: List<Summary>) {
-  live troubled = pouches.count(pouch => pouch.standing is :missing | :unsealed | :unexplained)
+  live troubled =
+    pouches.count(pouch => pouch.standing is :missing | :unsealed | :unexplained | :needs_new_seal)
 
   <dl class="stats">
     <div><dt>"Keys held"</dt><dd>"{pouches.count(pouch => pouch.is_in_cabinet)}"</dd></div>

@@ -16,12 +16,13 @@ pub view SealTag(seal: ShownSeal, is_broken: Bool = false) {
 pub view HookTag(hook: Str) { <span class="hook">{hook}</span> }
 
 pub table standing_label(standing: Standing) -> Str {
-  :missing     => "Missing"
-  :unsealed    => "Unsealed"
-  :unexplained => "Unexplained mismatch"
-  :sealed      => "Sealed"
-  :handed_back => "Handed back"
-  :written_off => "Written off"
+  :missing        => "Missing"
+  :unsealed       => "Unsealed"
+  :unexplained    => "Unexplained mismatch"
+  :needs_new_seal => "Needs a new seal"
+  :sealed         => "Sealed"
+  :handed_back    => "Handed back"
+  :written_off    => "Written off"
 }
 
 pub view StandingBadge(standing: Standing) {

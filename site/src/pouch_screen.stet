@@ -29,6 +29,12 @@ view PouchScreen(id: Text) at "/pouches/{id}" in Shell {
       if @me.may.has(:handle_keys) { <PouchActions pouch={@log.pouch}/> }
     </div>
   </header>
+  if @log.pouch.needs_new_seal and @me.may.has(:see_cabinet) {
+    <p class="alert warning">
+      "The last check found a seal that isn't the one last fitted on this pouch. "
+      "If the number was mistyped, check it again. Otherwise, open it and fit a new seal."
+    </p>
+  }
   <div class="card overview">
     <Facts log={@log}/>
     <PeriodStrip log={@log}/>

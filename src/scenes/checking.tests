@@ -67,7 +67,8 @@ test "the round only gives the all-clear to a pouch that the cabinet shows as se
     id = office.lodge("A1", "100")
     tab = office.chris.open_tab("/check")
     enter(tab, "A1", "100")
-    match each("another seal", "an opening", "missing") {
+    cause = each("another seal", "an opening", "missing")
+    match cause {
       "another seal" => office.check_seal(id, :intact("101"))
       "an opening" => office.open(id, "777", "101")
       else => {
@@ -84,6 +85,12 @@ test "the round only gives the all-clear to a pouch that the cabinet shows as se
     expect tab.is_visible("1 mismatch") and not tab.is_visible("Matches")
 
     office.manager.send(Server.notes.explain(id, 3, :forgotten, "Sam forgot."))
+    if cause != "an opening" {
+      tab.reload()
+      expect tab.texts(css(".outcome")) == ["Needs a new seal"] and tab.is_visible("1 mismatch")
+      office.open(id, "101", "102")
+    }
+
     tab.reload()
     expect tab.texts(css(".outcome")) == ["Matches"] and not tab.is_visible("1 mismatch")
   })

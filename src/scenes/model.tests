@@ -2,7 +2,7 @@
 // pass a server that refused too much, and this wouldn't.
 import server/scenarios
 import ../../share/seals { Reading, Seal }
-import ../cabinet
+import ../cabinet { Standing }
 import ../entries { Handover, Opening }
 import ../history { ShownEntry, ShownSeal }
 import ../logbook
@@ -70,6 +70,21 @@ fn ModelPouch.apply(edit self, deed: Deed, edit used: Set<Text>) -> Bool {
   true
 }
 
+fn ModelPouch.needs_new_seal(self) -> Bool {
+  not @is_closed and @left is :intact(seal) and @fitted.last() != seal
+}
+
+fn ModelPouch.standing(self) -> Standing {
+  if not @is_closed and @left is :missing { return :missing }
+  if not @is_closed and @left is :unsealed { return :unsealed }
+  if @explained.size < @mismatches.size { return :unexplained }
+  if @is_closed {
+    return if @left is :missing { :written_off } else { :handed_back }
+  }
+
+  if @needs_new_seal() { :needs_new_seal } else { :sealed }
+}
+
 fn send(office: Office, pouch: ModelPouch, deed: Deed) {
   seen = office.position(pouch.id)
   match deed {
@@ -98,6 +113,9 @@ fn expect_agreement(office: Office, pouches: [ModelPouch]) {
     listed = reports.filter(it => it.pouch.id == pouch.id)
     expect listed.map(it => (it.earlier.number, it.later.number))
       == pouch.mismatches.reversed().map(number => (number - 1, number))
+
+    summary = office.summary(pouch.id)
+    expect (summary.standing, summary.needs_new_seal) == (pouch.standing(), pouch.needs_new_seal())
 
     seal = if pouch.is_closed { none } else { pouch.left.seal() }
     expect office.ann.send(Server.history.of_pouch(pouch.id)).seal

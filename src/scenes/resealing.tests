@@ -37,6 +37,11 @@ test "a pouch under its neighbor's number needs a new seal until it's opened" {
     round = office.chris.open_tab("/check")
     expect round.texts(css(".outcome")) == ["Needs a new seal"] and round.is_visible("1 mismatch")
 
+    cabinet = office.sam.open_tab("/")
+    cabinet.click("Filter by Status")
+    cabinet.click(css("label", showing: "Needs a new seal"))
+    expect cabinet.texts(css("td .hook")) == ["A1"]
+
     expect office.open(id, "1200", "1101") is none
     expect statuses(office) == ["Sealed", "Sealed"]
     expect need_attention(office) == "0"
@@ -53,5 +58,54 @@ test "so does one under its own broken seal or an unknown one, even after a rest
     kill()
     start([])
     expect statuses(office) == ["Needs a new seal"]
+  })
+}
+
+test "a mistyped number is put right by another check, with no opening" {
+  in_office(office => {
+    id = office.lodge("A1", "500")
+    office.check_seal(id, :intact("5000"))
+    explain(office, id, 2, :mistyped)
+    expect statuses(office) == ["Needs a new seal"]
+
+    round = office.chris.open_tab("/check")
+    expect round.has_text(css(".outcome"), "Mismatch between") and round.is_visible("1 mismatch")
+    round.click("Check A1 again")
+    round.type("Seal on A1", "0-500")
+    round.click("Record A1")
+    expect statuses(office) == ["Unexplained mismatch"]
+    explain(office, id, 3, :mistyped)
+    expect statuses(office) == ["Sealed"]
+  })
+}
+
+test "a pouch that needs a new seal can still go missing, or be handed back" {
+  in_office(office => {
+    id = office.lodge("A1", "100")
+    office.check_seal(id, :intact("777"))
+    explain(office, id, 2)
+    if each(true, false) {
+      office.check_seal(id, :missing)
+      expect statuses(office) == ["Missing"]
+    } else {
+      office.hand_back(id, "777")
+      expect statuses(office) == ["Handed back"]
+    }
+  })
+}
+
+test "its page tells the office what to do, even before the mismatch is explained" {
+  in_office(office => {
+    id = office.lodge("A1", "100")
+    advice = "If the number was mistyped, check it again. Otherwise, open it and fit a new seal."
+    office.check_seal(id, :intact("777"))
+    if each(false, true) { explain(office, id, 2) }
+    for person in [office.sam, office.chris, office.manager] {
+      expect person.open_tab("/pouches/{id}").has_text(css("main"), advice)
+    }
+
+    expect not office.ann.open_tab("/pouches/{id}").has_text(css("main"), advice)
+    office.open(id, "777", "101")
+    expect not office.sam.open_tab("/pouches/{id}").has_text(css("main"), advice)
   })
 }
