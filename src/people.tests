@@ -15,6 +15,12 @@ pub fn invited(name: Str, role: Role = :client) -> (TestClient, Text) {
   (signed_in(name), id_of(manager, name))
 }
 
+// Invites a client who doesn't accept, and returns their account's id.
+fn pending(staff: TestClient, name: Str) -> Text {
+  staff.send(Server.people.invite(name, "{name}@example.com", :client))
+  id_of(staff, name)
+}
+
 fn id_of(staff: TestClient, name: Str) -> Text {
   everyone = staff.send(Server.people.list())
   copy (everyone.first_where(it => it.email == "{name}@example.com") else panic("not listed")).id
@@ -115,5 +121,38 @@ test "an invitation can't be withdrawn once a key is lodged for them" with scena
     expect office.sam.send(Server.people.withdraw(bo_id)) fails e
       and e.message.contains("A key has been lodged")
     office.sam.send(Server.people.withdraw(cy_id))
+  })
+}
+
+test "only a manager disables or enables a client" with scenarios {
+  in_office(office => {
+    disabling = Server.people.set_disabled(office.ann_id, true)
+    enabling = Server.people.set_disabled(office.ann_id, false)
+    expect office.sam.send(disabling) fails e and e.message == "Only a manager can do that."
+    expect office.ann.send(Server.account.me()).name == "ann"
+
+    office.manager.send(disabling)
+    expect office.sam.send(enabling) fails e and e.message == "Only a manager can do that."
+    expect anonymous().send(Server.account.sign_in("ann@example.com", "a-password")) fails e
+      and e.kind is :forbidden
+    office.manager.send(enabling)
+    expect signed_in("ann").send(Server.account.me()).name == "ann"
+  })
+}
+
+test "staff can't withdraw a disabled invitation, or send it again" with scenarios {
+  in_office(office => {
+    (bo_id, cy_id) = (pending(office.sam, "bo"), pending(office.sam, "cy"))
+    office.manager.send(Server.people.set_disabled(bo_id, true))
+    expect office.sam.send(Server.people.withdraw(bo_id)) fails e and e.kind is :forbidden
+    for email in ["bo@example.com", "BO@Example.com"] {
+      expect office.sam.send(Server.people.invite("bo", email, :client)) fails e
+        and e.message.contains("already has an account")
+    }
+
+    office.sam.send(Server.people.withdraw(cy_id))
+    invitations = office.sam.send(Server.people.list()).filter(it => it.is_invited)
+    expect invitations.map(it => (it.id, it.is_disabled)) == [(bo_id, true)]
+    office.manager.send(Server.people.withdraw(bo_id))
   })
 }
