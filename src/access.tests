@@ -47,7 +47,7 @@ test "only staff can tell what a member's email address is" with scenarios {
 // Each of these lists what the role may use after `except`, so that a later route is refused too.
 const refused_to_staff = """
   /_calls/people/* /_calls/logbook/* /_calls/notes/* /_calls/cabinet/round
-  except /_calls/people/list /_calls/people/invite /_calls/people/withdraw /_calls/people/set_disabled
+  except /_calls/people/list /_calls/people/invite /_calls/people/withdraw
   /_calls/logbook/lodge /_calls/logbook/open /_calls/logbook/hand_back /_calls/notes/add
   """
 

@@ -91,6 +91,10 @@ Invitation is backend.Change {
 
 // Removes someone who hasn't accepted, which ends their link and frees their address.
 export mutation withdraw(staff: Staff, edit db: State, edit tx: Tx, id: Text) {
+  claim if succeeds and (old tx).members.get(id)?.disabled == true {
+    old tx.role == Role.manager.rank()
+  }
+
   access.permit_change(tx, :manage_clients)
   if db.pouches.count_by(it => it.client, id) > 0 {
     fail calls.invalid("A key has been lodged for them, so disable their account instead.")
@@ -127,6 +131,8 @@ export mutation set_disabled(
   id: Text,
   is_disabled: Bool,
 ) {
+  claim if succeeds { staff.role == Role.manager.rank() }
+
   permit(staff, :manage_clients)
   if is_disabled {
     members.disable(edit tx, id, members.as_staff(staff), database)
