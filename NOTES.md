@@ -1,7 +1,6 @@
 # Notes
 
 ## Open questions
-- **Should staff be able to lock a client out?** They can disable any client, even one with an unexplained mismatch, and can enable one whom a manager disabled. The history doesn't show it, and clients aren't mailed. The alternative is to leave both to managers.
 - **Should an entry be refused while the server's clock is behind the log?** It's saved in the right order with the clock's time, so a mismatch's period can run backward. Refusing it would stop the office's work until the clock caught up.
 
 ## Rules that always hold
@@ -15,7 +14,8 @@
 8. A key can be written off as lost only if its last entry is a check that found it missing.
 9. A pouch's property, contents and hook can be corrected until its log is closed. Each change leaves a note on its first entry.
 10. A pouch shows as "Sealed" only if the seal last known to be on it is the last one that the office recorded fitting there.
-11. Each person can do only what their role allows:
+11. Nobody but a manager can disable an account, or undo its disabling.
+12. Each person can do only what their role allows:
 
 | | Client | Staff | Checker | Manager |
 |-|-|-|-|-|
@@ -25,8 +25,9 @@
 | Record a check | | | yes | yes |
 | Add a note to an entry | | yes | yes | yes |
 | Explain a mismatch | | | | yes |
-| Invite and disable clients | | yes | | yes |
-| Invite and disable colleagues, give roles, correct names | | | | yes |
+| Invite clients, and withdraw a client's invitation that isn't disabled | | yes | | yes |
+| Disable or enable an account, or withdraw a disabled invitation | | | | yes |
+| Invite colleagues, give roles, correct names | | | | yes |
 
 ## Other rules
 - A seal number has 1 to 20 letters and digits, with at least one digit. Case, spaces, hyphens and zeros at the start don't count, so "00 41-7a" is the seal 417A, and "0K100" is K100. A seal that's already in the log as 0K100 goes on being shown that way.
@@ -50,4 +51,4 @@
 - An entry keeps the name that its author had at the time.
 - A hook holds one pouch at a time, whatever the case of its letters, though A2, A02 and "A 2" are three hooks. Handing a key back frees its hook.
 - Nobody joins without an invitation. A key can be lodged for a client who hasn't accepted theirs yet, and that invitation can then no longer be withdrawn.
-- Inviting someone again sends them a new link. Staff have to give the same name as before, since only a manager corrects one.
+- Inviting someone again sends them a new link, and is refused while their invitation is disabled. Staff have to give the same name as before, since only a manager corrects one.

@@ -38,6 +38,8 @@ Those about entries rest on the logs being whole: every pouch has one, with no g
 
 **What an entry's author is told.** An opening, a check or a handover that's accepted returns a mismatch exactly when the reading that was sent isn't the seal that the last entry left, in either spelling (src/logbook.stet).
 
+**Accounts.** Only a manager's call can disable an account, enable one, or withdraw a disabled invitation (src/people.stet), and nothing else in the app disables, enables or removes one (src/main.stet). That a manager's call works is only tested, and so is the refusal to send a disabled invitation again.
+
 **What's typed.** Two typed numbers that are accepted give the same seal exactly when they differ only in case, spaces, hyphens and zeros at the start. A number is accepted exactly when 1 to 20 letters and digits are left, with a digit among them (share/seals.stet). Whether one with a tab or a line break is accepted isn't proved, and that the page's fields are read in this way is only tested.
 
 The proofs cover what the app does, and not someone who edits its data folder or sets the machine's clock. They don't rule out a panic, and they take Stet's store and sign-in on trust.
@@ -55,7 +57,7 @@ Besides what's named above:
 - That no other reply tells staff or checkers which seal a pouch is under, and that a refused entry doesn't say whether its reading matched.
 - The times in the period that's shown to whoever makes an entry, the seal that a mismatch says was expected, and the count of unexplained mismatches.
 - The way from a reply to the screen, and everything else that the page shows.
-- Due dates, hooks, the checker's round, clues, accounts and mail.
+- Due dates, hooks, the checker's round, clues, mail and everything else about accounts.
 
 ## Finding your way
 - src/ is the server. Start with entries.stet, state.stet and rules.stet. access.stet says who may do what, and logbook.stet makes the entries. The _claims.stet files define the words in the claims about replies.

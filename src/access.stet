@@ -14,8 +14,8 @@ pub type Action =
   | check_seals
   | add_notes
   | explain_mismatches
-  | manage_clients
-  | manage_office
+  | manage_clients  // To invite one, or withdraw an invitation that isn't disabled.
+  | manage_office   // To do anything else to an account, such as disable it.
 
 // The first row that matches wins.
 table role_may(role: Role, action: Action) -> Bool {

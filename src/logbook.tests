@@ -117,7 +117,7 @@ test "staff can't declare a pouch missing without a check" {
 test "a key is only lodged for a current client" {
   in_office(office => {
     (colleague, former) = (invited("di", :staff).1, invited("bo").1)
-    office.sam.send(Server.people.set_disabled(former, true))
+    office.manager.send(Server.people.set_disabled(former, true))
     for id in [colleague, former, "nobody"] {
       expect office.sam.send(Server.logbook.lodge(id, oak_road, "100")) fails e
         and e.field == "client_id"

@@ -1,6 +1,6 @@
-// What staff and managers do to other people's accounts. Each can change those of a lower rank, and
-// managers can also demote or disable each other. Nobody can change their own, so a manager is
-// always left.
+// What staff and managers do to other people's accounts. Staff only invite clients and withdraw
+// invitations. Managers do the rest, and can demote or disable each other. Nobody can change their
+// own account, so a manager is always left.
 //
 // Nothing here sets a password or an address, since whoever can do that can sign in as anyone, and
 // read what's private to them. People choose their own passwords, by a link that's mailed to them.
@@ -96,8 +96,14 @@ export mutation withdraw(staff: Staff, edit db: State, edit tx: Tx, id: Text) {
   }
 
   access.permit_change(tx, :manage_clients)
+  may_disable = access.may_change(tx, :manage_office)
+  if tx.members.get(id)?.disabled == true and not may_disable {
+    fail calls.forbidden("Only a manager can withdraw an invitation that's been disabled.")
+  }
+
   if db.pouches.count_by(it => it.client, id) > 0 {
-    fail calls.invalid("A key has been lodged for them, so disable their account instead.")
+    advice = if may_disable { "disable" } else { "ask a manager to disable" }
+    fail calls.invalid("A key has been lodged for them, so {advice} their account instead.")
   }
 
   members.withdraw_invitation(edit tx, id, members.as_staff(staff), database)
@@ -133,7 +139,7 @@ export mutation set_disabled(
 ) {
   claim if succeeds { staff.role == Role.manager.rank() }
 
-  permit(staff, :manage_clients)
+  permit(staff, :manage_office)
   if is_disabled {
     members.disable(edit tx, id, members.as_staff(staff), database)
   } else {

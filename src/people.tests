@@ -1,5 +1,5 @@
 import test_tabs { css }
-import server/scenarios { TestClient, anonymous, checkpoint }
+import server/scenarios { TestClient, anonymous, checkpoint, wait }
 import ./account { mailed_code, signed_in }
 import ./main { play }
 import ./office { in_office }
@@ -112,14 +112,13 @@ test "staff can invite someone again, but can't change their name that way" with
 
 test "an invitation can't be withdrawn once a key is lodged for them" with scenarios {
   in_office(office => {
-    for name in ["bo", "cy"] {
-      office.sam.send(Server.people.invite(name, "{name}@example.com", :client))
-    }
-
-    (bo_id, cy_id) = (id_of(office.sam, "bo"), id_of(office.sam, "cy"))
+    (bo_id, cy_id) = (pending(office.sam, "bo"), pending(office.sam, "cy"))
     _ = office.lodge("A1", "100", client_id: bo_id)
     expect office.sam.send(Server.people.withdraw(bo_id)) fails e
-      and e.message.contains("A key has been lodged")
+      and e.message
+        == "A key has been lodged for them, so ask a manager to disable their account instead."
+    expect office.manager.send(Server.people.withdraw(bo_id)) fails e
+      and e.message == "A key has been lodged for them, so disable their account instead."
     office.sam.send(Server.people.withdraw(cy_id))
   })
 }
@@ -154,5 +153,46 @@ test "staff can't withdraw a disabled invitation, or send it again" with scenari
     invitations = office.sam.send(Server.people.list()).filter(it => it.is_invited)
     expect invitations.map(it => (it.id, it.is_disabled)) == [(bo_id, true)]
     office.manager.send(Server.people.withdraw(bo_id))
+  })
+}
+
+test "staff are only offered to withdraw an invitation that isn't disabled"
+    with scenarios, test_tabs {
+  in_office(office => {
+    (bo_id, _) = (pending(office.sam, "bo"), pending(office.sam, "cy"))
+    office.manager.send(Server.people.set_disabled(bo_id, true))
+    if each(false, true) {
+      office.manager.send(Server.people.set_disabled(office.ann_id, true))
+    }
+
+    tab = office.sam.open_tab("/people")
+    expect tab.count(css("td button[aria-label^=Change]")) == 1
+    tab.click("Change cy@example.com")
+    expect tab.texts(css("[role=menuitem]")) == ["Withdraw invitation"]
+    tab.click("Withdraw invitation")
+    expect not tab.is_visible("cy@example.com")
+
+    managers = office.manager.open_tab("/people")
+    managers.click("Change bo@example.com")
+    expect managers.is_visible("Withdraw invitation")
+    managers.click("Enable")
+    tab.reload()
+    expect tab.is_visible("Change bo@example.com")
+  })
+}
+
+test "a withdrawal that's on its way doesn't undo a manager's disabling" with scenarios, test_tabs {
+  in_office(office => {
+    (id, tab) = (pending(office.sam, "bo"), office.sam.open_tab("/people"))
+    tab.click("Change bo@example.com")
+    tab.set_network(:late_request(5s))
+    tab.click("Withdraw invitation")
+    office.manager.send(Server.people.set_disabled(id, true))
+    wait(10s)
+    expect tab.has_text(
+      css("body"),
+      "Only a manager can withdraw an invitation that's been disabled.",
+    )
+    expect office.manager.send(Server.people.list()).any(it => it.id == id and it.is_disabled)
   })
 }

@@ -2,8 +2,8 @@
 // include a lower one, so access.stet says what each may do.
 pub type Role = client | staff | checker | manager
 
-// A checker ranks above staff, so that staff can't disable whoever checks their work. The gap is
-// for later roles, since a saved rank can't change its meaning.
+// A checker ranks above staff, so that staff can't withdraw a checker's invitation. The gap is for
+// later roles, since a saved rank can't change its meaning.
 pub table Role.rank(self) -> Int {
   :client  => 0
   :staff   => 1

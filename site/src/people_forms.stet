@@ -56,14 +56,16 @@ pub view PersonMenu(person: Person, is_manager: Bool, on.rename) {
     }
   }
 
-  if not is_manager and not person.may_change { return }
+  may_withdraw = person.may_change and person.is_invited and (is_manager or not person.is_disabled)
+
+  if not is_manager and not may_withdraw { return }
   <menus.Menu class="ghost icon small" aria-label="Change {person.email}">
     view label() { <Icon name={icons.ellipsis}/> }
     if is_manager {
       <menus.MenuItem on.click={on.rename()}>"Correct name"</menus.MenuItem>
     }
-    if person.may_change {
-      for role in Role.all if is_manager and role != person.role {
+    if is_manager and person.may_change {
+      for role in Role.all if role != person.role {
         <menus.MenuItem on.click={give(role)}>"Make {role.name}"</menus.MenuItem>
       }
       <menus.MenuItem
@@ -71,11 +73,11 @@ pub view PersonMenu(person: Person, is_manager: Bool, on.rename) {
       >
         if person.is_disabled { "Enable" } else { "Disable" }
       </menus.MenuItem>
-      if person.is_invited {
-        <menus.MenuItem on.click={await Server.people.withdraw(person.id)}>
-          "Withdraw invitation"
-        </menus.MenuItem>
-      }
+    }
+    if may_withdraw {
+      <menus.MenuItem on.click={await Server.people.withdraw(person.id)}>
+        "Withdraw invitation"
+      </menus.MenuItem>
     }
   </menus.Menu>
 }

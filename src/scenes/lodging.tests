@@ -69,7 +69,7 @@ test "going back from the question saves nothing" {
 
 test "only current clients are offered" {
   in_office(office => {
-    office.sam.send(Server.people.set_disabled(invited("bo").1, true))
+    office.manager.send(Server.people.set_disabled(invited("bo").1, true))
     tab = office.sam.open_tab("/lodge")
     tab.type("Client", "example")
     expect tab.texts(css("[role=option]")) == ["ann (ann@example.com)"]
