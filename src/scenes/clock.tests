@@ -25,3 +25,37 @@ test "a period that runs backward has its times as saved, a warning and no lengt
       == ["Mismatch between {times}. {warning}"]
   })
 }
+
+test "wherever a period is put into words, it has the warning just when it runs backward" {
+  in_office(office => {
+    (checked, handled) = (office.lodge("A1", "100"), office.lodge("A2", "200"))
+    shift = each(-48h, -10s, 10s)
+    later = office.after(shift)
+    later.check_seal(checked, :missing)
+
+    staff = later.sam.open_tab("/pouches/{handled}")
+    job = each("Record opening", "Hand back")
+    staff.click(job)
+    staff.type("Seal you broke", "777")
+    if job == "Hand back" {
+      staff.type("Who took it, and why", "Ann, who has sold the house")
+    } else {
+      staff.type("Reason", "A leak")
+      staff.type("New seal", "201")
+    }
+
+    staff.click("Continue")
+    staff.click("Record it")
+    tip = staff.attribute(css(".strip > .cover-unrecorded"), "data-tip") else panic("no tip")
+    wordings = staff.screen()
+        .lines()
+        .filter(it => it.contains("Recorded, with"))
+        .map(it => Text(it))
+      + [tip]
+      + staff.texts(css(".period"))
+      + later.manager.open_tab("/mismatches").texts(css(".period"))
+      + later.chris.open_tab("/check").texts(css(".outcome"))
+    expect wordings.map(it => it.contains(warning)) == List.filled(6, shift < 0s)
+    expect not wordings.any(it => it.contains(".."))
+  })
+}
