@@ -1,7 +1,7 @@
 # Notes
 
 ## Open questions
-- **Should an entry be refused while the server's clock is behind the log?** It's saved in the right order with the clock's time, so a mismatch's period can run backward. Refusing it would stop the office's work until the clock caught up.
+- **Should the round's count of mismatches include pouches that haven't been checked today?** It doesn't, whether they need a new seal or have an unexplained mismatch, since it sits beside the number checked today. "Need attention" counts them all.
 
 ## Rules that always hold
 1. No seal number is fitted twice, on the same pouch or on any other.
@@ -35,6 +35,7 @@
 - A reading is saved before anyone is told whether it matches, so nobody can try numbers or back away from a mismatch.
 - The log goes on from what was found. So a mistyped check makes one mismatch, and the correct reading after it makes a second.
 - A pouch that's found unsealed or missing is a mismatch, and so is each later entry up to the one that seals it again or finds a seal on it, since no seal vouches for that time.
+- An entry is saved with the server's time even if that's behind the log. Where a mismatch's later entry has the earlier time, every wording of its period has the two times as saved, no length, and "The server's clock was set back, so these times can't be relied on." Equal times don't get those words.
 - An entry is refused if someone else has made one for that pouch, or corrected its details, since the person began theirs. They look at the pouch again, and send it again.
 - A pouch needs a new seal while its last entry is a check that found an intact seal, used or unknown, other than the one last fitted on it. No explanation ends that. An opening or a handover does, as does a check that finds the seal that was last fitted.
 - Such a pouch's status is "Needs a new seal", though "Unexplained mismatch" comes first. Either way it counts under "Need attention", and its page tells the office, but not its client, to check it again or reseal it.

@@ -6,6 +6,8 @@ Staff and checkers aren't shown the number that a pouch is under, so they have t
 
 [NOTES.md](NOTES.md) has any open questions, the roles and the other rules.
 
+Every time comes from the server's clock, so keep it right. If it's set back, entries are still saved in order, with the clock's time, though after a step of only seconds the store repeats its last time instead. A mismatch whose period then runs backward says that its times can't be relied on. That's the only sign the app gives: a period that still runs forward is shown as usual, though a wrong clock may have moved it or changed its length.
+
 ## Starting it
 
     ADMIN_EMAIL=you@example.com ADMIN_PASSWORD=choose-a-password stet run --watch
@@ -56,7 +58,7 @@ Besides what's named above:
 - That no count or refusal tells a client about someone else's pouch.
 - That no other reply tells staff or checkers which seal a pouch is under, and that a refused entry doesn't say whether its reading matched.
 - The times in the period that's shown to whoever makes an entry, the seal that a mismatch says was expected, and the count of unexplained mismatches.
-- The way from a reply to the screen, and everything else that the page shows.
+- The way from a reply to the screen, and everything else that the page shows, such as the warning about a clock that was set back.
 - Due dates, hooks, the checker's round, clues, mail and everything else about accounts.
 
 ## Finding your way

@@ -124,7 +124,7 @@ fn announce(unrecorded: Period?) {
   match unrecorded {
     none => toasts.show("Recorded. The seal matched the log.", kind: :success)
     some(period) => toasts.show(
-      "Recorded, with a mismatch {mismatch_card.describe(period)}.",
+      "Recorded, with a mismatch {mismatch_card.describe(period, ending: ".")}",
       kind: :warning,
       duration: 15s,
     )

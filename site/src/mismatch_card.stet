@@ -22,8 +22,14 @@ pub proof fn verdicts_leave_the_facts(verdict: Verdict, expected: ShownSeal?, fo
   }
 }
 
-pub fn describe(period: Period) -> Text {
-  "between {locale.date_time(period.from)} and {locale.date_time(period.until)}"
+pub const clock_warning = "The server's clock was set back, so these times can't be relied on."
+
+pub fn runs_backward(period: Period) -> Bool { period.until < period.from }
+
+// The warning is a sentence of its own, so it takes the place of `ending`.
+pub fn describe(period: Period, ending: Str = "") -> Text {
+  times = "between {locale.date_time(period.from)} and {locale.date_time(period.until)}"
+  if runs_backward(period) { "{times}. {clock_warning}" } else { "{times}{ending}" }
 }
 
 // `entry` is the one that revealed the mismatch.
@@ -49,7 +55,11 @@ pub view MismatchCard(pouch_id: Text, entry: ShownEntry, me: Me) {
     <p class="period">
       "Between " <strong>{locale.date_time(period.from)}</strong>
       " and " <strong>{locale.date_time(period.until)}</strong>
-      " ({locale.duration(period.until - period.from)})"
+      if runs_backward(period) {
+        ". {clock_warning}"
+      } else {
+        " ({locale.duration(period.until - period.from)})"
+      }
     </p>
     if mismatch.expected is some(expected) {
       <p class="evidence">

@@ -1,6 +1,8 @@
 // A pouch's life drawn to scale, with a stretch for the time between each entry and the next.
 import locale
+import ../../src/entries { Period }
 import ../../src/history { History }
+import ./mismatch_card { clock_warning, runs_backward }
 
 table Cover   | label: Str {
   sealed      | "Seal unbroken"
@@ -12,6 +14,12 @@ data Stretch { cover: Cover, from: Moment, until: Moment }
 
 // The server's clock can be set back between two entries.
 fn Stretch.ms(self) -> Int { max(1, (@until - @from).ms()) }
+
+fn Stretch.tip(self) -> Text {
+  times = "{@cover.label}: {locale.date_time(@from)} to {locale.date_time(@until)}"
+  is_unreliable = @cover is :unrecorded and runs_backward(Period { from: @from, until: @until })
+  if is_unreliable { "{times}. {clock_warning}" } else { times }
+}
 
 fn stretches_of(log: History) -> List<Stretch> {
   var stretches = List<Stretch>()
@@ -43,7 +51,7 @@ pub view PeriodStrip(log: History) {
         <span
           class="cover-{stretch.cover.name}"
           style.width="{(100.0 * F64(stretch.ms()) / F64(@total)).round_to(1)}%"
-          data-tip="{stretch.cover.label}: {locale.date_time(stretch.from)} to {locale.date_time(stretch.until)}"
+          data-tip={stretch.tip()}
         ></span>
       }
     </div>

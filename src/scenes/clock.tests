@@ -29,7 +29,7 @@ test "a period that runs backward has its times as saved, a warning and no lengt
 test "wherever a period is put into words, it has the warning just when it runs backward" {
   in_office(office => {
     (checked, handled) = (office.lodge("A1", "100"), office.lodge("A2", "200"))
-    shift = each(-48h, -10s, 10s)
+    shift = each(-48h, -2m, 10s)
     later = office.after(shift)
     later.check_seal(checked, :missing)
 
@@ -57,5 +57,20 @@ test "wherever a period is put into words, it has the warning just when it runs 
       + later.chris.open_tab("/check").texts(css(".outcome"))
     expect wordings.map(it => it.contains(warning)) == List.filled(6, shift < 0s)
     expect not wordings.any(it => it.contains(".."))
+  })
+}
+
+test "two entries with the same time get no warning" {
+  in_office(office => {
+    // When the clock goes back by only seconds, the store's time stands still until it catches up.
+    id = office.lodge("A1", "600")
+    earlier = office.after(-10s)
+    expect earlier.check_seal(id, :intact("601")) is some(period) and period.from == period.until
+
+    for path in ["/pouches/{id}", "/mismatches", "/check"] {
+      tab = earlier.manager.open_tab(path)
+      expect tab.has_text(css("main"), "Mar 1, 2027, 9:00 AM and Mar 1, 2027, 9:00 AM")
+      expect not tab.has_text(css("main"), warning)
+    }
   })
 }
