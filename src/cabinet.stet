@@ -88,7 +88,6 @@ export query round(user: User, now: Now, db: State) -> Round {
   Round { pouches: in_hook_order(db, user, now).filter(it => it.is_in_cabinet), as_of: now }
 }
 
-// A2 comes before A10.
 fn in_hook_order(db: State, user: User, now: Moment) -> List<Summary> {
   claim if succeeds { has_each_pouch_once(db, user, result) }
   claim if db.is_valid() and succeeds {
@@ -103,14 +102,18 @@ fn in_hook_order(db: State, user: User, now: Moment) -> List<Summary> {
   }
 
   prove every it in summaries { db.saved_details(it.id) == it.details.to_save() }
-  spec unsorted = summaries
-  text_order.sort_by(edit summaries, it => it.details.hook)
-  prove is_permutation(summaries, unsorted)
-  prove every id: Text {
-    summaries.count(it => it.id == id) == unsorted.count(it => it.id == id)
+  sort_by_hook(edit summaries)
+  summaries
+}
+
+// A2 comes before A10.
+fn sort_by_hook(edit summaries: List<Summary>) {
+  claim is_permutation(summaries, old summaries)
+  claim every id: Text {
+    summaries.count(it => it.id == id) == (old summaries).count(it => it.id == id)
   }
 
-  summaries
+  text_order.sort_by(edit summaries, it => it.details.hook)
 }
 
 pub fn summary(db: State, user: User, pouch: ClientPouch, now: Moment) -> Summary {
