@@ -32,6 +32,11 @@ pub fn describe(period: Period, ending: Str = "") -> Text {
   if runs_backward(period) { "{times}. {clock_warning}" } else { "{times}{ending}" }
 }
 
+fn length_of(period: Period) -> Text {
+  length = period.until - period.from
+  if length < 1m { "less than a minute" } else { locale.duration(length) }
+}
+
 // `entry` is the one that revealed the mismatch.
 pub view MismatchCard(pouch_id: Text, entry: ShownEntry, me: Me) {
   mismatch = entry.mismatch else return
@@ -58,7 +63,7 @@ pub view MismatchCard(pouch_id: Text, entry: ShownEntry, me: Me) {
       if runs_backward(period) {
         ". {clock_warning}"
       } else {
-        " ({locale.duration(period.until - period.from)})"
+        " ({length_of(period)})"
       }
     </p>
     if mismatch.expected is some(expected) {

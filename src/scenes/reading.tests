@@ -1,6 +1,6 @@
 // Reading a pouch's history. A scene starts on March 1, 2027, at 9:00.
 import test_tabs { css }
-import server/scenarios { day }
+import server/scenarios { day, move_clock }
 import ../office { in_office }
 import ../people { invited }
 
@@ -36,6 +36,18 @@ test "a client reads each entry, and the period in which their pouch was opened 
     ] {
       stretch = css(".strip > .cover-{cover}:nth-child({i + 1})")
       expect tab.attribute(stretch, "style") is some(style) and style.contains(width)
+    }
+  })
+}
+
+test "a period of under a minute isn't given in seconds or milliseconds" {
+  in_office(office => {
+    (gap, length) = each((0s, "less than a minute"), (58s, "less than a minute"), (1m, "1m"))
+    id = office.lodge("A1", "100")
+    move_clock(gap)
+    office.check_seal(id, :intact("777"))
+    for tab in [office.ann.open_tab("/pouches/{id}"), office.sam.open_tab("/mismatches")] {
+      expect tab.has_text(css(".period"), "AM ({length})")
     }
   })
 }
