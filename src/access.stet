@@ -10,7 +10,7 @@ import ./state { EntryKey, Pouch, State }
 pub type Action =
   | see_cabinet
   | see_current_seal
-  | handle_keys  // To lodge a key, open its pouch, correct the pouch's details or hand it back.
+  | handle_keys  // To lodge, lend or hand back a key, open its pouch, or correct its details.
   | check_seals
   | add_notes
   | explain_mismatches
@@ -128,11 +128,11 @@ pub fn last_check(db: State, user: User, pouch_id: Str) -> Entry? {
   entry(db, user, try newest.first())
 }
 
-// The entry that most recently fitted a seal on the pouch.
-pub fn last_fitting(db: State, pouch_id: Str) -> EntryKey {
-  claim result.0 == pouch_id and db.is_last_fitting(result)
+// The entry that most recently fitted a seal on the pouch, or signed its key out.
+pub fn last_seal_change(db: State, pouch_id: Str) -> EntryKey {
+  claim result.0 == pouch_id and db.is_last_seal_change(result)
 
-  newest = db.entries.all_with_key(it => it.fittings, pouch_id).reversed().limit(1).keys()
+  newest = db.entries.all_with_key(it => it.seal_changes, pouch_id).reversed().limit(1).keys()
   copy (newest.first() else panic("every log begins by fitting a seal"))
 }
 

@@ -6,9 +6,10 @@ import ./account { signed_in }
 import ./cabinet { Details }
 import ./corrections
 import ./entries { Opening }
+import ./loans
 import ./logbook { LogPosition }
 import ./main { play }
-import ./office { Office }
+import ./office { Office, plumbers_loan }
 import ./people { invited }
 import ./notes
 
@@ -32,13 +33,14 @@ test "only staff can tell what a member's email address is" with scenarios {
       () => manager.post_call(Server.people.invite("Ann", "amy@example.com", :client)),
     )
 
-    // The test can't make up arguments for these three.
+    // The test can't make up arguments for these.
     details = Details { property: "1 Elm Street", hook: "A1", contents: "" }
     seen = Seen.of(LogPosition { pouch_id: "ann@example.com", entry_count: 1, details })
     opening = Opening { found: :intact("100"), reason: "A viewing", fitted: "101" }
     for outsider in [bo, anonymous()] {
       _ = outsider.post_call(Server.logbook.lodge("ann@example.com", details, "100"))
       _ = outsider.post_call(Server.logbook.open(seen, opening))
+      _ = outsider.post_call(Server.loans.sign_out(seen, plumbers_loan()))
       _ = outsider.post_call(Server.corrections.save("ann@example.com", Edit.of(details, details)))
     }
   })
@@ -46,13 +48,14 @@ test "only staff can tell what a member's email address is" with scenarios {
 
 // Each of these lists what the role may use after `except`, so that a later route is refused too.
 const refused_to_staff = """
-  /_calls/people/* /_calls/logbook/* /_calls/notes/* /_calls/cabinet/round
+  /_calls/people/* /_calls/logbook/* /_calls/loans/* /_calls/notes/* /_calls/cabinet/round
   except /_calls/people/list /_calls/people/invite /_calls/people/withdraw
   /_calls/logbook/lodge /_calls/logbook/open /_calls/logbook/hand_back /_calls/notes/add
+  /_calls/loans/sign_out /_calls/loans/sign_in
   """
 
 const refused_to_checkers = """
-  /_calls/people/* /_calls/logbook/* /_calls/notes/* /_calls/corrections/*
+  /_calls/people/* /_calls/logbook/* /_calls/loans/* /_calls/notes/* /_calls/corrections/*
   except /_calls/logbook/check_seal /_calls/notes/add
   """
 
@@ -73,7 +76,7 @@ fn set_up_client(name: Str) -> Customer {
     staff: [copy manager, copy clerk, copy checker],
     staff_only: [
       "/_calls/people/*", "/_calls/logbook/*", "/_calls/notes/*", "/_calls/corrections/*",
-      "/_calls/mismatches/*", "/_calls/cabinet/round",
+      "/_calls/loans/*", "/_calls/mismatches/*", "/_calls/cabinet/round",
     ],
     refused: [
       (signed_out, "/_calls/account/me"),
@@ -93,4 +96,8 @@ fn fill_a_log(office: Office, name: Str) {
   office.check_seal(id, :intact("{mark}4"))
   office.sam.send(Server.notes.add(id, 3, "A note for {name}"))
   office.manager.send(Server.notes.explain(id, 3, :forgotten, "An apology to {name}"))
+  lent = office.lodge("L{hook.first_bytes(7)}", "{mark}5", "3 {name} Street")
+  office.sign_out(lent, "{mark}5", "A plumber for {name}")
+  office.sign_in(lent, "{mark}6")
+  office.sign_out(lent, "{mark}6", "A painter for {name}")
 }

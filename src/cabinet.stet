@@ -27,7 +27,9 @@ pub fn Details.of(saved: Pouch) -> Details {
 pub type Standing =
   | missing
   | unsealed
+  | overdue
   | unexplained
+  | out
   | needs_new_seal
   | sealed
   | handed_back
@@ -37,11 +39,14 @@ table standing_after(last: Event, has_unexplained: Bool, needs_new_seal: Bool) -
   :checked(:missing)  | _                            | _    => :missing
   :checked(:unsealed) | _                            | _    => :unsealed
   _                   | true                         | _    => :unexplained
+  :signed_out(_)      | _                            | _    => :out
   :handed_back(Handover { found: :missing, .. }) | _ | _    => :written_off
   :handed_back(_)     | _                            | _    => :handed_back
   _                   | _                            | true => :needs_new_seal
   _                   | _                            | _    => :sealed
 }
+
+pub data Loan { holder: Text, signed_out_by: Text, due: Moment }
 
 // This has no seal numbers, so it can go to anyone who may see the pouch.
 pub data Summary {
@@ -50,7 +55,8 @@ pub data Summary {
   client: Text,
   standing: Standing,
   needs_new_seal: Bool,  // This may be true while `standing` is still :unexplained.
-  is_in_cabinet: Bool,
+  is_in_cabinet: Bool,   // Whether its log is open. A pouch keeps its hook while its key is out.
+  loan: Loan?,
   entry_count: Int,
   last_checked: Moment?,
   revealed_by_last_check: Period?,
@@ -63,7 +69,7 @@ export query list(user: User, now: Now, db: State) -> List<Summary> {
   // A client gets each of their own pouches once, and no other. The office gets each pouch once.
   claim if succeeds { has_each_pouch_once(db, user, result) }
   claim if db.is_valid() and succeeds {
-    every it in result { it.has_true_status(db) }
+    every it in result { it.has_true_status(db, now) }
   }
 
   in_hook_order(db, user, now)
@@ -81,7 +87,7 @@ pub data Round { pouches: List<Summary>, as_of: Moment }
 
 export query round(user: User, now: Now, db: State) -> Round {
   claim if db.is_valid() and succeeds {
-    every it in result.pouches { it.has_true_status(db) }
+    every it in result.pouches { it.has_true_status(db, now) }
   }
 
   access.permit(user, :check_seals)
@@ -91,7 +97,7 @@ export query round(user: User, now: Now, db: State) -> Round {
 fn in_hook_order(db: State, user: User, now: Moment) -> List<Summary> {
   claim if succeeds { has_each_pouch_once(db, user, result) }
   claim if db.is_valid() and succeeds {
-    every it in result { it.has_true_status(db) }
+    every it in result { it.has_true_status(db, now) }
   }
 
   pouches = access.pouches(db, user)
@@ -125,7 +131,7 @@ pub fn summary(db: State, user: User, pouch: ClientPouch, now: Moment) -> Summar
       and result.is_in_cabinet == (newest?.event is not some(:handed_back(_)))
   }
 
-  claim if db.is_valid() and succeeds { result.has_true_status(db) }
+  claim if db.is_valid() and succeeds { result.has_true_status(db, now) }
 
   (entry_count, last) = access.last_entry(db, user, pouch.id)
   is_in_cabinet = last.event is not :handed_back(_)
@@ -133,33 +139,50 @@ pub fn summary(db: State, user: User, pouch: ClientPouch, now: Moment) -> Summar
   last_checked = last_check?.signature.at
   unchecked_since = last_checked else access.entry(db, user, (pouch.id, 1)).signature.at
   needs_new_seal = found_another_seal(db, user, pouch.id, last.event)
+  loan = current_loan(db, user, pouch.id, last.event)
+  standing: Standing = if last.event.is_overdue_at(now) {
+    :overdue
+  } else {
+    standing_after(last.event, not access.unexplained(db, pouch).is_empty(), needs_new_seal)
+  }
+
   Summary {
     id: pouch.id,
     details: Details.of(pouch.details),
     client: account.name_of(db, pouch.client_id),
-    standing: standing_after(
-      last.event,
-      not access.unexplained(db, pouch).is_empty(),
-      needs_new_seal,
-    ),
+    standing,
     needs_new_seal,
     is_in_cabinet,
+    loan,
     entry_count,
     last_checked,
     revealed_by_last_check: last_check?.unrecorded_period(),
-    is_due: is_in_cabinet and now - unchecked_since >= check_interval,
+    is_due: is_in_cabinet and loan is none and now - unchecked_since >= check_interval,
   }
 }
 
+fn current_loan(db: State, user: User, pouch_id: Str, last: Event) -> Loan? {
+  claim if db.is_valid() and access.may_read(db, user, pouch_id) { succeeds }
+  claim if succeeds { result?.due == last.due() }
+  claim if succeeds and result is some(loan) { loan.names_last_sign_out(db, pouch_id) }
+
+  due = try last.due()
+  start = access.entry(db, user, access.last_seal_change(db, pouch_id))
+  :signed_out(sign_out) = start.event else panic("every loan begins with a sign-out")
+  Loan { holder: sign_out.holder, signed_out_by: start.signature.name, due }
+}
+
 // Whether this is a check that found an intact seal, other than the last one fitted on the pouch.
+// Once the key has been signed out, that one is no better than any other.
 fn found_another_seal(db: State, user: User, pouch_id: Str, event: Event) -> Bool {
   claim if db.is_valid() and access.may_read(db, user, pouch_id) { succeeds }
   claim if succeeds {
-    result == (event is :checked(:intact(seal)) and not was_fitted_last(db, pouch_id, seal))
+    result == (event is :checked(:intact(seal)) and not is_the_offices_seal(db, pouch_id, seal))
   }
 
   :checked(:intact(found)) = event else return false
-  fitted = access.entry(db, user, access.last_fitting(db, pouch_id)).event.fitted() else never
+  change = access.entry(db, user, access.last_seal_change(db, pouch_id))
+  fitted = change.event.fitted() else return true
   proof seals.there_is_no_third_spelling(found, fitted)
   found != fitted and seals.other_spelling(found) != fitted
 }

@@ -9,27 +9,44 @@ pub data Opening { found: Reading, reason: Remark, fitted: Seal }
 // This ends a log. If the pouch is missing, its key is written off as lost.
 pub data Handover { found: Reading, reason: Remark }
 
-pub type Event = lodged(Seal) | opened(Opening) | checked(Reading) | handed_back(Handover)
+pub type Holder = Text
+  where not it.is_blank() and it.char_count() <= 100, "Enter a name of up to 100 characters."
 
-// What was on the pouch when the person picked it up. A pouch that's being lodged is new.
+// This begins a loan. The key leaves its pouch, so no seal is fitted.
+pub data SignOut { found: Reading, holder: Holder, reason: Remark, due: Moment }
+
+pub type Event =
+  | lodged(Seal)
+  | opened(Opening)
+  | checked(Reading)
+  | handed_back(Handover)
+  | signed_out(SignOut)
+  | signed_in(Seal)
+
+// What was on the pouch when the person picked it up. A pouch that's being lodged is new, and one
+// whose key is out has no seal to read.
 pub fn Event.found(self) -> Reading? {
   match self {
-    :lodged(_) => none
+    :lodged(_) | :signed_in(_) => none
     :opened(opening) => opening.found
     :checked(found) => found
     :handed_back(handover) => handover.found
+    :signed_out(sign_out) => sign_out.found
   }
 }
 
 pub fn Event.fitted(self) -> Seal? {
   // The rules and the mutations both call this, so only this claim would notice a slip in it.
-  claim if self is :lodged(seal) | :opened(Opening { fitted: seal, .. }) { result == seal }
-  claim if self is :checked(_) | :handed_back(_) { result is none }
+  claim if self is :lodged(seal) | :opened(Opening { fitted: seal, .. }) | :signed_in(seal) {
+    result == seal
+  } else {
+    result is none
+  }
 
   match self {
-    :lodged(seal) => seal
+    :lodged(seal) | :signed_in(seal) => seal
     :opened(opening) => opening.fitted
-    :checked(_) | :handed_back(_) => none
+    :checked(_) | :handed_back(_) | :signed_out(_) => none
   }
 }
 
@@ -37,6 +54,22 @@ pub fn Event.fitted(self) -> Seal? {
 pub fn Event.left(self) -> Seal? {
   if self is :checked(found) { found.seal() } else { @fitted() }
 }
+
+// When the key is due back, if this leaves it out.
+pub fn Event.due(self) -> Moment? {
+  match self {
+    :signed_out(sign_out) => sign_out.due
+    else => none
+  }
+}
+
+pub fn Event.leaves_key_out(self) -> Bool { @due() is not none }
+
+// Whether the key is overdue at `time`, if nothing has been recorded since this.
+pub fn Event.is_overdue_at(self, time: Moment) -> Bool { @due() is some(due) and time >= due }
+
+// Whether this can only be recorded while the key is out.
+pub fn Event.needs_loan(self) -> Bool { self is :signed_in(_) }
 
 // The name is a copy, so that correcting someone's name doesn't change what they've signed.
 pub data Signature { user_id: Text, name: Text, at: Moment }
@@ -55,10 +88,12 @@ pub fn Entry.unrecorded_period(self) -> Period? {
 // Returns the entry that records `event` next after this one.
 pub fn Entry.followed_by(self, event: Event, signature: Signature) -> Entry {
   claim result.event == event and result.signature == signature
-  claim (result.mismatch is none) == is_same_seal(@event, event)
-  claim if not is_same_seal(@event, event) {
+  claim (result.mismatch is none) == is_accounted_for(@event, event)
+  claim if not is_accounted_for(@event, event) {
     result.unrecorded_period() == Period { from: @signature.at, until: signature.at }
   }
+
+  if @event.leaves_key_out() and event.needs_loan() { return Entry { event, signature } }
 
   expected = @event.left()
   if expected is not none and event.found()?.seal() == expected {
@@ -70,23 +105,33 @@ pub fn Entry.followed_by(self, event: Event, signature: Signature) -> Entry {
 
 // The period that has to be reported between two entries, if there is one.
 pub spec fn period_between(earlier: Entry, later: Entry) -> Period? {
-  if is_same_seal(earlier.event, later.event) { return none }
+  if is_accounted_for(earlier.event, later.event) { return none }
   Period { from: earlier.signature.at, until: later.signature.at }
 }
 
-// Whether `later` found intact the very seal that `earlier` left. This spells out the cases, so
-// that a slip in `found` or `left` can't change the claim along with the code.
-spec fn is_same_seal(earlier: Event, later: Event) -> Bool {
+// Whether `later` found intact the very seal that `earlier` left, or follows on in a loan. This
+// spells out the cases, so that a slip in `found` or `left` can't change the claim along with the
+// code.
+spec fn is_accounted_for(earlier: Event, later: Event) -> Bool {
   left = match earlier {
     :lodged(seal) | :opened(Opening { fitted: seal, .. }) | :checked(:intact(seal)) => seal
+    :signed_in(seal) => seal
+    :signed_out(_) => return later is :signed_in(_)
     else => return false
   }
 
   match later {
     :opened(Opening { found, .. }) | :checked(found) | :handed_back(Handover { found, .. }) =>
       found == :intact(left)
-    :lodged(_) => false
+    :signed_out(SignOut { found, .. }) => found == :intact(left)
+    :lodged(_) | :signed_in(_) => false
   }
+}
+
+// Nobody can use a loan to hide or shorten a mismatch, since a check would have reported the same.
+pub proof fn a_sign_out_hides_nothing(last: Entry, sign_out: SignOut, signature: Signature) {
+  claim last.followed_by(:signed_out(sign_out), signature).mismatch
+    == last.followed_by(:checked(sign_out.found), signature).mismatch
 }
 
 // What a manager has concluded about a mismatch.

@@ -5,7 +5,7 @@ import server/backend { Now, User }
 import ../share/seals { Reading, Seal }
 import ./access { ClientPouch }
 import ./cabinet { Summary }
-import ./entries { Entry, Event, Handover, Note, Opening, Period, Verdict }
+import ./entries { Entry, Event, Handover, Note, Opening, Period, SignOut, Verdict }
 import ./roles { Role }
 import ./state { State }
 
@@ -23,7 +23,7 @@ fn Sight.has(self, seal: Seal) -> Bool {
   }
 }
 
-pub type Kind = lodged | opened | checked | handed_back | written_off
+pub type Kind = lodged | opened | checked | handed_back | written_off | signed_out | signed_in
 
 // `expected` is none if the entry before left no seal.
 pub data ShownMismatch { period: Period, expected: ShownSeal?, verdict: Verdict? }
@@ -38,6 +38,10 @@ pub data ShownEntry {
   reason: Text?,
   found: ShownSeal?,
   fitted: ShownSeal?,
+  holder: Text?,
+  due: Moment?,
+  was_out: Bool,  // Whether the key was out when this was made.
+  is_late: Bool,  // Whether it was overdue then.
   mismatch: ShownMismatch?,
   notes: List<ShownNote>,
 }
@@ -59,6 +63,10 @@ export query of_pouch(user: User, now: Now, db: State, id: Text) -> History {
     }
   }
 
+  claim if db.is_valid() and succeeds {
+    every entry in result.entries { entry.tells_lateness(db.due_after((id, entry.number - 1))) }
+  }
+
   // Staff and checkers can't copy a number that may still be on a pouch.
   claim if db.is_valid() and succeeds {
     every seal: Seal {
@@ -66,7 +74,7 @@ export query of_pouch(user: User, now: Now, db: State, id: Text) -> History {
     }
   }
 
-  claim if db.is_valid() and succeeds { result.pouch.has_true_status(db) }
+  claim if db.is_valid() and succeeds { result.pouch.has_true_status(db, now) }
 
   load(db, user, access.pouch(db, user, id), now)
 }
@@ -89,7 +97,11 @@ pub fn load(db: State, user: User, saved: ClientPouch, now: Moment) -> History {
     }
   }
 
-  claim if db.is_valid() and succeeds { result.pouch.has_true_status(db) }
+  claim if db.is_valid() and access.may_read(db, user, saved.id) and succeeds {
+    every index, entry in result.entries { entry.tells_lateness(db.due_after((saved.id, index))) }
+  }
+
+  claim if db.is_valid() and succeeds { result.pouch.has_true_status(db, now) }
 
   log = access.log(db, user, saved.id)
   pouch = cabinet.summary(db, user, saved, now)
@@ -98,9 +110,14 @@ pub fn load(db: State, user: User, saved: ClientPouch, now: Moment) -> History {
   for index, entry in log {
     invariant shown.size == index
     invariant every i in 0..index { tells(shown[i], i + 1, log[i], sight) }
+    invariant every i in 0..index {
+      shown[i].tells_lateness(if i > 0 { log[i - 1].event.due() } else { none })
+    }
 
     number = index + 1
-    shown.push(show_entry(number, entry, access.notes_on(db, user, (pouch.id, number)), sight))
+    was_due = if index > 0 { log[index - 1].event.due() } else { none }
+    notes = access.notes_on(db, user, (pouch.id, number))
+    shown.push(show_entry(number, entry, was_due, notes, sight))
   }
 
   History {
@@ -147,15 +164,26 @@ fn spent_seals(log: [Entry]) -> Set<Text> {
   fitted.intersection(broken)
 }
 
-// A pouch that has gone missing may turn up with this seal still on it.
+// A pouch that has gone missing may turn up with this seal still on it. There's none once a
+// sign-out has broken what was there.
 fn last_known_seal(log: [Entry]) -> Seal? {
   claim result == latest_seal(log)
 
-  log.last_where(entry => entry.event.left() is not none)?.event.left()
+  latest = try log.last_where(entry => {
+    entry.event.left() is not none or entry.event is :signed_out(SignOut { found: :intact(_), .. })
+  })
+
+  latest.event.left()
 }
 
-fn show_entry(number: Int, entry: Entry, notes: [Note], sight: Sight) -> ShownEntry {
-  claim tells(result, number, entry, sight)
+fn show_entry(
+  number: Int,
+  entry: Entry,
+  was_due: Moment?,
+  notes: [Note],
+  sight: Sight,
+) -> ShownEntry {
+  claim tells(result, number, entry, sight) and result.tells_lateness(was_due)
   claim every seal: Seal { sight.has(seal) or not result.gives_away(seal) }
 
   ShownEntry {
@@ -166,6 +194,10 @@ fn show_entry(number: Int, entry: Entry, notes: [Note], sight: Sight) -> ShownEn
     reason: reason_for(entry.event),
     found: entry.event.found().map(found => show_reading(found, sight)),
     fitted: entry.event.fitted().map(seal => show_seal(seal, sight)),
+    holder: if entry.event is :signed_out(sign_out) { sign_out.holder } else { none },
+    due: entry.event.due(),
+    was_out: was_due is not none,
+    is_late: was_due is some(due) and entry.signature.at >= due,
     mismatch: show_mismatch(entry, notes, sight),
     notes: notes.map(show_note),
   }
@@ -202,12 +234,15 @@ table kind_of(event: Event) -> Kind {
   :checked(_)                                    => :checked
   :handed_back(Handover { found: :missing, .. }) => :written_off
   :handed_back(_)                                => :handed_back
+  :signed_out(_)                                 => :signed_out
+  :signed_in(_)                                  => :signed_in
 }
 
 fn reason_for(event: Event) -> Text? {
   match event {
     :opened(opening) => opening.reason
     :handed_back(handover) => handover.reason
-    :lodged(_) | :checked(_) => none
+    :signed_out(sign_out) => sign_out.reason
+    :lodged(_) | :checked(_) | :signed_in(_) => none
   }
 }

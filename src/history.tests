@@ -1,9 +1,10 @@
 import server/scenarios { anonymous, kill, start }
 import server/two_worlds
+import ./loans
 import ./logbook
 import ./main { play }
 import ./mismatches
-import ./office { in_office, staff_the_office }
+import ./office { in_office, plumbers_loan, staff_the_office }
 import ./people { invited }
 
 with scenarios
@@ -56,6 +57,7 @@ test "nothing tells staff or checkers which seal a pouch is under, until they ma
     "POST /_calls/logbook/open",
     "POST /_calls/logbook/check_seal",
     "POST /_calls/logbook/hand_back",
+    "POST /_calls/loans/sign_out",
   ]
 
   two_worlds.run(play, worlds => {
@@ -78,6 +80,9 @@ test "nothing tells staff or checkers which seal a pouch is under, until they ma
     expect office.sam.send(Server.logbook.open(office.position(id), guess)) fails e
       and e.message == "Seal K100 has been used before. Fit a new one."
     expect office.chris.send(Server.logbook.check_seal(stale, guess.found)) fails e
+      and e.message.starts_with("Someone has just made an entry")
+    loan = SignOut { ..plumbers_loan(), found: guess.found }
+    expect office.sam.send(Server.loans.sign_out(stale, loan)) fails e
       and e.message.starts_with("Someone has just made an entry")
   }, except: entry_routes)
 }

@@ -26,7 +26,9 @@ pub spec fn tells(shown: ShownEntry, number: Int, saved: Entry, sight: Sight) ->
 spec fn tells_event(shown: ShownEntry, event: Event, sight: Sight) -> Bool {
   opaque
 
-  ShownEntry { kind, reason, found, fitted, .. } = shown
+  ShownEntry { kind, reason, found, fitted, holder, due, .. } = shown
+  if event is not :signed_out(_) and (holder is not none or due is not none) { return false }
+
   match event {
     :lodged(seal) => kind is :lodged
       and reason is none
@@ -45,6 +47,24 @@ spec fn tells_event(shown: ShownEntry, event: Event, sight: Sight) -> Bool {
       and reason == handover.reason
       and tells_reading(found, handover.found, sight)
       and fitted is none
+    :signed_out(sign_out) => kind is :signed_out
+      and reason == sign_out.reason
+      and tells_reading(found, sign_out.found, sight)
+      and fitted is none
+      and holder == sign_out.holder
+      and due == sign_out.due
+    :signed_in(seal) => kind is :signed_in
+      and reason is none
+      and found is none
+      and tells_reading(fitted, :intact(seal), sight)
+  }
+}
+
+// `was_due` is when the key was due back as this entry was made, if it was out.
+spec fn ShownEntry.tells_lateness(self, was_due: Moment?) -> Bool {
+  match was_due {
+    some(due) => @was_out and @is_late == not (@at < due)
+    none => not @was_out and not @is_late
   }
 }
 
@@ -68,17 +88,21 @@ spec fn is_spent(log: [Entry], seal: Seal) -> Bool {
 }
 
 spec fn fits(event: Event, seal: Seal) -> Bool {
-  event is :lodged(fitted) | :opened(Opening { fitted, .. }) and fitted == seal
+  event is :lodged(fitted) | :opened(Opening { fitted, .. }) | :signed_in(fitted) and fitted == seal
 }
 
 spec fn breaks(event: Event, seal: Seal) -> Bool {
-  event is :opened(Opening { found, .. }) | :handed_back(Handover { found, .. })
+  event is :opened(Opening { found, .. })
+      | :handed_back(Handover { found, .. })
+      | :signed_out(SignOut { found, .. })
     and found == :intact(seal)
 }
 
 spec fn latest_seal(log: [Entry]) -> Seal? {
   match (try log.last()).event {
     :lodged(seal) | :opened(Opening { fitted: seal, .. }) | :checked(:intact(seal)) => seal
+    :signed_in(seal) => seal
+    :signed_out(SignOut { found: :intact(_), .. }) => none
     else => latest_seal(log[..log.size - 1])
   }
 }
@@ -95,6 +119,10 @@ pub spec fn ShownEntry.gives_away(self, seal: Seal) -> Bool {
     author: _,
     at: _,
     reason: _,
+    holder: _,
+    due: _,
+    was_out: _,
+    is_late: _,
     notes: _,
   } = self
 

@@ -46,9 +46,22 @@ pub proof fn saved_mismatches_are_right(db: State) {
 
 pub spec fn State.fitted_by(self, key: EntryKey) -> Seal? { @saved_entry(key)?.event.fitted() }
 
-pub spec fn State.is_last_fitting(self, key: EntryKey) -> Bool {
-  @fitted_by(key) is not none
-    and every later: Int { later <= key.1 or @fitted_by((key.0, later)) is none }
+// Whether this entry fitted a seal or signed the key out, and no later one has done either.
+pub spec fn State.is_last_seal_change(self, key: EntryKey) -> Bool {
+  @is_seal_change(key)
+    and every later: Int { later <= key.1 or not @is_seal_change((key.0, later)) }
+}
+
+pub spec fn State.is_seal_change(self, key: EntryKey) -> Bool {
+  @fitted_by(key) is not none or @saved_entry(key)?.event is some(:signed_out(_))
+}
+
+// When the key was due back, if this entry left it out.
+pub spec fn State.due_after(self, key: EntryKey) -> Moment? {
+  match (try @saved_entry(key)).event {
+    :signed_out(sign_out) => sign_out.due
+    else => none
+  }
 }
 
 // So no two entries ever fit the same seal, however far apart they are.

@@ -92,7 +92,7 @@ export mutation hand_back(
 }
 
 // Whether this is the seal that the pouch's last entry left, however either of them is spelled.
-spec fn is_as_left(db: State, pouch_id: Str, found: Reading) -> Bool {
+pub spec fn is_as_left(db: State, pouch_id: Str, found: Reading) -> Bool {
   left = seal_left(db, pouch_id) else return false
   found is :intact(seal) and seals.number_in(seal) == seals.number_in(left)
 }
@@ -108,7 +108,7 @@ const details_have_changed =
   "Someone has just changed this pouch's hook or details. Look at it again before you send this."
 
 // No refusal here depends on whether the reading matches, so nobody can try one without saving it.
-fn append(
+pub fn append(
   edit db: State,
   edit tx: Tx,
   user: User,
@@ -125,6 +125,7 @@ fn append(
     LogPosition { pouch_id: pouch.id, entry_count, details: Details.of(pouch.details) },
     if entry_count == seen.value.entry_count { details_have_changed } else { log_has_moved_on },
   )
+  check_suits_loan(previous.event, event)
   key = (pouch.id, entry_count + 1)
 
   // The seal that was found is used up first, so that it can't also be the new one.
@@ -143,9 +144,17 @@ fn append(
   entry.unrecorded_period()
 }
 
+fn check_suits_loan(last: Event, next: Event) {
+  if not last.leaves_key_out() {
+    if next.needs_loan() { fail calls.invalid("This key isn't signed out.") }
+  } else if not next.needs_loan() and next is not :checked(:intact(_)) {
+    fail calls.invalid("This key is signed out, so that can't be recorded until it's back.")
+  }
+}
+
 // Spells a seal as the pouch's last entry did, or it wouldn't match. Any other seal keeps the
 // spelling that it's known by.
-fn as_logged(db: State, user: User, pouch_id: Str, found: Reading) -> Reading {
+pub fn as_logged(db: State, user: User, pouch_id: Str, found: Reading) -> Reading {
   claim if succeeds {
     (result is :intact(seal) and seal == seal_left(db, pouch_id)) == is_as_left(db, pouch_id, found)
   }

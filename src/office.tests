@@ -1,11 +1,13 @@
 // The people and the steps that most scenes need.
 import calls { Edit, Seen }
-import server/scenarios { TestClient, move_clock }
+import time
+import server/scenarios { TestClient, checkpoint, move_clock }
 import ../share/seals { Reading, Seal }
 import ./account { signed_in }
 import ./cabinet { Details, Summary }
 import ./corrections
-import ./entries { Handover, Opening, Period, Remark }
+import ./entries { Handover, Holder, Opening, Period, Remark, SignOut }
+import ./loans
 import ./logbook { LogPosition }
 import ./main { play }
 import ./people { invited }
@@ -40,6 +42,15 @@ pub fn Office.after(self, time: Duration) -> Office {
   }
 }
 
+// A time in 2027, such as "03-05T17:00". A scene starts on March 1, just after 9:00.
+pub fn on(day_and_time: Str) -> Moment {
+  time.parse("2027-{day_and_time}:00Z") else panic("not a time")
+}
+
+pub fn Office.at(self, day_and_time: Str) -> Office {
+  @after(on(day_and_time) - Moment.epoch() - Duration.from_ms(checkpoint().at))
+}
+
 // Returns the new pouch's id. The key is Ann's, unless another client is named.
 pub fn Office.lodge(
   self,
@@ -72,6 +83,30 @@ pub fn Office.hand_back(self, id: Str, broke: Seal) -> ignorable Period? {
     found: :intact(broke),
     reason: "Sold",
   }))
+}
+
+pub fn plumbers_loan() -> SignOut {
+  SignOut {
+    found: :intact("100"),
+    holder: "Pat Plumbing",
+    reason: "A leak",
+    due: on("03-05T17:00"),
+  }
+}
+
+pub fn Office.sign_out(
+  self,
+  id: Str,
+  broke: Seal = "100",
+  holder: Holder = "Pat Plumbing",
+  due: Str = "03-05T17:00",
+) -> ignorable Period? {
+  loan = SignOut { found: :intact(broke), holder, reason: "A leak", due: on(due) }
+  @sam.send(Server.loans.sign_out(@position(id), loan))
+}
+
+pub fn Office.sign_in(self, id: Str, fitted: Seal) {
+  @sam.send(Server.loans.sign_in(@position(id), fitted))
 }
 
 pub fn Office.correct(self, id: Str, change: fn(edit Details)) {

@@ -7,6 +7,7 @@ import ./alerts
 import ./cabinet
 import ./corrections
 import ./history
+import ./loans
 import ./logbook
 import ./mismatches
 import ./notes
@@ -27,6 +28,7 @@ pub fn add(edit router: backend.Router) {
   cabinet.add_routes(edit router)
   corrections.add_routes(edit router)
   history.add_routes(edit router)
+  loans.add_routes(edit router)
   logbook.add_routes(edit router)
   mismatches.add_routes(edit router)
   notes.add_routes(edit router)

@@ -61,6 +61,18 @@ pub State is saved_state.Stored {
     )
     proved require kept_missing
 
+    kept_loans = tx.keeps_rule(
+      "a key is out with one holder until an entry ends the loan",
+      loans_keep_their_order(before, after),
+    )
+    proved require kept_loans
+
+    kept_due_times = tx.keeps_rule(
+      "a key is due back within the next 30 days",
+      due_times_are_in_range(before, after),
+    )
+    proved require kept_due_times
+
     kept_subjects = tx.keeps_rule(
       "a note is about an entry, and an explanation about a mismatch",
       notes_have_subjects(before, after),
@@ -181,15 +193,44 @@ fn corrections_are_noted(before: State, after: State) -> Bool {
 }
 
 // A key is written off only straight after a check has found it missing, and a missing pouch
-// isn't opened.
+// isn't opened or signed out.
 fn checks_declare_missing(before: State, after: State) -> Bool {
   all_new_entries(before, after, (key, entry) => match entry.event {
     :opened(opening) => opening.found is not :missing
+    :signed_out(sign_out) => sign_out.found is not :missing
     :handed_back(handover) if handover.found is :missing => before.entries.get((key.0, key.1 - 1))
         is some(previous)
       and contents(previous).event is :checked(:missing)
     else => true
   })
+}
+
+// This spells out the cases, so that one slip can't change both it and the mutations.
+fn loans_keep_their_order(before: State, after: State) -> Bool {
+  all_new_entries(before, after, (key, entry) => {
+    was_out = event_before(before, key) is some(:signed_out(_))
+    match entry.event {
+      :signed_in(_) => was_out
+      :checked(:intact(_)) => true
+      :lodged(_) | :opened(_) | :checked(_) | :handed_back(_) | :signed_out(_) => not was_out
+    }
+  })
+}
+
+fn due_times_are_in_range(before: State, after: State) -> Bool {
+  all_new_entries(before, after, (_, entry) => {
+    due = match entry.event {
+      :signed_out(sign_out) => sign_out.due
+      else => return true
+    }
+
+    entry.signature.at < due and due - entry.signature.at <= 720h
+  })
+}
+
+fn event_before(before: State, key: EntryKey) -> Event? {
+  if key.1 <= 1 { return none }
+  contents(try before.entries.get((key.0, key.1 - 1))).event
 }
 
 // Otherwise a mismatch could arrive already explained.

@@ -7,7 +7,8 @@ import server/saved_state
 import ../share/seals { Reading, Seal }
 import ./access
 import ./cabinet { Details }
-import ./entries { Entry, Handover, Opening, Signature }
+import ./entries { Entry, Handover, Opening, SignOut, Signature }
+import ./loans
 import ./logbook { LogPosition }
 import ./roles { Role }
 import ./state { State }
@@ -58,9 +59,15 @@ test "every kind of entry goes by the number, whichever spellings the log has" {
   (opening, handover) =
     (Opening { found, reason: "A leak", fitted: "K3" }, Handover { found, reason: "Sold" })
 
-  period = match each("check", "open", "hand back") {
+  period = match each("check", "open", "sign out", "hand back") {
     "check" => logbook.check_seal(user, edit db, edit tx, seen, found)
     "open" => logbook.open(user, edit db, edit tx, seen, opening)
+    "sign out" => loans.sign_out(user, edit db, edit tx, seen, SignOut {
+      found,
+      holder: "Pat",
+      reason: "A leak",
+      due: signature.at + 1h,
+    })
     else => logbook.hand_back(user, edit db, edit tx, seen, handover)
   }
 

@@ -38,10 +38,11 @@ pub PouchIndexes is store.Indexes<Text, Private<Pouch>> {
 // A pouch's id, and the entry's number in that pouch's log, which counts from 1.
 pub type EntryKey = (Text, Int)
 
-// `checks`, `fittings` and `mismatches` go by the pouch's id.
+// `checks`, `seal_changes` and `mismatches` go by the pouch's id. An entry is a seal change if it
+// fits one, or signs the key out.
 pub data EntryIndexes {
   checks: store.Index<Text>,
-  fittings: store.Index<Text>,
+  seal_changes: store.Index<Text>,
   mismatches: store.Index<Text>,
   fitted: store.Index<Text>,
 }
@@ -50,7 +51,10 @@ pub EntryIndexes is store.Indexes<EntryKey, Private<Entry>> {
   fn add_keys(edit self, key: EntryKey, stored: Private<Entry>) {
     entry = stored.read_for_index(@checks)
     if entry.event is :checked(_) { @checks.add(key.0) }
-    if entry.event.fitted() is not none { @fittings.add(key.0) }
+    if entry.event.fitted() is not none or entry.event is :signed_out(_) {
+      @seal_changes.add(key.0)
+    }
+
     if entry.mismatch is not none { @mismatches.add(key.0) }
 
     // With this the store itself refuses a second fitting, whatever `State.seals` says.

@@ -2,7 +2,7 @@
 // would notice if a rule were weakened or removed.
 import server/password_reset
 import ../share/seals { Seal }
-import ./entries { Handover, Mismatch, Opening }
+import ./entries { Handover, Mismatch, Opening, SignOut }
 
 const elm_street = Pouch { property: "1 Elm Street", hook: "A1", contents: "" }
 const rehung = Pouch { ..elm_street, hook: "B2" }
@@ -11,20 +11,25 @@ const today = Signature { ..yesterday, at: Moment.epoch() + 24h }
 const lodging = Entry { event: :lodged("100"), signature: yesterday }
 const ash_lodging = Entry { ..lodging, event: :lodged("400") }
 const ash_missing = ash_lodging.followed_by(:checked(:missing), yesterday)
+const loan = SignOut { found: :intact("500"), holder: "Pat", reason: "A leak", due: today.at + 48h }
+const yew_lodging = Entry { ..lodging, event: :lodged("500") }
+const yew_out = yew_lodging.followed_by(:signed_out(loan), yesterday)
 const remark = Note { text: "A spare fob too", verdict: none, signature: today }
 
 // Ann's pouch "elm" is under seal 100. Her pouch "oak" had seal 200, and has been handed back. A
-// check has found "ash" missing.
+// check has found "ash" missing, and the key in "yew" is signed out.
 fn sample_state() -> State {
   var db = State {}
   db.names.put("sam", "Sam")
-  for id in ["elm", "oak", "ash"] { db.pouches.put(id, Private("ann", elm_street)) }
+  for id in ["elm", "oak", "ash", "yew"] { db.pouches.put(id, Private("ann", elm_street)) }
   force(edit db, ("elm", 1), lodging)
   force(edit db, ("oak", 1), Entry { ..lodging, event: :lodged("200") })
   handover = Handover { found: :intact("200"), reason: "Sold" }
   force(edit db, ("oak", 2), Entry { ..lodging, event: :handed_back(handover) })
   force(edit db, ("ash", 1), ash_lodging)
   force(edit db, ("ash", 2), ash_missing)
+  force(edit db, ("yew", 1), yew_lodging)
+  force(edit db, ("yew", 2), yew_out)
   db.notes.put(("elm", 1, "first"), Private("ann", remark))
   db
 }
@@ -48,6 +53,10 @@ fn broken_by(role: Role = :manager, make_edit: fn(edit State)) -> Text? {
 
 fn broken_by_adding(entry: Entry, role: Role = :manager) -> Text? {
   broken_by(role, db => force(edit db, ("elm", 2), entry))
+}
+
+fn broken_in_loan(event: Event, role: Role = :manager) -> Text? {
+  broken_by(role, db => force(edit db, ("yew", 3), yew_out.followed_by(event, today)))
 }
 
 fn broken_by_noting(note: Note, role: Role = :manager, owner: Str = "ann") -> Text? {
@@ -165,6 +174,36 @@ test "only a check can declare a pouch missing" {
 
   opened = Event.opened(Opening { found: :missing, reason: "A leak", fitted: "401" })
   expect broken_by(db => force(edit db, ("ash", 3), ash_missing.followed_by(opened, today))) == rule
+  expect broken_by_adding(
+    lodging.followed_by(:signed_out(SignOut { ..loan, found: :missing }), today)
+  ) == rule
+}
+
+test "a key is out with one holder until an entry ends the loan" {
+  rule = "a key is out with one holder until an entry ends the loan"
+  expect broken_in_loan(:checked(:intact("500"))) is none
+
+  loan_entries: List<Event> = [:signed_in("501")]
+  for event in loan_entries {
+    expect broken_in_loan(event) is none
+    expect broken_by_adding(lodging.followed_by(event, today)) == rule
+  }
+
+  others: List<Event> = [
+    :signed_out(loan),
+    opening("500", "501").event,
+    :checked(:missing),
+    :checked(:unsealed),
+    :handed_back(Handover { found: :intact("500"), reason: "Sold" }),
+  ]
+  for event in others { expect broken_in_loan(event) == rule }
+}
+
+test "a key is due back within the next 30 days" {
+  (length, is_allowed) = each((0s, false), (1ms, true), (720h, true), (720h + 1ms, false))
+  sign_out = Event.signed_out(SignOut { ..loan, due: today.at + length })
+  expect broken_by_adding(lodging.followed_by(sign_out, today))
+    == if is_allowed { none } else { some("a key is due back within the next 30 days") }
 }
 
 test "a note is about an entry, and an explanation about a mismatch" {

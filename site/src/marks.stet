@@ -18,7 +18,9 @@ pub view HookTag(hook: Str) { <span class="hook">{hook}</span> }
 pub table standing_label(standing: Standing) -> Str {
   :missing        => "Missing"
   :unsealed       => "Unsealed"
+  :overdue        => "Overdue"
   :unexplained    => "Unexplained mismatch"
+  :out            => "Out"
   :needs_new_seal => "Needs a new seal"
   :sealed         => "Sealed"
   :handed_back    => "Handed back"
@@ -30,6 +32,7 @@ pub view StandingBadge(standing: Standing) {
 
   match standing {
     :sealed => <span class="badge success"><Icon name={icons.shield_check}/>{label}</span>
+    :out => <span class="badge primary"><Icon name={icons.log_out}/>{label}</span>
     :handed_back | :written_off => <span class="badge">{label}</span>
     else => <span class="badge danger"><Icon name={icons.triangle_alert}/>{label}</span>
   }

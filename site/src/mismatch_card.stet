@@ -60,11 +60,7 @@ pub view MismatchCard(pouch_id: Text, entry: ShownEntry, me: Me) {
     <p class="period">
       "Between " <strong>{locale.date_time(period.from)}</strong>
       " and " <strong>{locale.date_time(period.until)}</strong>
-      if runs_backward(period) {
-        ". {clock_warning}"
-      } else {
-        " ({length_of(period)})"
-      }
+      if runs_backward(period) { ". {clock_warning}" } else { " ({length_of(period)})" }
     </p>
     if mismatch.expected is some(expected) {
       <p class="evidence">

@@ -28,6 +28,8 @@ pub table verb(kind: Kind) -> Str {
   :checked     => "Checked"
   :handed_back => "Handed back"
   :written_off => "Written off"
+  :signed_out  => "Signed out"
+  :signed_in   => "Signed in"
 }
 
 view EntryRow(entry: ShownEntry, children: view()) {
@@ -38,6 +40,8 @@ view EntryRow(entry: ShownEntry, children: view()) {
       :checked => <Icon name={icons.eye}/>
       :handed_back => <Icon name={icons.handshake}/>
       :written_off => <Icon name={icons.search_x}/>
+      :signed_out => <Icon name={icons.log_out}/>
+      :signed_in => <Icon name={icons.log_in}/>
     }
   </span>
   <div class="entry">

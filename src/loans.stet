@@ -1,0 +1,54 @@
+// Lending a key. Its pouch has no seal until the key is signed in again.
+import calls { Seen }
+import server/backend { Tx, User }
+import ../share/seals { Seal }
+import ./access
+import ./entries { Period, SignOut }
+import ./logbook { LogPosition }
+import ./state { State }
+
+const longest_loan = 24h * 30
+
+// Returns the period that no seal accounts for, if the reading reveals one. The key is out either
+// way.
+export mutation sign_out(
+  user: User,
+  edit db: State,
+  edit tx: Tx,
+  seen: Seen<LogPosition>,
+  loan: SignOut,
+) -> Period? {
+  claim if succeeds {
+    (result is none) == logbook.is_as_left(old db, seen.value.pouch_id, loan.found)
+  }
+
+  access.permit_change(tx, :handle_keys)
+  if loan.found is :missing {
+    fail calls.invalid("A key that's missing can't be signed out.")
+  }
+
+  check_due_time(loan.due, tx.now)
+  found = logbook.as_logged(db, user, seen.value.pouch_id, loan.found)
+  logbook.append(edit db, edit tx, user, seen, :signed_out(SignOut { ..loan, found }))
+}
+
+export mutation sign_in(
+  user: User,
+  edit db: State,
+  edit tx: Tx,
+  seen: Seen<LogPosition>,
+  fitted: Seal,
+) {
+  access.permit_change(tx, :handle_keys)
+  _ = logbook.append(edit db, edit tx, user, seen, :signed_in(fitted))
+}
+
+fn check_due_time(due: Moment, now: Moment) {
+  if due <= now {
+    fail calls.invalid("The due time has to be in the future.", field: "due")
+  }
+
+  if due - now > longest_loan {
+    fail calls.invalid("The due time can be at most 30 days ahead.", field: "due")
+  }
+}
