@@ -11,6 +11,7 @@ pub type Action =
   | see_cabinet
   | see_current_seal
   | handle_keys  // To lodge, lend or hand back a key, open its pouch, or correct its details.
+  | write_off_loans
   | check_seals
   | add_notes
   | explain_mismatches
@@ -33,6 +34,7 @@ table refusal(action: Action) -> Str {
   :handle_keys                          => "Only staff and managers can handle keys."
   :check_seals                          => "Only a checker or a manager can record a check."
   :manage_clients                       => "Only staff and managers can look after accounts."
+  :write_off_loans                      => "Only a manager can write off a key that's out."
   :manage_office or :explain_mismatches => "Only a manager can do that."
 }
 

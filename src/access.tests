@@ -51,7 +51,7 @@ const refused_to_staff = """
   /_calls/people/* /_calls/logbook/* /_calls/loans/* /_calls/notes/* /_calls/cabinet/round
   except /_calls/people/list /_calls/people/invite /_calls/people/withdraw
   /_calls/logbook/lodge /_calls/logbook/open /_calls/logbook/hand_back /_calls/notes/add
-  /_calls/loans/sign_out /_calls/loans/sign_in
+  /_calls/loans/sign_out /_calls/loans/sign_in /_calls/loans/extend /_calls/loans/hand_back
   """
 
 const refused_to_checkers = """
@@ -100,4 +100,12 @@ fn fill_a_log(office: Office, name: Str) {
   office.sign_out(lent, "{mark}5", "A plumber for {name}")
   office.sign_in(lent, "{mark}6")
   office.sign_out(lent, "{mark}6", "A painter for {name}")
+  office.extend(lent, "03-07T17:00")
+
+  kept = office.lodge("K{hook.first_bytes(7)}", "{mark}7", "4 {name} Street")
+  office.sign_out(kept, "{mark}7", "A friend of {name}")
+  office.sam.send(Server.loans.hand_back(office.position(kept), "Kept by {name}"))
+  lost = office.lodge("K{hook.first_bytes(7)}", "{mark}8", "5 {name} Street")
+  office.sign_out(lost, "{mark}8", "A friend of {name}")
+  office.manager.send(Server.loans.write_off(office.position(lost), "Lost by {name}"))
 }

@@ -36,14 +36,15 @@ pub type Standing =
   | written_off
 
 table standing_after(last: Event, has_unexplained: Bool, needs_new_seal: Bool) -> Standing {
-  :checked(:missing)  | _                            | _    => :missing
-  :checked(:unsealed) | _                            | _    => :unsealed
-  _                   | true                         | _    => :unexplained
-  :signed_out(_)      | _                            | _    => :out
+  :checked(:missing)             | _                 | _    => :missing
+  :checked(:unsealed)            | _                 | _    => :unsealed
+  _                              | true              | _    => :unexplained
+  :signed_out(_) or :extended(_) | _                 | _    => :out
   :handed_back(Handover { found: :missing, .. }) | _ | _    => :written_off
-  :handed_back(_)     | _                            | _    => :handed_back
-  _                   | _                            | true => :needs_new_seal
-  _                   | _                            | _    => :sealed
+  :lost(_)                       | _                 | _    => :written_off
+  :handed_back(_) or :kept(_)    | _                 | _    => :handed_back
+  _                              | _                 | true => :needs_new_seal
+  _                              | _                 | _    => :sealed
 }
 
 pub data Loan { holder: Text, signed_out_by: Text, due: Moment }
@@ -128,13 +129,13 @@ pub fn summary(db: State, user: User, pouch: ClientPouch, now: Moment) -> Summar
   claim if succeeds {
     result.id == pouch.id
       and result.details.to_save() == pouch.details
-      and result.is_in_cabinet == (newest?.event is not some(:handed_back(_)))
+      and result.is_in_cabinet == (newest?.event is not some(:handed_back(_) | :kept(_) | :lost(_)))
   }
 
   claim if db.is_valid() and succeeds { result.has_true_status(db, now) }
 
   (entry_count, last) = access.last_entry(db, user, pouch.id)
-  is_in_cabinet = last.event is not :handed_back(_)
+  is_in_cabinet = not last.event.closes_log()
   last_check = access.last_check(db, user, pouch.id)
   last_checked = last_check?.signature.at
   unchecked_since = last_checked else access.entry(db, user, (pouch.id, 1)).signature.at
@@ -190,7 +191,7 @@ fn found_another_seal(db: State, user: User, pouch_id: Str, event: Event) -> Boo
 // Refuses a hook that's taken by any pouch but `pouch_id`.
 pub fn check_hook_is_free(db: State, user: User, hook: Str, pouch_id: Str) {
   for id in db.pouches.all_with_key(it => it.hook, unicode.name_key(hook)).keys() {
-    if id != pouch_id and access.last_entry(db, user, id).1.event is not :handed_back(_) {
+    if id != pouch_id and not access.last_entry(db, user, id).1.event.closes_log() {
       fail calls.invalid("Another pouch is on hook {hook}.", field: "hook")
     }
   }

@@ -18,7 +18,7 @@ export mutation save(
 ) -> Details {
   access.permit_change(tx, :handle_keys)
   pouch = access.pouch(db, user, id)
-  if access.last_entry(db, user, id).1.event is :handed_back(_) {
+  if access.last_entry(db, user, id).1.event.closes_log() {
     fail calls.invalid(
       "This key has been handed back or written off, so its details can't be changed."
     )

@@ -15,6 +15,9 @@ pub type Holder = Text
 // This begins a loan. The key leaves its pouch, so no seal is fitted.
 pub data SignOut { found: Reading, holder: Holder, reason: Remark, due: Moment }
 
+pub data Extension { reason: Remark, due: Moment }
+
+// The last two close the log of a key that's out, since its client has kept it or it's lost.
 pub type Event =
   | lodged(Seal)
   | opened(Opening)
@@ -22,12 +25,15 @@ pub type Event =
   | handed_back(Handover)
   | signed_out(SignOut)
   | signed_in(Seal)
+  | extended(Extension)
+  | kept(Remark)
+  | lost(Remark)
 
 // What was on the pouch when the person picked it up. A pouch that's being lodged is new, and one
 // whose key is out has no seal to read.
 pub fn Event.found(self) -> Reading? {
   match self {
-    :lodged(_) | :signed_in(_) => none
+    :lodged(_) | :signed_in(_) | :extended(_) | :kept(_) | :lost(_) => none
     :opened(opening) => opening.found
     :checked(found) => found
     :handed_back(handover) => handover.found
@@ -46,7 +52,7 @@ pub fn Event.fitted(self) -> Seal? {
   match self {
     :lodged(seal) | :signed_in(seal) => seal
     :opened(opening) => opening.fitted
-    :checked(_) | :handed_back(_) | :signed_out(_) => none
+    :checked(_) | :handed_back(_) | :signed_out(_) | :extended(_) | :kept(_) | :lost(_) => none
   }
 }
 
@@ -59,6 +65,7 @@ pub fn Event.left(self) -> Seal? {
 pub fn Event.due(self) -> Moment? {
   match self {
     :signed_out(sign_out) => sign_out.due
+    :extended(extension) => extension.due
     else => none
   }
 }
@@ -69,7 +76,9 @@ pub fn Event.leaves_key_out(self) -> Bool { @due() is not none }
 pub fn Event.is_overdue_at(self, time: Moment) -> Bool { @due() is some(due) and time >= due }
 
 // Whether this can only be recorded while the key is out.
-pub fn Event.needs_loan(self) -> Bool { self is :signed_in(_) }
+pub fn Event.needs_loan(self) -> Bool { self is :signed_in(_) | :extended(_) | :kept(_) | :lost(_) }
+
+pub fn Event.closes_log(self) -> Bool { self is :handed_back(_) | :kept(_) | :lost(_) }
 
 // The name is a copy, so that correcting someone's name doesn't change what they've signed.
 pub data Signature { user_id: Text, name: Text, at: Moment }
@@ -116,7 +125,8 @@ spec fn is_accounted_for(earlier: Event, later: Event) -> Bool {
   left = match earlier {
     :lodged(seal) | :opened(Opening { fitted: seal, .. }) | :checked(:intact(seal)) => seal
     :signed_in(seal) => seal
-    :signed_out(_) => return later is :signed_in(_)
+    :signed_out(_) | :extended(_) =>
+      return later is :signed_in(_) | :extended(_) | :kept(_) | :lost(_)
     else => return false
   }
 
@@ -124,7 +134,7 @@ spec fn is_accounted_for(earlier: Event, later: Event) -> Bool {
     :opened(Opening { found, .. }) | :checked(found) | :handed_back(Handover { found, .. }) =>
       found == :intact(left)
     :signed_out(SignOut { found, .. }) => found == :intact(left)
-    :lodged(_) | :signed_in(_) => false
+    :lodged(_) | :signed_in(_) | :extended(_) | :kept(_) | :lost(_) => false
   }
 }
 

@@ -23,7 +23,15 @@ fn Sight.has(self, seal: Seal) -> Bool {
   }
 }
 
-pub type Kind = lodged | opened | checked | handed_back | written_off | signed_out | signed_in
+pub type Kind =
+  | lodged
+  | opened
+  | checked
+  | handed_back
+  | written_off
+  | signed_out
+  | signed_in
+  | extended
 
 // `expected` is none if the entry before left no seal.
 pub data ShownMismatch { period: Period, expected: ShownSeal?, verdict: Verdict? }
@@ -136,7 +144,7 @@ pub fn sight_of(user: User, log: [Entry]) -> Sight {
   if access.may(user, :see_current_seal) { return :every_seal }
 
   var spent = spent_seals(log)
-  if log.last()?.event is not some(:handed_back(_)) and last_known_seal(log) is some(seal) {
+  if log.last()?.event.closes_log() != true and last_known_seal(log) is some(seal) {
     spent.swap_remove(seal)
   }
 
@@ -236,6 +244,9 @@ table kind_of(event: Event) -> Kind {
   :handed_back(_)                                => :handed_back
   :signed_out(_)                                 => :signed_out
   :signed_in(_)                                  => :signed_in
+  :extended(_)                                   => :extended
+  :kept(_)                                       => :handed_back
+  :lost(_)                                       => :written_off
 }
 
 fn reason_for(event: Event) -> Text? {
@@ -243,6 +254,8 @@ fn reason_for(event: Event) -> Text? {
     :opened(opening) => opening.reason
     :handed_back(handover) => handover.reason
     :signed_out(sign_out) => sign_out.reason
+    :extended(extension) => extension.reason
+    :kept(reason) | :lost(reason) => reason
     :lodged(_) | :checked(_) | :signed_in(_) => none
   }
 }

@@ -27,7 +27,8 @@ spec fn tells_event(shown: ShownEntry, event: Event, sight: Sight) -> Bool {
   opaque
 
   ShownEntry { kind, reason, found, fitted, holder, due, .. } = shown
-  if event is not :signed_out(_) and (holder is not none or due is not none) { return false }
+  if event is not :signed_out(_) and holder is not none { return false }
+  if event is not :signed_out(_) | :extended(_) and due is not none { return false }
 
   match event {
     :lodged(seal) => kind is :lodged
@@ -57,6 +58,13 @@ spec fn tells_event(shown: ShownEntry, event: Event, sight: Sight) -> Bool {
       and reason is none
       and found is none
       and tells_reading(fitted, :intact(seal), sight)
+    :extended(extension) => kind is :extended
+      and reason == extension.reason
+      and found is none
+      and fitted is none
+      and due == extension.due
+    :kept(why) => kind is :handed_back and reason == why and found is none and fitted is none
+    :lost(why) => kind is :written_off and reason == why and found is none and fitted is none
   }
 }
 
@@ -79,7 +87,8 @@ spec fn tells_reading(shown: ShownSeal?, reading: Reading, sight: Sight) -> Bool
 // Whether this user has to read the seal from a pouch, since it may still be on one.
 pub spec fn is_kept_from(user: User, log: [Entry], seal: Seal) -> Bool {
   if roles.with_rank(user.role) is :client | :manager { return false }
-  if log.last()?.event is not some(:handed_back(_)) and latest_seal(log) == seal { return true }
+  is_closed = log.last()?.event is some(:handed_back(_) | :kept(_) | :lost(_))
+  if not is_closed and latest_seal(log) == seal { return true }
   not is_spent(log, seal)
 }
 

@@ -60,6 +60,7 @@ pub spec fn State.is_seal_change(self, key: EntryKey) -> Bool {
 pub spec fn State.due_after(self, key: EntryKey) -> Moment? {
   match (try @saved_entry(key)).event {
     :signed_out(sign_out) => sign_out.due
+    :extended(extension) => extension.due
     else => none
   }
 }

@@ -3,7 +3,7 @@ import calls { Seen }
 import server/backend { Tx, User }
 import ../share/seals { Seal }
 import ./access
-import ./entries { Period, SignOut }
+import ./entries { Extension, Period, Remark, SignOut }
 import ./logbook { LogPosition }
 import ./state { State }
 
@@ -41,6 +41,41 @@ export mutation sign_in(
 ) {
   access.permit_change(tx, :handle_keys)
   _ = logbook.append(edit db, edit tx, user, seen, :signed_in(fitted))
+}
+
+export mutation extend(
+  user: User,
+  edit db: State,
+  edit tx: Tx,
+  seen: Seen<LogPosition>,
+  extension: Extension,
+) {
+  access.permit_change(tx, :handle_keys)
+  check_due_time(extension.due, tx.now)
+  _ = logbook.append(edit db, edit tx, user, seen, :extended(extension))
+}
+
+// The client keeps a key that's out.
+export mutation hand_back(
+  user: User,
+  edit db: State,
+  edit tx: Tx,
+  seen: Seen<LogPosition>,
+  reason: Remark,
+) {
+  access.permit_change(tx, :handle_keys)
+  _ = logbook.append(edit db, edit tx, user, seen, :kept(reason))
+}
+
+export mutation write_off(
+  user: User,
+  edit db: State,
+  edit tx: Tx,
+  seen: Seen<LogPosition>,
+  reason: Remark,
+) {
+  access.permit_change(tx, :write_off_loans)
+  _ = logbook.append(edit db, edit tx, user, seen, :lost(reason))
 }
 
 fn check_due_time(due: Moment, now: Moment) {

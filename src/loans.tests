@@ -130,6 +130,10 @@ test "while a key is out, nothing else can be done to its pouch or put on its ho
         and e.message.starts_with("This key is signed out")
     }
 
+    for due in ["03-30T09:00", "03-31T09:00", "04-01T09:01"] {
+      expect office.extend(id, due) fails e and e.field == "due"
+    }
+
     expect office.lodge("A1", "200") fails e and e.field == "hook"
     office.correct(id, details => { details.hook = "B2" })
     office.chris.send(Server.notes.add(id, 2, "Pat has the fob too."))
@@ -144,19 +148,20 @@ test "while a key is out, nothing else can be done to its pouch or put on its ho
 test "a seal that's found while the key is out is a mismatch, and has to be replaced" {
   with_anns_pouch((office, id) => {
     office.sign_out(id)
+    office.at("03-03T09:00").extend(id, "03-07T17:00")
     seal: Seal = each("100", "777")
-    expect office.check_seal(id, :intact(seal)) is not none
+    expect office.at("03-04T09:00").check_seal(id, :intact(seal)) is not none
     expect office.summary(id).loan is none
     expect office.sign_in(id, "101") fails e and e.message == "This key isn't signed out."
     expect office.sam.send(Server.history.of_pouch(id)).seal == :concealed
 
-    explain(office, id, 3)
+    explain(office, id, 4)
     expect office.summary(id).standing is :needs_new_seal
     expect office.check_seal(id, :intact(seal)) is none
     expect office.summary(id).standing is :needs_new_seal
     expect office.open(id, seal, "101") is none
     expect office.check_seal(id, :intact("101")) is none
-    expect office.summary(id).standing is :sealed and mismatches_in(office) == [(2, 3)]
+    expect office.summary(id).standing is :sealed and mismatches_in(office) == [(3, 4)]
   })
 }
 
@@ -181,5 +186,58 @@ test "an entry that was begun before a sign-out or a sign-in isn't saved" {
     }
 
     expect office.summary(id).standing is :sealed
+  })
+}
+
+test "a key that's out is handed back by staff, or written off by a manager, with no reading" {
+  with_anns_pouch((office, id) => {
+    office.sign_out(id)
+    later = office.at("03-03T09:00")
+    write_off = Server.loans.write_off(later.position(id), "Pat has lost it")
+    hand_back = Server.loans.hand_back(later.position(id), "Ann is keeping it")
+    expect later.sam.send(write_off) fails e and e.kind is :forbidden
+    expect later.chris.send(hand_back) fails e and e.kind is :forbidden
+
+    is_lost = each(true, false)
+    if is_lost { later.manager.send(write_off) } else { later.sam.send(hand_back) }
+    pouch = later.summary(id)
+    expect pouch.standing == if is_lost { :written_off } else { :handed_back }
+    expect pouch.loan is none and not pouch.is_in_cabinet and mismatches_in(later).is_empty()
+    expect later.sign_in(id, "101") fails e and e.message.contains("its log is closed")
+    expect later.check_seal(id, :intact("100")) fails e and e.message.contains("its log is closed")
+    expect later.correct(id, details => { details.hook = "B2" }) fails e
+      and e.message.contains("can't be changed")
+    _ = later.lodge("A1", "200")
+  })
+}
+
+test "a key that isn't out can't be extended, or closed without a reading" {
+  with_anns_pouch((office, id) => {
+    if each(false, true) { office.check_seal(id, :missing) }
+    seen = office.position(id)
+    for refused in [
+      Server.loans.extend(seen, Extension { reason: "More work", due: on("03-07T17:00") }),
+      Server.loans.hand_back(seen, "Ann is keeping it"),
+      Server.loans.write_off(seen, "It's lost"),
+    ] {
+      expect office.manager.send(refused) fails e and e.message == "This key isn't signed out."
+    }
+  })
+}
+
+test "an overdue key can only be extended into the future, and keeps its holder" {
+  with_anns_pouch((office, id) => {
+    office.sign_out(id, holder: "Lee")
+    office.sign_in(id, "101")
+    office.sign_out(id, broke: "101")
+    later = office.at("03-20T09:00")
+    expect later.extend(id, "03-20T08:59") fails e and e.field == "due"
+    later.manager.send(Server.loans.extend(later.position(id), Extension {
+      reason: "More work",
+      due: on("04-19T09:00"),
+    }))
+
+    expect later.summary(id).loan
+      == Loan { holder: "Pat Plumbing", signed_out_by: "sam", due: on("04-19T09:00") }
   })
 }

@@ -117,7 +117,7 @@ pub fn append(
 ) -> Period? {
   pouch = access.pouch(db, user, seen.value.pouch_id)
   (entry_count, previous) = access.last_entry(db, user, pouch.id)
-  if previous.event is :handed_back(_) {
+  if previous.event.closes_log() {
     fail calls.invalid("This key has been handed back or written off, so its log is closed.")
   }
 
@@ -145,10 +145,17 @@ pub fn append(
 }
 
 fn check_suits_loan(last: Event, next: Event) {
-  if not last.leaves_key_out() {
+  due = last.due() else {
     if next.needs_loan() { fail calls.invalid("This key isn't signed out.") }
-  } else if not next.needs_loan() and next is not :checked(:intact(_)) {
+    return
+  }
+
+  if not next.needs_loan() and next is not :checked(:intact(_)) {
     fail calls.invalid("This key is signed out, so that can't be recorded until it's back.")
+  }
+
+  if next is :extended(extension) and extension.due <= due {
+    fail calls.invalid("The new due time has to be later than the current one.", field: "due")
   }
 }
 

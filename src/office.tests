@@ -6,7 +6,7 @@ import ../share/seals { Reading, Seal }
 import ./account { signed_in }
 import ./cabinet { Details, Summary }
 import ./corrections
-import ./entries { Handover, Holder, Opening, Period, Remark, SignOut }
+import ./entries { Extension, Handover, Holder, Opening, Period, Remark, SignOut }
 import ./loans
 import ./logbook { LogPosition }
 import ./main { play }
@@ -107,6 +107,10 @@ pub fn Office.sign_out(
 
 pub fn Office.sign_in(self, id: Str, fitted: Seal) {
   @sam.send(Server.loans.sign_in(@position(id), fitted))
+}
+
+pub fn Office.extend(self, id: Str, due: Str) {
+  @sam.send(Server.loans.extend(@position(id), Extension { reason: "More work", due: on(due) }))
 }
 
 pub fn Office.correct(self, id: Str, change: fn(edit Details)) {

@@ -73,6 +73,10 @@ pub State is saved_state.Stored {
     )
     proved require kept_due_times
 
+    kept_extensions =
+      tx.keeps_rule("an extension puts the due time later", extensions_are_later(before, after))
+    proved require kept_extensions
+
     kept_subjects = tx.keeps_rule(
       "a note is about an entry, and an explanation about a mismatch",
       notes_have_subjects(before, after),
@@ -121,7 +125,7 @@ fn log_is_the_clients(before: State, after: State) -> Bool {
   owns_entries and owns_notes
 }
 
-// A log begins with a lodging, has no gaps, and ends when the key is handed back.
+// A log begins with a lodging, has no gaps, and ends when the key is handed back or written off.
 fn entries_follow_on(before: State, after: State) -> Bool {
   all_new_entries(before, after, (key, entry) => {
     (pouch_id, number) = key
@@ -129,7 +133,7 @@ fn entries_follow_on(before: State, after: State) -> Bool {
     if number <= 1 { return false }
 
     previous = contents(before.entries.get((pouch_id, number - 1)) else return false)
-    previous.event is not :handed_back(_)
+    previous.event is not :handed_back(_) | :kept(_) | :lost(_)
       and entry == previous.followed_by(entry.event, entry.signature)
   })
 }
@@ -164,8 +168,10 @@ fn is_genuine(signature: Signature, before: State, tx: Tx) -> Bool {
 fn is_within_role(before: State, after: State, role: Role) -> Bool {
   (handles_keys, checks_seals) = (role is :staff | :manager, role is :checker | :manager)
   after.pouches.all_changes(before.pouches, (_, _, _) => handles_keys)
-    and all_new_entries(before, after, (_, entry) => {
-      if entry.event is :checked(_) { checks_seals } else { handles_keys }
+    and all_new_entries(before, after, (_, entry) => match entry.event {
+      :checked(_) => checks_seals
+      :lost(_) => role is :manager
+      else => handles_keys
     })
     and all_new_notes(before, after, note => {
       if note.verdict is none { role is not :client } else { role is :manager }
@@ -176,7 +182,7 @@ fn closed_pouches_are_fixed(before: State, after: State) -> Bool {
   after.pouches.all_changes(before.pouches, (id, old_pouch, _) => {
     if old_pouch is none { return true }
     last = before.entries.get((id, before.entries.count_under(id))) else return true
-    contents(last).event is not :handed_back(_)
+    contents(last).event is not :handed_back(_) | :kept(_) | :lost(_)
   })
 }
 
@@ -192,8 +198,8 @@ fn corrections_are_noted(before: State, after: State) -> Bool {
   })
 }
 
-// A key is written off only straight after a check has found it missing, and a missing pouch
-// isn't opened or signed out.
+// A key that isn't out is written off only straight after a check has found it missing, and a
+// missing pouch isn't opened or signed out.
 fn checks_declare_missing(before: State, after: State) -> Bool {
   all_new_entries(before, after, (key, entry) => match entry.event {
     :opened(opening) => opening.found is not :missing
@@ -208,9 +214,9 @@ fn checks_declare_missing(before: State, after: State) -> Bool {
 // This spells out the cases, so that one slip can't change both it and the mutations.
 fn loans_keep_their_order(before: State, after: State) -> Bool {
   all_new_entries(before, after, (key, entry) => {
-    was_out = event_before(before, key) is some(:signed_out(_))
+    was_out = event_before(before, key) is some(:signed_out(_) | :extended(_))
     match entry.event {
-      :signed_in(_) => was_out
+      :signed_in(_) | :extended(_) | :kept(_) | :lost(_) => was_out
       :checked(:intact(_)) => true
       :lodged(_) | :opened(_) | :checked(_) | :handed_back(_) | :signed_out(_) => not was_out
     }
@@ -221,10 +227,18 @@ fn due_times_are_in_range(before: State, after: State) -> Bool {
   all_new_entries(before, after, (_, entry) => {
     due = match entry.event {
       :signed_out(sign_out) => sign_out.due
+      :extended(extension) => extension.due
       else => return true
     }
 
     entry.signature.at < due and due - entry.signature.at <= 720h
+  })
+}
+
+fn extensions_are_later(before: State, after: State) -> Bool {
+  all_new_entries(before, after, (key, entry) => {
+    :extended(extension) = entry.event else return true
+    event_before(before, key)?.due() is some(was_due) and was_due < extension.due
   })
 }
 

@@ -2,7 +2,7 @@
 // would notice if a rule were weakened or removed.
 import server/password_reset
 import ../share/seals { Seal }
-import ./entries { Handover, Mismatch, Opening, SignOut }
+import ./entries { Extension, Handover, Mismatch, Opening, SignOut }
 
 const elm_street = Pouch { property: "1 Elm Street", hook: "A1", contents: "" }
 const rehung = Pouch { ..elm_street, hook: "B2" }
@@ -70,6 +70,8 @@ fn correct(edit db: State, id: Str, details: Pouch, noted: EntryKey, note_count:
     db.notes.put((noted.0, noted.1, "{i}"), Private("ann", remark))
   }
 }
+
+fn extension(due: Moment) -> Event { :extended(Extension { reason: "More work", due }) }
 
 fn check_finding(seal: Seal) -> Entry { lodging.followed_by(:checked(:intact(seal)), today) }
 
@@ -143,6 +145,13 @@ test "everyone keeps to their role" {
     == (role is :staff | :manager)
   expect (broken_by_adding(opening("100", "101"), role) is none) == (role is :staff | :manager)
   expect (broken_by_adding(check_finding("100"), role) is none) == (role is :checker | :manager)
+  for event in [Event.signed_in("501"), extension(loan.due + 1h), Event.kept("Sold")] {
+    expect (broken_in_loan(event, role) is none) == (role is :staff | :manager)
+  }
+
+  expect (broken_by_adding(lodging.followed_by(:signed_out(loan), today), role) is none)
+    == (role is :staff | :manager)
+  expect (broken_in_loan(:lost("Lost"), role) is none) == (role is :manager)
   expect (broken_by_noting(remark, role) is none) == (role is not :client)
   expect (broken_by_noting(Note { ..remark, verdict: :mishap }, role) is none) == (role is :manager)
 }
@@ -183,7 +192,12 @@ test "a key is out with one holder until an entry ends the loan" {
   rule = "a key is out with one holder until an entry ends the loan"
   expect broken_in_loan(:checked(:intact("500"))) is none
 
-  loan_entries: List<Event> = [:signed_in("501")]
+  loan_entries: List<Event> = [
+    :signed_in("501"),
+    extension(loan.due + 1ms),
+    :kept("Sold"),
+    :lost("Lost"),
+  ]
   for event in loan_entries {
     expect broken_in_loan(event) is none
     expect broken_by_adding(lodging.followed_by(event, today)) == rule
@@ -204,6 +218,11 @@ test "a key is due back within the next 30 days" {
   sign_out = Event.signed_out(SignOut { ..loan, due: today.at + length })
   expect broken_by_adding(lodging.followed_by(sign_out, today))
     == if is_allowed { none } else { some("a key is due back within the next 30 days") }
+}
+
+test "an extension puts the due time later, and within the same 30 days" {
+  expect broken_in_loan(extension(loan.due)) == "an extension puts the due time later"
+  expect broken_in_loan(extension(today.at + 721h)) == "a key is due back within the next 30 days"
 }
 
 test "a note is about an entry, and an explanation about a mismatch" {

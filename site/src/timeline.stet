@@ -30,6 +30,7 @@ pub table verb(kind: Kind) -> Str {
   :written_off => "Written off"
   :signed_out  => "Signed out"
   :signed_in   => "Signed in"
+  :extended    => "Extended"
 }
 
 view EntryRow(entry: ShownEntry, children: view()) {
@@ -42,6 +43,7 @@ view EntryRow(entry: ShownEntry, children: view()) {
       :written_off => <Icon name={icons.search_x}/>
       :signed_out => <Icon name={icons.log_out}/>
       :signed_in => <Icon name={icons.log_in}/>
+      :extended => <Icon name={icons.calendar_plus}/>
     }
   </span>
   <div class="entry">
