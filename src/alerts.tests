@@ -1,5 +1,10 @@
-import server/scenarios { checkpoint, day, kill, last_as_reply, move_clock, set_peer, start, wait }
-import ./office { in_office }
+import server/saved_state
+import server/scenarios {
+  Checkpoint, checkpoint, day, kill, last_as_reply, move_clock, set_peer, start, wait,
+}
+import ./history
+import ./loans { with_anns_pouch }
+import ./office { Office, in_office, plumbers_loan }
 import ./people { invited }
 
 with scenarios
@@ -76,4 +81,90 @@ test "a mail that's waiting isn't sent to someone who is no longer a manager" {
     expect since.outgoing_calls("MAIL").size == 1
     expect since.outgoing_calls("MAIL admin@example.com").size == 1
   })
+}
+
+// How many mails each of two managers has had about an overdue key. Nobody else may have had one.
+fn overdue_mails(since: Checkpoint, id: Str) -> Int {
+  wait(20s)
+  mails = since.outgoing_calls("MAIL").filter(mail => mail.contains("wasn't back by its due time"))
+  expect mails.all(
+    mail => mail.contains("https://app.example/pouches/{id}") and not mail.contains("Pat")
+  )
+  to_di = since.outgoing_calls("MAIL di@example.com").count(mail => mails.has(mail))
+  expect mails.size == 2 * to_di
+  to_di
+}
+
+test "each manager is mailed once for each due time that's missed, even while the server is stopped" {
+  with_anns_pouch((office, id) => {
+    _ = invited("di", :manager)
+    since = checkpoint()
+    office.sign_out(id)
+    expect office.at("03-05T16:59").summary(id).standing is :out and overdue_mails(since, id) == 0
+    expect office.at("03-05T17:00").summary(id).standing is :overdue
+      and overdue_mails(since, id) == 1
+    kill()
+    start([])
+    expect overdue_mails(since, id) == 1
+
+    office.at("03-06T09:00").extend(id, "03-08T12:00")
+    expect office.at("03-07T09:00").summary(id).standing is :out and overdue_mails(since, id) == 1
+    kill()
+    wait(day * 2)
+    start([])
+    later = office.at("03-09T10:00")
+    expect later.summary(id).standing is :overdue and overdue_mails(since, id) == 2
+
+    later.sign_in(id, "101")
+    entries = later.ann.send(Server.history.of_pouch(id)).entries
+    expect entries.map(it => it.is_late) == [false, false, true, true]
+    expect entries.all(it => it.mismatch is none)
+    expect overdue_mails(since, id) == 2 and since.outgoing_calls("MAIL").size == 4
+  })
+}
+
+fn end_or_extend_loan(office: Office, id: Str) {
+  match each("sign in", "extend", "hand back", "write off", "check") {
+    "sign in" => office.sign_in(id, "101")
+    "extend" => office.extend(id, "03-20T09:00")
+    "hand back" => office.sam.send(Server.loans.hand_back(office.position(id), "Ann has it"))
+    "write off" => office.manager.send(Server.loans.write_off(office.position(id), "It's lost"))
+    else => office.check_seal(id, :intact("100"))
+  }
+}
+
+test "nothing is sent for a due time if the loan is ended or extended just before it" {
+  with_anns_pouch((office, id) => {
+    _ = invited("di", :manager)
+    since = checkpoint()
+    office.sign_out(id)
+    end_or_extend_loan(office.at("03-05T16:59"), id)
+    _ = office.at("03-06T09:00")
+    expect overdue_mails(since, id) == 0
+  })
+}
+
+test "a due time is mailed about once if the loan is ended or extended just after it" {
+  with_anns_pouch((office, id) => {
+    _ = invited("di", :manager)
+    since = checkpoint()
+    office.sign_out(id, due: "03-02T10:00")
+    move_clock(1h)
+    end_or_extend_loan(office, id)
+    expect overdue_mails(since, id) == 1
+  })
+}
+
+// In a scene the server always notices first.
+test "a late entry leaves its due time to be reported, and the report can't come early" {
+  var db = State {}
+  due = plumbers_loan().due
+  update_due_times(edit db, ("elm", 2), :signed_out(plumbers_loan()), due - 1h)
+  var tx = saved_state.fake_tx("", due - 1ms, 0)
+  report_missed(edit db, edit tx, ("elm", 2))
+  expect db.due_times.has(("elm", 2))
+
+  at = each(due - 1ms, due)
+  update_due_times(edit db, ("elm", 3), :signed_in("101"), at)
+  expect db.due_times.has(("elm", 2)) == (at == due)
 }

@@ -140,7 +140,8 @@ pub fn append(
 
   entry = previous.followed_by(event, account.signature(db, tx))
   db.entries.insert(key, Private(pouch.client_id, entry))
-  if entry.mismatch is not none { alerts.tell_managers(edit tx, pouch.id) }
+  alerts.update_due_times(edit db, key, event, tx.now)
+  if entry.mismatch is not none { alerts.tell_managers(edit tx, pouch.id, :mismatch) }
   entry.unrecorded_period()
 }
 

@@ -37,6 +37,7 @@ pub fn add(edit router: backend.Router) {
   backend.add_sign_out(edit router, database)
   router.background(() => account_mail.send_links(database))
   router.background(() => alerts.send_queued())
+  router.background(() => alerts.watch_due_times())
 }
 
 // Says who sent each request.

@@ -10,7 +10,7 @@ pub State is saved_state.Stored {
 
   fn rules(before: State, after: State, edit tx: Tx) {
     // A new table won't compile until it's listed here, as a reminder to give it rules.
-    State { names: _, pouches: _, entries: _, notes: _, seals: _ } = after
+    State { names: _, pouches: _, entries: _, notes: _, seals: _, due_times: _ } = after
 
     kept_clients = tx.keeps_rule(
       "a pouch is never removed or moved to another client",
@@ -76,6 +76,12 @@ pub State is saved_state.Stored {
     kept_extensions =
       tx.keeps_rule("an extension puts the due time later", extensions_are_later(before, after))
     proved require kept_extensions
+
+    kept_watch = tx.keeps_rule(
+      "a due time is watched until it's met or missed",
+      due_times_are_watched(before, after, tx.now),
+    )
+    proved require kept_watch
 
     kept_subjects = tx.keeps_rule(
       "a note is about an entry, and an explanation about a mismatch",
@@ -239,6 +245,26 @@ fn extensions_are_later(before: State, after: State) -> Bool {
   all_new_entries(before, after, (key, entry) => {
     :extended(extension) = entry.event else return true
     event_before(before, key)?.due() is some(was_due) and was_due < extension.due
+  })
+}
+
+// A due time is added along with its entry. An entry that follows in time removes it, and one
+// that's late leaves it to be mailed about.
+fn due_times_are_watched(before: State, after: State, now: Moment) -> Bool {
+  follow_entries = all_new_entries(before, after, (key, entry) => {
+    if entry.event.due() is some(due) and after.due_times.get(key) != due { return false }
+    previous = (key.0, key.1 - 1)
+    was_due = before.due_times.get(previous) else return true
+    after.due_times.has(previous) == (was_due <= now)
+  })
+
+  follow_entries and after.due_times.all_changes(before.due_times, (key, old_due, new_due) => {
+    due = old_due else {
+      stored = after.entries.get(key) else return false
+      return not before.entries.has(key) and contents(stored).event.due() == new_due
+    }
+
+    new_due is none and (due <= now or after.entries.has((key.0, key.1 + 1)))
   })
 }
 

@@ -73,6 +73,12 @@ pub NoteIndexes is store.Indexes<NoteKey, Private<Note>> {
   }
 }
 
+pub data DueTimeIndexes { due: store.Due }
+
+pub DueTimeIndexes is store.Indexes<EntryKey, Moment> {
+  fn add_keys(edit self, _key: EntryKey, due: Moment) { @due.add(due) }
+}
+
 pub type State {
   // By user id. Show these to others, and not email addresses.
   pub names: store.Table<Text, UserName> = store.Table(),
@@ -82,6 +88,9 @@ pub type State {
 
   // Every seal that has been fitted or found, with the entry that first named it.
   pub seals: store.Table<Text, EntryKey> = store.Table(),
+
+  // Each due time that may yet have to be mailed about, by the entry that set it.
+  pub due_times: store.Table<EntryKey, Moment, store.InMemory, DueTimeIndexes> = store.Table(),
 }
 
 pub State is store.Tables

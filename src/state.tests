@@ -34,18 +34,25 @@ fn sample_state() -> State {
   db
 }
 
-// Saves an entry, and any seals that are new, without checking anything.
+// Saves an entry, its due time and any seals that are new, without checking anything.
 fn force(edit db: State, key: EntryKey, entry: Entry, owner: Str = "ann") {
   db.entries.put(key, Private(owner, entry))
   for named in [entry.event.found()?.seal(), entry.event.fitted()] {
     if named is some(seal) and not db.seals.has(seal) { db.seals.put(seal, key) }
   }
+
+  db.due_times.remove((key.0, key.1 - 1))
+  if entry.event.due() is some(due) { db.due_times.put(key, due) }
 }
 
 // Returns the name of the first rule that this edit breaks, if Sam makes it today.
 fn broken_by(role: Role = :manager, make_edit: fn(edit State)) -> Text? {
+  broken_at(today.at, role, make_edit)
+}
+
+fn broken_at(now: Moment, role: Role, make_edit: fn(edit State)) -> Text? {
   before = sample_state()
-  var after = copy before, tx = saved_state.fake_tx("sam", today.at, role.rank())
+  var after = copy before, tx = saved_state.fake_tx("sam", now, role.rank())
   make_edit(edit after)
   saved_state.run_rules(before, after, edit tx)
   tx.broken_rule.map(rule => "{rule.text()}")
@@ -223,6 +230,25 @@ test "a key is due back within the next 30 days" {
 test "an extension puts the due time later, and within the same 30 days" {
   expect broken_in_loan(extension(loan.due)) == "an extension puts the due time later"
   expect broken_in_loan(extension(today.at + 721h)) == "a key is due back within the next 30 days"
+}
+
+test "a due time is watched until it's met or missed" {
+  rule = "a due time is watched until it's met or missed"
+  expect broken_by(db => db.due_times.remove(("yew", 2))) == rule
+  expect broken_at(loan.due, :client, db => db.due_times.remove(("yew", 2))) is none
+  expect broken_by(db => db.due_times.put(("yew", 2), loan.due + 1h)) == rule
+  expect broken_by(db => db.due_times.put(("elm", 1), loan.due)) == rule
+  expect broken_by(db => {
+    force(edit db, ("elm", 2), lodging.followed_by(:signed_out(loan), today))
+    db.due_times.remove(("elm", 2))
+  }) == rule
+
+  (is_late, is_left) = (each(false, true), each(false, true))
+  at = if is_late { loan.due } else { loan.due - 1ms }
+  expect broken_at(at, :staff, db => {
+    force(edit db, ("yew", 3), yew_out.followed_by(:signed_in("501"), Signature { ..today, at }))
+    if is_left { db.due_times.put(("yew", 2), loan.due) }
+  }) == if is_late == is_left { none } else { some(rule) }
 }
 
 test "a note is about an entry, and an explanation about a mismatch" {
