@@ -38,11 +38,8 @@ pub view OpeningDialog(pouch: Summary, on.close) {
     <form on.submit={record(form)}>
       <Heading title="Record an opening" pouch={pouch}/>
       <BrokenSealFields/>
-      <Field label="Reason" name="reason" required list="usual-reasons" autocomplete="off"/>
-      <datalist id="usual-reasons">
-        for reason in usual_reasons { <option value={reason}></option> }
-      </datalist>
-      <SealField label="New seal" name="fitted" hint="Each number can only ever be fitted once."/>
+      <ReasonField/>
+      <NewSealField/>
       <FormButtons submit="Continue" on.cancel={on.close()}/>
     </form>
   </dialog.AlertDialog>
@@ -92,11 +89,22 @@ pub view WriteOffDialog(pouch: Summary, on.close) {
   </dialog.AlertDialog>
 }
 
-view Heading(title: Str, pouch: Summary) {
+pub view Heading(title: Str, pouch: Summary) {
   <hgroup><h2>{title}</h2><p>"{pouch.details.property}, on hook {pouch.details.hook}"</p></hgroup>
 }
 
-view BrokenSealFields() {
+pub view ReasonField() {
+  <Field label="Reason" name="reason" required list="usual-reasons" autocomplete="off"/>
+  <datalist id="usual-reasons">
+    for reason in usual_reasons { <option value={reason}></option> }
+  </datalist>
+}
+
+pub view NewSealField() {
+  <SealField label="New seal" name="fitted" hint="Each number can only ever be fitted once."/>
+}
+
+pub view BrokenSealFields() {
   var was_unsealed = false
 
   <SealField
@@ -109,9 +117,11 @@ view BrokenSealFields() {
   <label><input type="checkbox" checked={edit @was_unsealed}/> "There was no intact seal"</label>
 }
 
-fn read_broken(typed: Text?) -> Reading { :intact(read_seal(typed else return :unsealed, "broke")) }
+pub fn read_broken(typed: Text?) -> Reading {
+  :intact(read_seal(typed else return :unsealed, "broke"))
+}
 
-fn deed(found: Reading) -> Text {
+pub fn deed(found: Reading) -> Text {
   if found is :intact(seal) { "broke seal {seal}" } else { "found no intact seal" }
 }
 
@@ -120,7 +130,7 @@ pub fn read_back(question: Str) -> Bool {
   await dialog.confirm(question, detail: detail, accept: "Record it", decline: "Go back")
 }
 
-fn announce(unrecorded: Period?) {
+pub fn announce(unrecorded: Period?) {
   match unrecorded {
     none => toasts.show("Recorded. The seal matched the log.", kind: :success)
     some(period) => toasts.show(

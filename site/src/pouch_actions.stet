@@ -1,16 +1,43 @@
 // What staff can do with a pouch that's in the cabinet.
 import icons { Icon }
+import ../../src/account { Me }
 import ../../src/cabinet { Summary }
 import ./details_dialog { DetailsDialog }
 import ./entry_dialogs { HandoverDialog, OpeningDialog, WriteOffDialog }
+import ./loan_dialogs { Closing, ClosingDialog, ExtensionDialog, SignInDialog, SignOutDialog }
 
-type Job = open | hand_back | write_off | correct
+type Job =
+  | open
+  | hand_back
+  | write_off
+  | correct
+  | sign_out
+  | sign_in
+  | extend
+  | close_loan(Closing)
 
-pub view PouchActions(pouch: Summary) {
+pub view PouchActions(pouch: Summary, me: Me) {
   var job: Job? = none
 
   if pouch.is_in_cabinet {
     <button class="ghost" on.click={@job = :correct}><Icon name={icons.pencil}/>"Edit"</button>
+  }
+  if pouch.loan is not none {
+    if me.may.has(:write_off_loans) {
+      <button class="ghost" on.click={@job = :close_loan(:lost)}>
+        <Icon name={icons.search_x}/>"Write off"
+      </button>
+    }
+    <button class="ghost" on.click={@job = :close_loan(:kept)}>
+      <Icon name={icons.handshake}/>"Hand back"
+    </button>
+    <button class="ghost" on.click={@job = :extend}>
+      <Icon name={icons.calendar_plus}/>"Extend"
+    </button>
+    <button class="primary" on.click={@job = :sign_in}>
+      <Icon name={icons.log_in}/>"Sign key in"
+    </button>
+  } else if pouch.is_in_cabinet {
     if pouch.standing is :missing {
       <button class="ghost" on.click={@job = :write_off}>
         <Icon name={icons.search_x}/>"Write off"
@@ -20,6 +47,9 @@ pub view PouchActions(pouch: Summary) {
         <Icon name={icons.handshake}/>"Hand back"
       </button>
     }
+    <button class="ghost" on.click={@job = :sign_out}>
+      <Icon name={icons.log_out}/>"Sign key out"
+    </button>
     <button class="primary" on.click={@job = :open}>
       <Icon name={icons.scissors}/>"Record opening"
     </button>
@@ -31,6 +61,14 @@ pub view PouchActions(pouch: Summary) {
     some(:hand_back) => <HandoverDialog pouch={pouch} on.close={@job = none}/>
     some(:write_off) => <WriteOffDialog pouch={pouch} on.close={@job = none}/>
     some(:correct) => <DetailsDialog pouch={pouch} on.close={@job = none}/>
+    some(:sign_out) => <SignOutDialog pouch={pouch} on.close={@job = none}/>
+    some(:sign_in) => <SignInDialog pouch={pouch} on.close={@job = none}/>
+    some(:extend) => <ExtensionDialog pouch={pouch} on.close={@job = none}/>
+    some(:close_loan(closing)) => <ClosingDialog
+      pouch={pouch}
+      closing={closing}
+      on.close={@job = none}
+    />
     none => {}
   }
 }

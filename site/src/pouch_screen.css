@@ -1,4 +1,4 @@
-h1 { overflow-wrap: anywhere }
+h1, .holder { overflow-wrap: anywhere }
 .overview { display: grid; gap: 1.25rem }
 
 .facts { display: flex; flex-wrap: wrap; gap: 1rem 3rem; margin: 0 }

@@ -1,5 +1,6 @@
 // One pouch, with its whole history.
 import icons { Icon }
+import locale
 import ../../src/account
 import ../../src/history { History }
 import ./layout { Shell }
@@ -26,7 +27,7 @@ view PouchScreen(id: Text) at "/pouches/{id}" in Shell {
       <button class="ghost wide-only" on.click={Window.print()}>
         <Icon name={icons.printer}/>"Print"
       </button>
-      if @me.may.has(:handle_keys) { <PouchActions pouch={@log.pouch}/> }
+      if @me.may.has(:handle_keys) { <PouchActions pouch={@log.pouch} me={@me}/> }
     </div>
   </header>
   if @log.pouch.needs_new_seal and @me.may.has(:see_cabinet) {
@@ -46,6 +47,10 @@ view PouchScreen(id: Text) at "/pouches/{id}" in Shell {
 view Facts(log: History) {
   <dl class="facts">
     <div><dt>"Status"</dt><dd><StandingBadge standing={log.pouch.standing}/></dd></div>
+    if log.pouch.loan is some(loan) {
+      <div><dt>"Holder"</dt><dd class="holder">{loan.holder}</dd></div>
+      <div><dt>"Due back"</dt><dd>{locale.date_time(loan.due)}</dd></div>
+    }
     if log.seal is some(seal) {
       <div><dt>"Seal on record"</dt><dd><SealTag seal={seal}/></dd></div>
     }
