@@ -8,6 +8,7 @@
 /* The link covers its whole card. */
 .key-cards a::after { content: ""; position: absolute; inset: 0 }
 
+.loan { overflow-wrap: anywhere }
 .more { color: var(--primary-text); font-weight: 500 }
 
 .how { margin-block-start: 3rem }

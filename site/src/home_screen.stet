@@ -1,5 +1,6 @@
 // The first screen. The office gets the whole cabinet, and a client gets their own keys.
 import icons { Icon }
+import locale
 import ../../src/account
 import ../../src/cabinet { Summary }
 import ./cabinet_table { CabinetTable }
@@ -34,8 +35,9 @@ view Cabinet(me: account.Me, pouches: List<Summary>) {
 }
 
 view Totals(pouches: List<Summary>) {
-  live troubled =
-    pouches.count(pouch => pouch.standing is :missing | :unsealed | :unexplained | :needs_new_seal)
+  live troubled = pouches.count(
+    pouch => pouch.standing is :missing | :unsealed | :overdue | :unexplained | :needs_new_seal
+  )
 
   <dl class="stats">
     <div><dt>"Keys held"</dt><dd>"{pouches.count(pouch => pouch.is_in_cabinet)}"</dd></div>
@@ -59,6 +61,11 @@ view OwnKeys(pouches: List<Summary>) {
           <h2><a href="/pouches/{pouch.id}">{pouch.details.property}</a></h2>
           <p>{pouch.details.contents}</p>
         </hgroup>
+        if pouch.loan is some(loan) {
+          <p class="loan">
+            "With " <strong>{loan.holder}</strong> ", due back {locale.date_time(loan.due)}"
+          </p>
+        }
         <small class="muted">"Last checked: " <LastChecked pouch={pouch}/></small>
         <span class="more" aria-hidden="true">"Read its history →"</span>
       </li>

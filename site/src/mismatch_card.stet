@@ -8,17 +8,23 @@ import ./marks { SealTag }
 import ./note_views { Explain, NoteList }
 
 // The first row that matches wins.
-table headline(verdict: Verdict?, expected: ShownSeal?, found: ShownSeal) -> Str {
-  _               | none | _                        => "Under no known seal"
-  _               | _    | :missing                 => "Went missing"
-  some(:mistyped) | _    | :number(_) or :concealed => "The numbers didn't match"
-  _               | _    | _                        => "Opened without a record"
+table headline(verdict: Verdict?, was_out: Bool, expected: ShownSeal?, found: ShownSeal) -> Str {
+  _               | true | _    | _                        => "Sealed without a record"
+  _               | _    | none | _                        => "Under no known seal"
+  _               | _    | _    | :missing                 => "Went missing"
+  some(:mistyped) | _    | _    | :number(_) or :concealed => "The numbers didn't match"
+  _               | _    | _    | _                        => "Opened without a record"
 }
 
 // An explanation can only reword a mismatch that's between two numbers.
-pub proof fn verdicts_leave_the_facts(verdict: Verdict, expected: ShownSeal?, found: ShownSeal) {
-  claim if expected is none or found is :unsealed | :missing {
-    headline(verdict, expected, found) == headline(none, expected, found)
+pub proof fn verdicts_leave_the_facts(
+  verdict: Verdict,
+  was_out: Bool,
+  expected: ShownSeal?,
+  found: ShownSeal,
+) {
+  claim if was_out or expected is none or found is :unsealed | :missing {
+    headline(verdict, was_out, expected, found) == headline(none, was_out, expected, found)
   }
 }
 
@@ -43,12 +49,13 @@ pub view MismatchCard(pouch_id: Text, entry: ShownEntry, me: Me) {
   found = entry.found else return
   period = mismatch.period
 
+  title = headline(mismatch.verdict, entry.was_out, mismatch.expected, found)
   is_explained = mismatch.verdict is not none
 
   <div class="mismatch" class.explained={is_explained}>
     <div class="row">
       <h3>
-        <Icon name={icons.triangle_alert}/>{headline(mismatch.verdict, mismatch.expected, found)}
+        <Icon name={icons.triangle_alert}/>{title}
       </h3>
       if is_explained { <span class="badge">"Explained"</span> }
       if me.may.has(:explain_mismatches) {

@@ -6,6 +6,7 @@ figcaption i { display: inline-block; width: 0.7rem; height: 0.7rem; margin-inli
 .strip > * + * { box-shadow: inset 2px 0 var(--card) }
 
 .cover-sealed { background: color-mix(in srgb, var(--success-mark) 55%, var(--card)) }
+.cover-lent { background: color-mix(in srgb, var(--primary) 60%, var(--card)) }
 .cover-unconfirmed { background: var(--accent) }
 
 /* Even an hour has to show among years, and the stripes tell it apart without color. */

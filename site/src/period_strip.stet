@@ -6,6 +6,7 @@ import ./mismatch_card { clock_warning, runs_backward }
 
 table Cover   | label: Str {
   sealed      | "Seal unbroken"
+  lent        | "Signed out"
   unrecorded  | "Not accounted for"
   unconfirmed | "Since the last entry"
 }
@@ -21,17 +22,24 @@ fn Stretch.tip(self) -> Text {
   if is_unreliable { "{times}. {clock_warning}" } else { times }
 }
 
+table cover_before(is_mismatch: Bool, was_out: Bool) -> Cover {
+  true | _    => :unrecorded
+  _    | true => :lent
+  _    | _    => :sealed
+}
+
 fn stretches_of(log: History) -> List<Stretch> {
   var stretches = List<Stretch>()
   var from = log.entries.first()?.at else return []
   for entry in log.entries[1..] {
-    cover: Cover = if entry.mismatch is none { :sealed } else { :unrecorded }
+    cover = cover_before(entry.mismatch is not none, entry.was_out)
     stretches.push(Stretch { cover, from, until: entry.at })
     from = entry.at
   }
 
   if log.pouch.is_in_cabinet {
-    stretches.push(Stretch { cover: :unconfirmed, from, until: log.as_of })
+    cover: Cover = if log.pouch.loan is none { :unconfirmed } else { :lent }
+    stretches.push(Stretch { cover, from, until: log.as_of })
   }
 
   stretches

@@ -32,8 +32,13 @@ view PouchScreen(id: Text) at "/pouches/{id}" in Shell {
   </header>
   if @log.pouch.needs_new_seal and @me.may.has(:see_cabinet) {
     <p class="alert warning">
-      "The last check found a seal that isn't the one last fitted on this pouch. "
-      "If the number was mistyped, check it again. Otherwise, open it and fit a new seal."
+      if was_lent_since_last_fitting(@log) {
+        "Nobody has recorded sealing this pouch since its key was signed out. "
+        "Open it, see that the key is there, and fit a new seal."
+      } else {
+        "The last check found a seal that isn't the one last fitted on this pouch. "
+        "If the number was mistyped, check it again. Otherwise, open it and fit a new seal."
+      }
     </p>
   }
   <div class="card overview">
@@ -42,6 +47,10 @@ view PouchScreen(id: Text) at "/pouches/{id}" in Shell {
   </div>
   <h2>"History"</h2>
   <Timeline log={@log} me={@me}/>
+}
+
+fn was_lent_since_last_fitting(log: History) -> Bool {
+  log.entries.last_where(it => it.fitted is not none or it.kind is :signed_out)?.kind == :signed_out
 }
 
 view Facts(log: History) {

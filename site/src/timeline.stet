@@ -51,8 +51,19 @@ view EntryRow(entry: ShownEntry, children: view()) {
       <h3>"{verb(entry.kind)} by {entry.author}"</h3>
       <div class="row">
         <small class="muted">"Entry {entry.number} · {locale.date_time(entry.at)}"</small>
+        if entry.is_late { <span class="badge warning">"Late"</span> }
         children()
       </div>
+      if entry.due is some(due) {
+        <p class="loan">
+          if entry.holder is some(holder) {
+            "To " <strong>{holder}</strong> ", due back "
+          } else {
+            "Now due back "
+          }
+          <strong>{locale.date_time(due)}</strong>
+        </p>
+      }
       if entry.reason is some(reason) { <p>{reason}</p> }
 
       // The notes on a mismatch are in its card.
