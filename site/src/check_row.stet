@@ -1,4 +1,5 @@
-// One pouch in the checker's round: a field for its seal, or else what today's check found.
+// One pouch in the checker's round: a field for its seal, or else what today's check found, or that
+// its key is out.
 import calls
 import icons { Icon }
 import widgets/menus
@@ -11,8 +12,13 @@ import ./mismatch_card
 import ./seal_fields { SealInput, read_seal }
 
 pub view CheckRow(pouch: Summary, is_done: Bool, on.sent) {
-  var is_repeating = false
+  var wants_field = false
   live hook = pouch.details.hook
+
+  fn show_field() {
+    @wants_field = true
+    Window.focus("seal-{pouch.id}")
+  }
 
   <li>
     <HookTag hook={@hook}/>
@@ -20,22 +26,25 @@ pub view CheckRow(pouch: Summary, is_done: Bool, on.sent) {
       <a href="/pouches/{pouch.id}">{pouch.details.property}</a>
       <small class="muted">"Last checked: " <LastChecked pouch={pouch}/></small>
     </div>
-    if is_done and not @is_repeating {
+    if pouch.loan is not none and not @wants_field {
+      <div class="reading">
+        <p class="outcome">
+          <StandingBadge standing={:out}/>
+          if pouch.standing is not :out { " " <StandingBadge standing={pouch.standing}/> }
+        </p>
+        <button class="ghost small" aria-label="Report a seal on {@hook}" on.click={show_field()}>
+          "Report a seal"
+        </button>
+      </div>
+    } else if is_done and not @wants_field {
       <div class="reading">
         <Outcome pouch={pouch}/>
-        <button
-          class="ghost small"
-          aria-label="Check {@hook} again"
-          on.click={
-            @is_repeating = true
-            Window.focus("seal-{pouch.id}")
-          }
-        >
+        <button class="ghost small" aria-label="Check {@hook} again" on.click={show_field()}>
           "Check again"
         </button>
       </div>
     } else {
-      <ReadingForm pouch={pouch} on.sent={on.sent()} on.saved={@is_repeating = false}/>
+      <ReadingForm pouch={pouch} on.sent={on.sent()} on.saved={@wants_field = false}/>
     }
   </li>
 }
@@ -71,7 +80,13 @@ view ReadingForm(pouch: Summary, on.sent, on.saved) {
   action save_number(number: Text) {
     skip if running
 
-    await save(:intact(read_seal(number, "number")))
+    seal = read_seal(number, "number")
+    if pouch.loan is not none {
+      question = "The pouch on {@hook} is under seal {seal}, though its key is signed out?"
+      if not await read_back(question) { return }
+    }
+
+    await save(:intact(seal))
   }
 
   action report(found: Reading, question: Text) {
@@ -90,14 +105,16 @@ view ReadingForm(pouch: Summary, on.sent, on.saved) {
       />
     </div>
     <button aria-label="Record {@hook}">"Record"</button>
-    <menus.Menu class="ghost icon" aria-label="Report a problem with {@hook}">
-      view label() { <Icon name={icons.flag}/> }
-      <menus.MenuItem on.click={report(:unsealed, "The pouch on {@hook} has no intact seal?")}>
-        "Its seal is broken or gone"
-      </menus.MenuItem>
-      <menus.MenuItem on.click={report(:missing, "The pouch on {@hook} is missing?")}>
-        "The pouch is missing"
-      </menus.MenuItem>
-    </menus.Menu>
+    if pouch.loan is none {
+      <menus.Menu class="ghost icon" aria-label="Report a problem with {@hook}">
+        view label() { <Icon name={icons.flag}/> }
+        <menus.MenuItem on.click={report(:unsealed, "The pouch on {@hook} has no intact seal?")}>
+          "Its seal is broken or gone"
+        </menus.MenuItem>
+        <menus.MenuItem on.click={report(:missing, "The pouch on {@hook} is missing?")}>
+          "The pouch is missing"
+        </menus.MenuItem>
+      </menus.Menu>
+    }
   </form>
 }

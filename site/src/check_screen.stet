@@ -7,7 +7,8 @@ import ./layout { Shell }
 
 view CheckScreen(edit search: Text = "", edit only_due: Bool = false) at "/check" in Shell {
   live round = await Server.cabinet.round()
-  live done = @round.pouches.filter(pouch => is_checked_on(@round.as_of, pouch))
+  live to_check = @round.pouches.filter(pouch => pouch.loan is none)
+  live done = @to_check.filter(pouch => is_checked_on(@round.as_of, pouch))
   live done_ids = Set.of(@done.map(pouch => pouch.id))
 
   // A pouch stays in the list once it's checked, so that its result can be read.
@@ -18,7 +19,9 @@ view CheckScreen(edit search: Text = "", edit only_due: Bool = false) at "/check
 
   fn move_past(id: Str) {
     position = @listed.find_where(pouch => pouch.id == id) else return
-    next = @listed[position + 1..].first_where(pouch => not @done_ids.has(pouch.id)) else return
+    later = @listed[position + 1..]
+    next =
+      later.first_where(pouch => pouch.loan is none and not @done_ids.has(pouch.id)) else return
     Window.focus("seal-{next.id}")
   }
 
@@ -29,7 +32,7 @@ view CheckScreen(edit search: Text = "", edit only_due: Bool = false) at "/check
       "Type the number on each pouch. Enter saves it for good, and only then is it compared with the log."
     </p>
   </hgroup>
-  if not @round.pouches.is_empty() { <Progress done={@done} total={@round.pouches.size}/> }
+  if not @to_check.is_empty() { <Progress done={@done} total={@to_check.size}/> }
   <div class="row filters">
     <input type="search" aria-label="Search" placeholder="Hook or property" value={edit @search}/>
     <label><input type="checkbox" role="switch" checked={edit @only_due}/> "Only those due"</label>

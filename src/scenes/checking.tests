@@ -170,6 +170,74 @@ test "on a slow network she types on, and a late refusal doesn't interrupt her" 
   })
 }
 
+test "the round shows a key that's out, skips it, and leaves it out of its counts" {
+  in_office(office => {
+    (_, lent, _) = (office.lodge("A1", "100"), office.lodge("A2", "200"), office.lodge("A3", "300"))
+    is_mismatch = each(false, true)
+    office.check_seal(lent, :intact(if is_mismatch { "777" } else { "200" }))
+    office.sign_out(lent, "200")
+    tab = office.chris.open_tab("/check")
+    expect tab.texts(css(".outcome"))
+      == [if is_mismatch { "Out Unexplained mismatch" } else { "Out" }]
+    expect tab.texts(css("[role=status].row")) == ["0 of 2 checked today"]
+    expect not tab.is_visible("Seal on A2") and not tab.is_visible("Report a problem with A2")
+
+    enter(tab, "A1", "100")
+    expect tab.is_focused("Seal on A3") and tab.is_visible("1 of 2 checked today")
+  })
+}
+
+test "the checker can report a seal on a pouch whose key is out, and nothing else" {
+  in_office(office => {
+    (id, _) = (office.lodge("A1", "100"), office.lodge("A2", "200"))
+    office.at("03-02T09:00").sign_out(id)
+    tab = office.at("03-06T09:00").chris.open_tab("/check")
+    expect tab.is_visible("0 of 1 checked today") and tab.texts(css(".outcome")) == ["Out Overdue"]
+    tab.click("Report a seal on A1")
+    expect tab.is_focused("Seal on A1") and not tab.is_visible("Report a problem with A1")
+    enter(tab, "A1", "100")
+    expect tab.is_visible("The pouch on A1 is under seal 100, though its key is signed out?")
+    tab.click("Record it")
+
+    expect tab.texts(css(".outcome"))
+      == ["Mismatch between Mar 2, 2027, 9:00 AM and Mar 6, 2027, 9:00 AM"]
+    expect tab.is_visible("1 of 2 checked today") and tab.is_visible("1 mismatch")
+  })
+}
+
+test "a reading that a sign-out overtakes doesn't end the loan" {
+  in_office(office => {
+    id = office.lodge("A1", "100")
+    tab = office.chris.open_tab("/check")
+    tab.set_network(:late_request(5s))
+    enter(tab, "A1", "100")
+    office.sign_out(id)
+    wait(20s)
+    expect office.summary(id).standing is :out and tab.texts(css(".outcome")) == ["Out"]
+  })
+}
+
+test "a pouch isn't due a check while its key is out, and the 30 days don't start again" {
+  in_office(office => {
+    id = office.lodge("A1", "100")
+    office.at("03-20T09:00").sign_out(id, due: "04-10T09:00")
+    later = office.at("04-05T09:00")
+    expect later.chris.open_tab("/check?only_due=true").count(css(".round .hook")) == 0
+    expect later.sam.open_tab("/").texts(css(".stats dd"))[2] == "0"
+    later.sign_in(id, "101")
+    expect later.chris.open_tab("/check?only_due=true").texts(css(".round .hook")) == ["A1"]
+    expect later.sam.open_tab("/").texts(css(".stats dd"))[2] == "1"
+  })
+}
+
+test "the round's count of mismatches leaves out a pouch that wasn't checked today" {
+  in_office(office => {
+    office.check_seal(office.lodge("A1", "100"), :intact("777"))
+    tab = office.after(day).chris.open_tab("/check")
+    expect tab.texts(css("[role=status].row")) == ["0 of 1 checked today"]
+  })
+}
+
 test "staff and clients can't open the round" {
   in_office(office => {
     for person in [office.sam, office.ann] {
