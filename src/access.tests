@@ -77,6 +77,7 @@ fn set_up_client(name: Str) -> Customer {
     staff_only: [
       "/_calls/people/*", "/_calls/logbook/*", "/_calls/notes/*", "/_calls/corrections/*",
       "/_calls/loans/*", "/_calls/mismatches/*", "/_calls/cabinet/round",
+      "/_calls/cabinet/keys_out",
     ],
     refused: [
       (signed_out, "/_calls/account/me"),

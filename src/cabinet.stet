@@ -10,6 +10,7 @@ import ../share/seals { Seal }
 import ./access { ClientPouch }
 import ./account
 import ./entries { Event, Handover, Period }
+import ./roles
 import ./state { Contents, Hook, Pouch, Property, State }
 
 const check_interval = 24h * 30
@@ -93,6 +94,26 @@ export query round(user: User, now: Now, db: State) -> Round {
 
   access.permit(user, :check_seals)
   Round { pouches: in_hook_order(db, user, now).filter(it => it.is_in_cabinet), as_of: now }
+}
+
+// The pouches whose keys are out. The earliest due is first.
+export query keys_out(user: User, now: Now, db: State) -> List<Summary> {
+  claim if roles.with_rank(user.role) is :client { fails }
+  claim if db.is_valid() and succeeds {
+    every it in result { it.loan is not none and it.has_true_status(db, now) }
+  }
+
+  claim if db.is_valid() and succeeds {
+    every id: Text {
+      result.count(it => it.id == id)
+        == Int(db.due_after((id, db.entries.count_under(id))) is not none)
+    }
+  }
+
+  access.permit(user, :see_cabinet)
+  in_hook_order(db, user, now)
+    .filter(it => it.loan is not none)
+    .sorted_by(it => it.loan?.due else never)
 }
 
 fn in_hook_order(db: State, user: User, now: Moment) -> List<Summary> {

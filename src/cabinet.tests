@@ -26,7 +26,7 @@ test "the cabinet shows how each pouch stands, in the order of their hooks" {
     expect tab.texts(css("td .hook")) == ["A2", "A10", "B1", "B2"]
     expect tab.texts(css("td .badge"))
       == ["Unexplained mismatch", "Sealed", "Missing", "Unsealed", "Handed back"]
-    expect tab.texts(css(".stats dd")) == ["4", "3", "0"]
+    expect tab.texts(css(".stats dd")) == ["4", "3", "0", "0"]
     expect not tab.is_visible("Lodge a key")
 
     tab.type("Search", "dams")
@@ -46,7 +46,7 @@ test "a pouch is due 30 days after it was lodged or last checked, even if it's b
 
     tab = later.after(day).sam.open_tab("/")
     expect tab.texts(css(".last-checked")) == ["1 day ago", "never Due", "never"]
-    expect tab.texts(css(".stats dd")) == ["2", "0", "1"]
+    expect tab.texts(css(".stats dd")) == ["2", "0", "1", "0"]
   })
 }
 
@@ -58,5 +58,46 @@ test "a client's first screen has their own keys and nobody else's" {
 
     expect office.ann.open_tab("/").texts(css(".key-cards h2")) == ["Ash"]
     expect bo.open_tab("/").texts(css(".key-cards h2")) == ["Beech"]
+  })
+}
+
+test "the office has a count and a list of keys out, earliest due first, to search by holder" {
+  in_office(office => {
+    expect office.sam.open_tab("/out").is_visible("Nobody has a key on loan.")
+    (elm, patch) = (office.lodge("A1", "100"), office.lodge("A2", "200", "Patch Farm"))
+    (back, _) = (office.lodge("A3", "300"), office.lodge("A4", "400"))
+    office.sign_out(back, "300")
+    office.sign_in(back, "301")
+    office.at("03-20T09:00").sign_out(elm, due: "04-10T09:00")
+    office.at("03-21T09:00").sign_out(patch, "200", holder: "Lee", due: "04-08T09:00")
+
+    later = office.at("04-09T09:00")
+    tab = later.chris.open_tab("/")
+    expect tab.texts(css(".stats dd")) == ["4", "1", "2", "2"]
+    tab.click(css("nav a", text: "Keys out"))
+    expect tab.texts(css("tbody td")) == [
+      "A2", "Patch Farm", "Lee", "sam", "Apr 8, 2027, 9:00 AM Overdue",
+      "A1", "1 Elm Street", "Pat Plumbing", "sam", "Apr 10, 2027, 9:00 AM",
+    ]
+    tab.type("Search by holder", "pat")
+    expect tab.texts(css("td .hook")) == ["A1"]
+
+    later.extend(patch, "04-11T09:00")
+    expect later.sam.open_tab("/out").texts(css("td .hook")) == ["A1", "A2"]
+    expect later.ann.open_tab("/out").is_visible("That's only for people who work in the office.")
+  })
+}
+
+test "a long list of keys out is printed whole" {
+  set_time_limit(2m)
+  in_office(office => {
+    for number in 1..=60 {
+      seal = Seal.of("{number}") else panic("not a seal")
+      office.sign_out(office.lodge(Hook.of("A{number}") else panic("not a hook"), seal), seal)
+    }
+
+    tab = office.sam.open_tab("/out")
+    tab.set_printing(true)
+    expect tab.count(css("td .hook")) == 60 and not tab.is_visible("Search by holder")
   })
 }

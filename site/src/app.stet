@@ -6,6 +6,7 @@ import ./layout { Doorstep, Layout }
 import ./account_screen
 import ./check_screen
 import ./home_screen
+import ./keys_out_screen
 import ./lodge_screen
 import ./mismatches_screen
 import ./people_screen

@@ -1,4 +1,5 @@
-.stats { display: grid; grid-template-columns: repeat(3, 1fr); column-gap: 1rem; margin-block-end: 2rem }
+.stats { display: grid; grid-template-columns: repeat(4, 1fr); column-gap: 1rem; margin-block-end: 2rem }
+@media (max-width: 40rem) { .stats { grid-template-columns: repeat(2, 1fr) } }
 
 .key-cards { display: grid; grid-template-columns: repeat(auto-fill, minmax(min(20rem, 100%), 1fr)); gap: 1rem; padding: 0 }
 .key-cards li { position: relative; align-items: start; justify-items: start }

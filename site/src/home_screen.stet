@@ -43,6 +43,7 @@ view Totals(pouches: List<Summary>) {
     <div><dt>"Keys held"</dt><dd>"{pouches.count(pouch => pouch.is_in_cabinet)}"</dd></div>
     <div><dt>"Need attention"</dt><dd class.danger={@troubled > 0}>"{@troubled}"</dd></div>
     <div><dt>"Due a check"</dt><dd>"{pouches.count(pouch => pouch.is_due)}"</dd></div>
+    <div><dt>"Keys out"</dt><dd>"{pouches.count(pouch => pouch.loan is not none)}"</dd></div>
   </dl>
 }
 

@@ -62,6 +62,9 @@ view OfficeLinks(me: account.Me) {
     <a href="/" aria-current={if @section is "pouches" | "lodge" { "page" }}>
       <Icon name={icons.vault}/>"Cabinet"
     </a>
+    <a href="/out" aria-current={if @section == "out" { "page" }}>
+      <Icon name={icons.log_out}/>"Keys out"
+    </a>
     if me.may.has(:check_seals) {
       <a href="/check" aria-current={if @section == "check" { "page" }}>
         <Icon name={icons.list_checks}/>"Check"

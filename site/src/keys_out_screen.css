@@ -1,0 +1,1 @@
+.row-link { color: inherit; font-weight: 500; text-decoration: none }
