@@ -1,14 +1,15 @@
 // Compares the server with a plain model of NOTES.md, over every kind of entry. The proofs would
 // pass a server that refused too much, and this wouldn't.
-import server/scenarios
+import server/scenarios { checkpoint, day, move_clock, wait }
 import ../../share/seals { Reading, Seal }
 import ../cabinet { Standing }
-import ../entries { Handover, Opening }
+import ../entries { Extension, Handover, Opening, SignOut }
 import ../history { ShownEntry, ShownSeal }
+import ../loans
 import ../logbook
 import ../mismatches
 import ../notes
-import ../office { Office, in_office }
+import ../office { Office, in_office, on }
 
 with scenarios
 
@@ -17,8 +18,34 @@ type SealNumber = Int where 1 <= it <= 9
 
 // `as_left` is the seal that the pouch was last known to have.
 type Finding = as_left | seal(SealNumber) | unsealed | missing
-type Deed = inspect(Finding) | open(Finding, SealNumber) | hand_back(Finding) | explain_last
+
+// How far ahead a due time is put.
+table Term | days: Int {
+  today    | 0
+  tomorrow | 1
+  soon     | 2
+  longest  | 30
+  too_long | 31
+}
+
+type Deed =
+  | inspect(Finding)
+  | open(Finding, SealNumber)
+  | hand_back(Finding)
+  | explain_last
+  | sign_out(Finding, Term)
+  | sign_in(SealNumber)
+  | extend(Term)
+  | let_keep
+  | write_off
+  | wait_a_day
+
 data Step { is_first_pouch: Bool, deed: Deed }
+
+// Days are counted from the start of the scene.
+data ModelLoan { holder: Text, due_day: Int }
+
+fn moment_of(day_count: Int) -> Moment { on("03-01T09:00") + day * day_count }
 
 data ModelPouch {
   id: Text,
@@ -30,6 +57,13 @@ data ModelPouch {
   is_closed: Bool = false,
   mismatches: List<Int> = [],
   explained: Set<Int> = Set(),
+  today: Int = 0,
+  loan: ModelLoan? = none,
+  was_lent_since_fitting: Bool = false,
+  is_lost: Bool = false,
+  late: List<Int> = [],
+  missed_due_times: Int = 0,
+  may_be_on_pouch: Seal?,
 }
 
 fn ModelPouch.reading(self, finding: Finding) -> Reading {
@@ -44,7 +78,10 @@ fn ModelPouch.reading(self, finding: Finding) -> Reading {
 // Returns false if the server has to refuse.
 fn ModelPouch.apply(edit self, deed: Deed, edit used: Set<Text>) -> Bool {
   found = match deed {
-    :inspect(finding) | :open(finding, _) | :hand_back(finding) => @reading(finding)
+    :inspect(finding) | :open(finding, _) | :hand_back(finding) | :sign_out(finding, _) =>
+      @reading(finding)
+    :sign_in(_) | :extend(_) | :let_keep | :write_off => return @apply_to_loan(deed, edit used)
+    :wait_a_day => return true
     :explain_last => {
       if not @mismatches.has(@entry_count) { return false }
       @explained.add(@entry_count)
@@ -53,33 +90,87 @@ fn ModelPouch.apply(edit self, deed: Deed, edit used: Set<Text>) -> Bool {
   }
 
   if @is_closed { return false }
+  if @loan is not none and not (deed is :inspect(_) and found is :intact(_)) { return false }
+  if deed is :sign_out(_, term) and (found is :missing or not 0 < term.days <= 30) { return false }
   if deed is :hand_back(_) and found is :missing and @left is not :missing { return false }
   if deed is :open(_, fitted) {
     if found is :missing or found == :intact("{fitted}") or used.has("{fitted}") { return false }
     used.add("{fitted}")
     @fitted.push("{fitted}")
+    @was_lent_since_fitting = false
   }
 
   if found is :intact(seal) { used.add(seal) }
   if found is :intact(seal) and deed is not :inspect(_) { @broken.push(seal) }
-  @entry_count += 1
+  @add_entry()
   if found is not :intact(_) or found != @left { @mismatches.push(@entry_count) }
   @left = if deed is :open(_, fitted) { :intact("{fitted}") } else { found }
-  if @left is :intact(seal) { @last_known = seal }
+  @loan = none
+  if deed is :sign_out(_, term) {
+    @loan = ModelLoan { holder: "Holder {@entry_count}", due_day: @today + term.days }
+    @was_lent_since_fitting = true
+    @left = :unsealed
+    if found is :intact(_) { @may_be_on_pouch = none }
+  }
+
+  if @left is :intact(seal) { (@last_known, @may_be_on_pouch) = (seal, seal) }
   @is_closed = deed is :hand_back(_)
+  @is_lost = @is_closed and found is :missing
   true
 }
 
+// These deeds read no seal.
+fn ModelPouch.apply_to_loan(edit self, deed: Deed, edit used: Set<Text>) -> Bool {
+  loan = @loan else return false
+  if deed is :sign_in(fitted) and used.has("{fitted}") { return false }
+  if deed is :extend(term) and not (0 < term.days <= 30 and @today + term.days > loan.due_day) {
+    return false
+  }
+
+  @add_entry()
+  @loan = none
+  match deed {
+    :sign_in(number) => {
+      seal: Seal = "{number}"
+      used.add(seal)
+      @fitted.push(seal)
+      (@left, @last_known, @may_be_on_pouch) = (:intact(seal), seal, seal)
+      @was_lent_since_fitting = false
+    }
+    :extend(term) => @loan = ModelLoan { ..loan, due_day: @today + term.days }
+    else => (@is_closed, @is_lost) = (true, deed is :write_off)
+  }
+
+  true
+}
+
+fn ModelPouch.add_entry(edit self) {
+  @entry_count += 1
+  if @is_overdue() { @late.push(@entry_count) }
+}
+
+fn ModelPouch.pass_a_day(edit self) {
+  @today += 1
+  if @loan?.due_day == @today { @missed_due_times += 1 }
+}
+
+fn ModelPouch.is_overdue(self) -> Bool { @loan is some(loan) and loan.due_day <= @today }
+
 fn ModelPouch.needs_new_seal(self) -> Bool {
-  not @is_closed and @left is :intact(seal) and @fitted.last() != seal
+  not @is_closed and @left is :intact(seal) and (@was_lent_since_fitting or @fitted.last() != seal)
 }
 
 fn ModelPouch.standing(self) -> Standing {
+  if @is_overdue() { return :overdue }
+  if @loan is not none {
+    return if @explained.size < @mismatches.size { :unexplained } else { :out }
+  }
+
   if not @is_closed and @left is :missing { return :missing }
   if not @is_closed and @left is :unsealed { return :unsealed }
   if @explained.size < @mismatches.size { return :unexplained }
   if @is_closed {
-    return if @left is :missing { :written_off } else { :handed_back }
+    return if @is_lost { :written_off } else { :handed_back }
   }
 
   if @needs_new_seal() { :needs_new_seal } else { :sealed }
@@ -97,6 +188,24 @@ fn send(office: Office, pouch: ModelPouch, deed: Deed) {
       handover = Handover { found: pouch.reading(finding), reason: "Sold" }
       _ = office.sam.send(Server.logbook.hand_back(seen, handover))
     }
+    :sign_out(finding, term) => {
+      loan = SignOut {
+        found: pouch.reading(finding),
+        holder: "Holder {pouch.entry_count + 1}",
+        reason: "A leak",
+        due: moment_of(pouch.today + term.days),
+      }
+
+      _ = office.sam.send(Server.loans.sign_out(seen, loan))
+    }
+    :sign_in(fitted) => office.sign_in(pouch.id, "{fitted}")
+    :extend(term) => {
+      extension = Extension { reason: "More work", due: moment_of(pouch.today + term.days) }
+      office.sam.send(Server.loans.extend(seen, extension))
+    }
+    :let_keep => office.sam.send(Server.loans.hand_back(seen, "Sold"))
+    :write_off => office.manager.send(Server.loans.write_off(seen, "Lost"))
+    :wait_a_day => move_clock(day)
     :explain_last =>
       office.manager.send(Server.notes.explain(pouch.id, pouch.entry_count, :mishap, "It tore."))
   }
@@ -108,6 +217,13 @@ fn expect_agreement(office: Office, pouches: [ModelPouch]) {
   expect office.chris.send(Server.cabinet.round()).pouches.map(it => it.id)
     == pouches.filter(it => not it.is_closed).map(it => it.id)
 
+  expect office.sam.send(Server.cabinet.keys_out())
+      .map(it => (it.id, it.loan?.holder, it.loan?.due))
+    == pouches
+      .filter(it => it.loan is not none)
+      .sorted_by(it => it.loan?.due_day else never)
+      .map(it => (it.id, it.loan?.holder, it.loan.map(loan => moment_of(loan.due_day))))
+
   reports = office.manager.send(Server.mismatches.list())
   for pouch in pouches {
     listed = reports.filter(it => it.pouch.id == pouch.id)
@@ -118,8 +234,9 @@ fn expect_agreement(office: Office, pouches: [ModelPouch]) {
     expect (summary.standing, summary.needs_new_seal) == (pouch.standing(), pouch.needs_new_seal())
 
     seal = if pouch.is_closed { none } else { pouch.left.seal() }
-    expect office.ann.send(Server.history.of_pouch(pouch.id)).seal
-      == seal.map(it => ShownSeal.number(it))
+    log = office.ann.send(Server.history.of_pouch(pouch.id))
+    expect log.seal == seal.map(it => ShownSeal.number(it))
+    expect log.entries.filter(it => it.is_late).map(it => it.number) == pouch.late
     expect office.chris.send(Server.history.of_pouch(pouch.id)).seal
       == seal.map(_ => ShownSeal.concealed)
   }
@@ -142,7 +259,7 @@ fn expect_discretion(office: Office, pouches: [ModelPouch]) {
   for pouch in pouches {
     var binned = Set<Text>()
     for seal in pouch.fitted {
-      if pouch.broken.has(seal) and (pouch.is_closed or seal != pouch.last_known) {
+      if pouch.broken.has(seal) and (pouch.is_closed or seal != pouch.may_be_on_pouch) {
         binned.add(seal)
       }
     }
@@ -163,16 +280,23 @@ fn compare(steps: [Step]) {
         last_known: "1",
         left: :intact("1"),
         fitted: ["1"],
+        may_be_on_pouch: "1",
       },
       ModelPouch {
         id: office.lodge("A2", "2"),
         last_known: "2",
         left: :intact("2"),
         fitted: ["2"],
+        may_be_on_pouch: "2",
       },
     ]
 
+    since = checkpoint()
     for step in steps {
+      if step.deed is :wait_a_day {
+        for edit pouch in pouches { pouch.pass_a_day() }
+      }
+
       edit pouch = pouches[if step.is_first_pouch { 0 } else { 1 }]
       before = copy pouch
       if pouch.apply(step.deed, edit used) {
@@ -184,12 +308,33 @@ fn compare(steps: [Step]) {
       expect_agreement(office, pouches)
       expect_discretion(office, pouches)
     }
+
+    wait(20s)
+    expect since.outgoing_calls("MAIL").size
+      == pouches.sum(it => it.mismatches.size + it.missed_due_times)
   })
 }
 
-test "the server accepts and reports just what the model does" (steps: [Step; 10]) {
+test "the server accepts and reports just what the model does" (steps: [Step; 16]) {
   set_time_limit(5m)
   compare(steps)
+}
+
+test "they agree on whatever follows a sign-out" (deeds: [Deed; 8]) {
+  set_time_limit(5m)
+  var steps = deeds.map(deed => Step { is_first_pouch: true, deed })
+  steps.insert(0, Step { is_first_pouch: true, deed: :sign_out(:as_left, :tomorrow) })
+  compare(steps)
+}
+
+test "they agree on a seal that keeps turning up, loan after loan" {
+  deeds: List<Deed> = [
+    :sign_out(:as_left, :tomorrow), :wait_a_day, :extend(:tomorrow), :wait_a_day,
+    :inspect(:as_left), :explain_last, :inspect(:missing), :inspect(:as_left),
+    :sign_out(:unsealed, :soon), :sign_in(3), :inspect(:seal(1)), :sign_out(:seal(4), :longest),
+    :extend(:longest), :wait_a_day, :extend(:longest), :write_off,
+  ]
+  compare(deeds.map(deed => Step { is_first_pouch: true, deed }))
 }
 
 test "they agree on a pouch that goes missing, turns up, and is lost for good" {
