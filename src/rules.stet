@@ -253,6 +253,8 @@ fn extensions_are_later(before: State, after: State) -> Bool {
 fn due_times_are_watched(before: State, after: State, now: Moment) -> Bool {
   follow_entries = all_new_entries(before, after, (key, entry) => {
     if entry.event.due() is some(due) and after.due_times.get(key) != due { return false }
+    if key.1 <= 1 { return true }
+
     previous = (key.0, key.1 - 1)
     was_due = before.due_times.get(previous) else return true
     after.due_times.has(previous) == (was_due <= now)
