@@ -1,6 +1,7 @@
 #!/usr/bin/env node
-// Gives one pouch a very long log, with a mismatch in every entry. Nobody can remove those, so this
-// fails if a query's time grows much faster than the log does.
+// Gives one pouch a very long log, with a mismatch in every entry, and another a loan that's extended
+// over and over. Nobody can remove those, so this fails if a query's time grows much faster than a
+// log does.
 import assert from "node:assert/strict";
 import { spawn } from "node:child_process";
 import { once } from "node:events";
@@ -11,6 +12,8 @@ import { setTimeout as sleep } from "node:timers/promises";
 const { PROGRAM, URL: site } = process.env;
 const login = { email: "admin@example.com", password: "a-long-password-9" };
 const details = { property: "1 Elm Street", hook: "A1", contents: "" };
+const lentDetails = { ...details, hook: "A2" };
+const tomorrow = Date.now() + 86_400_000;
 const [shortLog, longLog] = [2_000, 16_000];
 let cookie = "";
 
@@ -39,16 +42,27 @@ async function signIn() {
   await call("account/sign_in", login);
 }
 
-async function lodge() {
-  await call("people/invite", { name: "Ann", email: "ann@example.com", role: "client" });
+async function lodge(details, fitted) {
   const client = JSON.parse(await call("people/list")).find(it => it.role === "client");
-  return JSON.parse(await call("logbook/lodge", { client_id: client.id, details, fitted: "1" }));
+  return JSON.parse(await call("logbook/lodge", { client_id: client.id, details, fitted }));
 }
 
 async function growLog(id, from, to) {
   for (let count = from; count < to; count++) {
     const seen = { pouch_id: id, entry_count: count, details };
     await call("logbook/check_seal", { seen, found: { intact: `${count}`.padStart(20, "K") } });
+  }
+}
+
+// Each entry has the longest texts that it may. To save time, this log is kept to a quarter of the
+// other's length.
+async function growLoan(id, from, to) {
+  for (let count = from; count < to; count++) {
+    const seen = { pouch_id: id, entry_count: count, details: lentDetails };
+    const terms = { reason: "r".repeat(500), due: new Date(tomorrow + count).toISOString() };
+    const loan = { ...terms, found: { intact: "2" }, holder: "h".repeat(100) };
+    if (count === 1) await call("loans/sign_out", { seen, loan });
+    else await call("loans/extend", { seen, extension: terms });
   }
 }
 
@@ -73,20 +87,23 @@ const stopped = once(server, "exit");
 
 try {
   await signIn();
-  const id = await lodge();
+  await call("people/invite", { name: "Ann", email: "ann@example.com", role: "client" });
+  const [id, lentId] = [await lodge(details, "1"), await lodge(lentDetails, "2")];
   const queries = [
     ["cabinet/list"],
     ["cabinet/round"],
+    ["cabinet/keys_out"],
     ["history/of_pouch", { id }],
+    ["history/of_pouch", { id: lentId }],
     ["mismatches/unexplained_count"],
     ["mismatches/list"],
   ];
 
-  await growLog(id, 1, shortLog);
+  await Promise.all([growLog(id, 1, shortLog), growLoan(lentId, 1, shortLog / 4)]);
   const shortMs = new Map();
   for (const query of queries) shortMs.set(query, await bestMs(query));
 
-  await growLog(id, shortLog, longLog);
+  await Promise.all([growLog(id, shortLog, longLog), growLoan(lentId, shortLog / 4, longLog / 4)]);
   assert.equal(JSON.parse(await call("mismatches/list")).length, longLog - 1);
   for (const [query, before] of shortMs) {
     const after = await bestMs(query);
