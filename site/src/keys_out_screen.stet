@@ -87,8 +87,8 @@ view Cell(row: KeyOut, field: Text) {
     "pouch.details.property" => <a class="row-link" href="/pouches/{pouch.id}">
       {pouch.details.property}
     </a>
-    "loan.holder" => "{loan.holder}"
-    "loan.signed_out_by" => "{loan.signed_out_by}"
+    "loan.holder" => <span class="name">{loan.holder}</span>
+    "loan.signed_out_by" => <span class="name">{loan.signed_out_by}</span>
     else => {
       <span>
         {locale.date_time(loan.due)}
