@@ -1,7 +1,7 @@
 # Notes
 
 ## Open questions
-- **Should "Keys held" leave out the keys that are signed out?** It doesn't. It counts every open log, as it always has, and "Keys out" is beside it.
+- **What should a client read when the seal that was found was first logged on someone else's pouch?** They get no clue. A manager's clue names that property and links to it, which rule 6 forbids, and "Nobody recorded fitting the seal that was found." could be untrue. A client who knows the clues can tell from the gap that the office had logged that number elsewhere, though not where or for whom. Wording such as "first logged on another pouch" would help them more, but would say so outright.
 
 ## Rules that always hold
 1. No seal number is fitted twice, on the same pouch or on any other.
@@ -17,12 +17,15 @@
 11. Nobody but a manager can disable an account, or undo its disabling.
 12. A key is out with one named holder at a time, until an entry ends the loan. Meanwhile the only entries are a sign-in, an extension, a handover or a write-off with no reading, and a check that finds an intact seal. All but an extension end the loan.
 13. A loan never hides or shortens a mismatch from before its sign-out.
-14. Each person can do only what their role allows:
+14. A clue never changes a mismatch's heading or period, or whether it counts as explained.
+15. A manager reads the same clue in a pouch's history as on the Mismatches screen.
+16. Each person can do only what their role allows:
 
 | | Client | Staff | Checker | Manager |
 |-|-|-|-|-|
 | Read a pouch's history, mismatches and notes | their own | all | all | all |
 | See the number of the seal that a pouch is under | their own | | | yes |
+| Read a mismatch's clue | their own | | | yes |
 | Lodge a key, open a pouch, correct its details, hand it back or write it off | | yes | | yes |
 | Sign a key out or in, extend its loan, or hand it back while it's out | | yes | | yes |
 | Write off a key that's out | | | | yes |
@@ -60,6 +63,11 @@
 - Nobody joins without an invitation. A key can be lodged for a client who hasn't accepted theirs yet, and that invitation can then no longer be withdrawn.
 - Inviting someone again sends them a new link, and is refused while their invitation is disabled. Staff have to give the same name as before, since only a manager corrects one.
 
+### Clues
+- A mismatch has at most one clue, which is the first of these that applies: a later entry found the expected seal; the seal that was found was first logged on another pouch; it was first logged in an earlier entry on this one; or nobody recorded fitting it. So a pouch that's found missing or unsealed has no clue until the expected seal turns up.
+- A clue goes by the log and the pouches' details as they are now, and isn't an entry or a note. It's shown with its mismatch in the history and its printout, even once the mismatch is explained or the log is closed. It isn't in mail or on a client's cards.
+- A client reads the clue that a manager does, unless it names someone else's pouch. They then get none for that mismatch.
+
 ### Loans
 - A sign-out has the seal that was broken, the holder's name, a reason and a due time, and fits no seal. The name isn't blank, and has up to 100 characters. The reading is taken and compared as an opening's is, so it may be "no intact seal" but not "missing", and the key is out even if it's a mismatch.
 - A due time is after the server's time, and at most 30 days of 24 hours ahead of it. It's typed and shown in the reader's time zone. An extension's is also later than the one that it replaces, which stays in the history.
@@ -68,5 +76,6 @@
 - The managers are mailed a link once for each due time that's missed, even if the server was stopped then, or the key has come back before the mail could go. Nothing is sent if the loan was ended or extended before that time.
 - An entry is marked "Late" if the key was overdue when it was made. That includes a check that ends the loan.
 - A history's strip marks a loan as "Signed out", except where a mismatch lies.
+- "Keys held" counts the keys that are out too, since the office still answers for them.
 - The list of keys out has the earliest due first. Its search goes by the holder alone, and a printout has every key that the search leaves.
 - The round shows a key that's out as out, beside any worse status. It asks for no number, skips it when moving on, and leaves it out of its counts, even if it was checked earlier that day. The checker can still report a seal on it.
