@@ -77,11 +77,13 @@ pub spec fn ClientPouch.is_saved_in(self, db: State) -> Bool {
 
 // Someone else's pouch is refused just as one that doesn't exist is.
 pub fn pouch(db: State, user: User, id: Str) -> ClientPouch {
-  if db.pouches.get(id) is some(stored) and visible(user, stored) is some(details) {
-    return ClientPouch { id, client_id: stored.owner, details }
-  }
+  find_pouch(db, user, id) else fail calls.not_found("There's no such pouch.")
+}
 
-  fail calls.not_found("There's no such pouch.")
+// Returns none where `pouch` would refuse.
+pub fn find_pouch(db: State, user: User, id: Str) -> ClientPouch? {
+  stored = try db.pouches.get(id)
+  ClientPouch { id, client_id: stored.owner, details: try visible(user, stored) }
 }
 
 // The office gets every pouch, and a client gets their own.

@@ -5,6 +5,7 @@ import server/backend { Now, User }
 import ../share/seals { Reading, Seal }
 import ./access { ClientPouch }
 import ./cabinet { Summary }
+import ./clues { Clue }
 import ./entries { Entry, Event, Handover, Note, Opening, Period, SignOut, Verdict }
 import ./roles { Role }
 import ./state { State }
@@ -55,7 +56,13 @@ pub data ShownEntry {
 }
 
 // The oldest entry is first. `seal` is none if the pouch has none, or has been handed back.
-pub data History { pouch: Summary, seal: ShownSeal?, entries: List<ShownEntry>, as_of: Moment }
+pub data History {
+  pouch: Summary,
+  seal: ShownSeal?,
+  entries: List<ShownEntry>,
+  clues: Map<Int, Clue>,  // By the number of the entry that has the mismatch.
+  as_of: Moment,
+}
 
 export query of_pouch(user: User, now: Now, db: State, id: Text) -> History {
   claim if succeeds and user.role == Role.client.rank() { db.pouches.row(id)?.owner == user.id }
@@ -128,10 +135,12 @@ pub fn load(db: State, user: User, saved: ClientPouch, now: Moment) -> History {
     shown.push(show_entry(number, entry, was_due, notes, sight))
   }
 
+  found_clues = clues.in_log(db, user, pouch.id, shown)
   History {
     pouch,
     seal: log.last()?.event.left().map(seal => show_seal(seal, sight)),
     entries: shown,
+    clues: found_clues,
     as_of: now,
   }
 }

@@ -141,7 +141,8 @@ pub spec fn ShownEntry.gives_away(self, seal: Seal) -> Bool {
       and expected == :number(seal))
 }
 
+// Any clue counts, since it says which entries or pouches have had the same seal.
 spec fn History.gives_away(self, seal: Seal) -> Bool {
-  History { seal: current, entries: shown, pouch: _, as_of: _ } = self
-  current == :number(seal) or any entry in shown { entry.gives_away(seal) }
+  History { seal: current, entries: shown, clues: hints, pouch: _, as_of: _ } = self
+  current == :number(seal) or hints.size > 0 or any entry in shown { entry.gives_away(seal) }
 }

@@ -41,11 +41,11 @@ spec fn has_mismatch(log: History, number: Int) -> Bool {
   2 <= number <= log.entries.size and log.entries[number - 1].mismatch is not none
 }
 
-spec fn Report.is_from(self, log: History, user: User) -> Bool {
+spec fn Report.is_from(self, log: History) -> Bool {
   number = @later.number
   @pouch.id == log.pouch.id
     and has_mismatch(log, number)
     and identical(@earlier, log.entries[number - 2])
     and identical(@later, log.entries[number - 1])
-    and (@clue is none or not gets_no_clues(user))
+    and @clue == log.clues.get(number)
 }

@@ -5,18 +5,11 @@ import server/backend { Now, User }
 import ../share/seals { Seal }
 import ./access { ClientPouch }
 import ./cabinet { Summary }
+import ./clues { Clue }
 import ./entries { Period }
 import ./history { History, ShownEntry }
 import ./state { EntryKey, State }
 import ./roles
-
-// What the rest of the log says about a mismatch's seals. Each number is an entry's. That two seals
-// differ by a digit is no clue, since so does the next one in the box.
-pub type Clue =
-  | expected_found_again(Int)
-  | here_before(Int)
-  | from_other_pouch(id: Text, property: Text)
-  | never_fitted
 
 // The mismatch lies between `earlier` and `later`.
 pub data Report { pouch: Summary, earlier: ShownEntry, later: ShownEntry, clue: Clue? }
@@ -102,23 +95,21 @@ fn reports_on(db: State, user: User, pouch: ClientPouch, now: Moment) -> List<Re
     }
   }
 
-  reports_in(db, user, log)
+  reports_in(log)
 }
 
-fn reports_in(db: State, user: User, log: History) -> List<Report> {
-  claim if gets_no_clues(user) { succeeds }
+fn reports_in(log: History) -> List<Report> {
   spec is_numbered = every index, entry in log.entries { entry.number == index + 1 }
-  claim if is_numbered and succeeds {
+  claim if is_numbered {
     every key: EntryKey {
       times_reported(result, key) == Int(key.0 == log.pouch.id and has_mismatch(log, key.1))
     }
   }
 
-  claim if is_numbered and succeeds {
-    every report in result { report.is_from(log, user) }
+  claim if is_numbered {
+    every report in result { report.is_from(log) }
   }
 
-  sightings = sightings_in(log)
   var reports = List<Report>()
   for index in 1..log.entries.size {
     invariant if is_numbered {
@@ -131,49 +122,9 @@ fn reports_in(db: State, user: User, log: History) -> List<Report> {
     later = log.entries[index]
     if later.mismatch is none { continue }
 
-    // A clue could give away the seal that a pouch is under.
-    clue = if access.may(user, :see_current_seal) {
-      find_clue(db, user, log.pouch.id, sightings, later)
-    } else {
-      none
-    }
-
+    clue = log.clues.get(later.number)
     reports.push(Report { pouch: log.pouch, earlier: log.entries[index - 1], later, clue })
   }
 
   reports
-}
-
-// For each seal, the numbers of the entries that found it, in order.
-type Sightings = Map<Text, List<Int>>
-
-fn sightings_in(log: History) -> Sightings {
-  var sightings: Sightings = Map()
-  for entry in log.entries {
-    if entry.found is some(:number(seal)) { sightings.get_or_insert(seal, []).push(entry.number) }
-  }
-
-  sightings
-}
-
-fn find_clue(
-  db: State,
-  user: User,
-  this_pouch: Str,
-  sightings: Sightings,
-  entry: ShownEntry,
-) -> Clue? {
-  if entry.mismatch?.expected is some(:number(expected))
-      and sightings.get(expected) is some(numbers) {
-    next = numbers.partition_point(number => number <= entry.number)
-    if numbers.get(next) is some(later) { return :expected_found_again(later) }
-  }
-
-  :number(found) = try entry.found else return none
-  (pouch_id, number) = db.seals.get(found) else panic("every seal that's found is saved")
-  if pouch_id != this_pouch {
-    return :from_other_pouch(pouch_id, access.pouch(db, user, pouch_id).details.property)
-  }
-
-  if number == entry.number { :never_fitted } else { :here_before(number) }
 }

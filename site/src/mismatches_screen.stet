@@ -2,8 +2,9 @@
 import icons { Icon }
 import widgets/tabs
 import ../../src/account { Me }
+import ../../src/clues { Clue }
 import ../../src/history { ShownEntry }
-import ../../src/mismatches { Clue, Report }
+import ../../src/mismatches { Report }
 import ./layout { Shell }
 import ./marks { HookTag }
 import ./mismatch_card { MismatchCard }
