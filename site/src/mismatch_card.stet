@@ -2,8 +2,10 @@
 import icons { Icon }
 import locale
 import ../../src/account { Me }
+import ../../src/clues { Clue }
 import ../../src/entries { Period, Verdict }
 import ../../src/history { ShownEntry, ShownSeal }
+import ./clue_line { ClueLine }
 import ./marks { SealTag }
 import ./note_views { Explain, NoteList }
 
@@ -44,7 +46,7 @@ fn length_of(period: Period) -> Text {
 }
 
 // `entry` is the one that revealed the mismatch.
-pub view MismatchCard(pouch_id: Text, entry: ShownEntry, me: Me) {
+pub view MismatchCard(pouch_id: Text, entry: ShownEntry, me: Me, clue: Clue? = none) {
   mismatch = entry.mismatch else return
   found = entry.found else return
   period = mismatch.period
@@ -74,6 +76,7 @@ pub view MismatchCard(pouch_id: Text, entry: ShownEntry, me: Me) {
         "Left under " <SealTag seal={expected}/> " and then found " <SealTag seal={found}/>
       </p>
     }
+    if clue is some(hint) { <ClueLine clue={hint}/> }
     <NoteList list={entry.notes}/>
   </div>
 }

@@ -2,9 +2,9 @@
 import icons { Icon }
 import widgets/tabs
 import ../../src/account { Me }
-import ../../src/clues { Clue }
 import ../../src/history { ShownEntry }
 import ../../src/mismatches { Report }
+import ./clue_line { ClueLine }
 import ./layout { Shell }
 import ./marks { HookTag }
 import ./mismatch_card { MismatchCard }
@@ -61,27 +61,10 @@ view ReportCard(report: Report, me: Me) {
     <p class="bounds">
       <Icon name={icons.clock}/>"After {cite(report.earlier)}, and before {cite(report.later)}."
     </p>
-    if report.clue is some(clue) {
-      <p class="clue"><Icon name={icons.search}/><span><ClueText clue={clue}/></span></p>
-    }
+    if report.clue is some(clue) { <ClueLine clue={clue}/> }
   </article>
 }
 
 fn cite(entry: ShownEntry) -> Text {
   "entry {entry.number} ({timeline.verb(entry.kind).lower_ascii()} by {entry.author})"
-}
-
-view ClueText(clue: Clue) {
-  match clue {
-    :expected_found_again(
-      number
-    ) => "Entry {number} found the expected seal after all, so this may be a misreading."
-    :here_before(
-      number
-    ) => "The seal that was found had been on this pouch before, in entry {number}."
-    :from_other_pouch(id, property) => {
-      "The seal that was found was first logged on " <a href="/pouches/{id}">{property}</a> "."
-    }
-    :never_fitted => "Nobody recorded fitting the seal that was found."
-  }
 }

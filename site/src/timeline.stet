@@ -15,7 +15,10 @@ pub view Timeline(log: History, me: Me) {
           if me.may.has(:add_notes) { <AddNote pouch_id={log.pouch.id} number={entry.number}/> }
         </EntryRow>
         if entry.mismatch is not none {
-          <div class="between"><MismatchCard pouch_id={log.pouch.id} entry={entry} me={me}/></div>
+          clue = log.clues.get(entry.number)
+          <div class="between">
+            <MismatchCard pouch_id={log.pouch.id} entry={entry} me={me} clue={clue}/>
+          </div>
         }
       </li>
     }
