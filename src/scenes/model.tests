@@ -1,8 +1,9 @@
 // Compares the server with a plain model of NOTES.md, over every kind of entry. The proofs would
 // pass a server that refused too much, and this wouldn't.
-import server/scenarios { checkpoint, day, move_clock, wait }
+import server/scenarios { TestClient, checkpoint, day, move_clock, wait }
 import ../../share/seals { Reading, Seal }
 import ../cabinet { Standing }
+import ../clues { Clue }
 import ../entries { Extension, Handover, Opening, SignOut }
 import ../history { ShownEntry, ShownSeal }
 import ../loans
@@ -10,6 +11,7 @@ import ../logbook
 import ../mismatches
 import ../notes
 import ../office { Office, in_office, on }
+import ../people { invited }
 
 with scenarios
 
@@ -47,8 +49,17 @@ data ModelLoan { holder: Text, due_day: Int }
 
 fn moment_of(day_count: Int) -> Moment { on("03-01T09:00") + day * day_count }
 
+// An entry that read a seal, and what the entry before it had left.
+data ModelReading { number: Int, expected: Reading, found: Reading }
+
+// An entry that fitted or found a seal.
+data Mention { seal: Seal, pouch_id: Text, number: Int }
+
 data ModelPouch {
   id: Text,
+  property: Text,
+  client: TestClient,
+  client_id: Text,
   last_known: Seal,
   left: Reading,
   fitted: List<Seal>,
@@ -56,6 +67,7 @@ data ModelPouch {
   entry_count: Int = 1,
   is_closed: Bool = false,
   mismatches: List<Int> = [],
+  readings: List<ModelReading> = [],
   explained: Set<Int> = Set(),
   today: Int = 0,
   loan: ModelLoan? = none,
@@ -103,6 +115,7 @@ fn ModelPouch.apply(edit self, deed: Deed, edit used: Set<Text>) -> Bool {
   if found is :intact(seal) { used.add(seal) }
   if found is :intact(seal) and deed is not :inspect(_) { @broken.push(seal) }
   @add_entry()
+  @readings.push(ModelReading { number: @entry_count, expected: @left, found })
   if found is not :intact(_) or found != @left { @mismatches.push(@entry_count) }
   @left = if deed is :open(_, fitted) { :intact("{fitted}") } else { found }
   @loan = none
@@ -176,6 +189,40 @@ fn ModelPouch.standing(self) -> Standing {
   if @needs_new_seal() { :needs_new_seal } else { :sealed }
 }
 
+// The seals that the last entry fitted or found.
+fn ModelPouch.newest_mentions(self) -> List<Mention> {
+  var named = List<Seal>()
+  if @readings.last() is some(last)
+      and last.number == @entry_count
+      and last.found is :intact(seal) {
+    named.push(seal)
+  }
+
+  if @left is :intact(seal) { named.push(seal) }
+  named.map(seal => Mention { seal, pouch_id: @id, number: @entry_count })
+}
+
+// `mentions` has the whole office's, oldest first.
+fn ModelPouch.clue(self, number: Int, pouches: [ModelPouch], mentions: [Mention]) -> Clue? {
+  if not @mismatches.has(number) { return none }
+  reading = @readings.first_where(it => it.number == number) else panic("no reading")
+  for later in @readings {
+    if later.number > number and later.found is :intact(_) and later.found == reading.expected {
+      return :expected_found_again(later.number)
+    }
+  }
+
+  :intact(seal) = reading.found else return none
+  first = mentions.first_where(it => it.seal == seal) else panic("not mentioned")
+  for other in pouches {
+    if other.id != @id and other.id == first.pouch_id {
+      return :from_other_pouch(other.id, other.property)
+    }
+  }
+
+  if first.number < number { :here_before(first.number) } else { :never_fitted }
+}
+
 fn send(office: Office, pouch: ModelPouch, deed: Deed) {
   seen = office.position(pouch.id)
   match deed {
@@ -234,7 +281,7 @@ fn expect_agreement(office: Office, pouches: [ModelPouch]) {
     expect (summary.standing, summary.needs_new_seal) == (pouch.standing(), pouch.needs_new_seal())
 
     seal = if pouch.is_closed { none } else { pouch.left.seal() }
-    log = office.ann.send(Server.history.of_pouch(pouch.id))
+    log = pouch.client.send(Server.history.of_pouch(pouch.id))
     expect log.seal == seal.map(it => ShownSeal.number(it))
     expect log.entries.filter(it => it.is_late).map(it => it.number) == pouch.late
     expect office.chris.send(Server.history.of_pouch(pouch.id)).seal
@@ -271,19 +318,50 @@ fn expect_discretion(office: Office, pouches: [ModelPouch]) {
   }
 }
 
-fn compare(steps: [Step]) {
+// A client reads a manager's clues, but for those that name someone else's pouch.
+fn expect_clues(office: Office, pouches: [ModelPouch], mentions: [Mention]) {
+  reports = office.manager.send(Server.mismatches.list())
+  for pouch in pouches {
+    var all = Map<Int, Clue>(), own = Map<Int, Clue>()
+    for number in 1..=pouch.entry_count {
+      clue = pouch.clue(number, pouches, mentions) else continue
+      all[number] = clue
+      is_strangers = clue is :from_other_pouch(id, _)
+        and pouches.any(it => it.id == id and it.client_id != pouch.client_id)
+      if not is_strangers { own[number] = clue }
+    }
+
+    reading = Server.history.of_pouch(pouch.id)
+    expect office.manager.send(reading).clues == all
+    expect pouch.client.send(reading).clues == own
+    expect office.sam.send(reading).clues.size == 0
+    for report in reports.filter(it => it.pouch.id == pouch.id) {
+      expect report.clue == all.get(report.later.number)
+    }
+  }
+}
+
+// The first pouch is Ann's, and so is the second unless there are two clients.
+fn compare(steps: [Step], has_two_clients: Bool = false) {
   in_office(office => {
+    (client, client_id) = if has_two_clients { invited("bo") } else { (office.ann, office.ann_id) }
     var used = Set<Text>.of(["1", "2"])
     var pouches = [
       ModelPouch {
-        id: office.lodge("A1", "1"),
+        id: office.lodge("A1", "1", "Ash"),
+        property: "Ash",
+        client: office.ann,
+        client_id: office.ann_id,
         last_known: "1",
         left: :intact("1"),
         fitted: ["1"],
         may_be_on_pouch: "1",
       },
       ModelPouch {
-        id: office.lodge("A2", "2"),
+        id: office.lodge("A2", "2", "Beech", client_id: client_id),
+        property: "Beech",
+        client,
+        client_id,
         last_known: "2",
         left: :intact("2"),
         fitted: ["2"],
@@ -291,6 +369,7 @@ fn compare(steps: [Step]) {
       },
     ]
 
+    var mentions = pouches.flat_map(it => it.newest_mentions())
     since = checkpoint()
     for step in steps {
       if step.deed is :wait_a_day {
@@ -301,12 +380,14 @@ fn compare(steps: [Step]) {
       before = copy pouch
       if pouch.apply(step.deed, edit used) {
         send(office, before, step.deed)
+        mentions.append(pouch.newest_mentions())
       } else {
         expect send(office, before, step.deed) fails e and e.kind is :invalid
       }
 
       expect_agreement(office, pouches)
       expect_discretion(office, pouches)
+      expect_clues(office, pouches, mentions)
     }
 
     wait(20s)
@@ -315,9 +396,12 @@ fn compare(steps: [Step]) {
   })
 }
 
-test "the server accepts and reports just what the model does" (steps: [Step; 16]) {
+test "the server accepts and reports just what the model does" (
+  steps: [Step; 16],
+  has_two_clients: Bool,
+) {
   set_time_limit(5m)
-  compare(steps)
+  compare(steps, has_two_clients: has_two_clients)
 }
 
 test "they agree on whatever follows a sign-out" (deeds: [Deed; 8]) {
@@ -343,4 +427,14 @@ test "they agree on a pouch that goes missing, turns up, and is lost for good" {
     :open(:missing, 3), :hand_back(:missing), :explain_last, :inspect(:as_left),
   ]
   compare(deeds.map(deed => Step { is_first_pouch: true, deed }))
+}
+
+test "they agree on the clues to seals that pass between two pouches" {
+  deeds: List<(Bool, Deed)> = [
+    (true, :inspect(:seal(7))), (false, :inspect(:seal(7))), (false, :inspect(:seal(1))),
+    (false, :open(:seal(7), 3)), (true, :inspect(:seal(3))), (true, :inspect(:unsealed)),
+    (true, :sign_out(:seal(3), :soon)), (true, :inspect(:seal(7))), (false, :hand_back(:seal(2))),
+  ]
+  steps = deeds.map(((is_first_pouch, deed)) => Step { is_first_pouch, deed })
+  compare(steps, has_two_clients: each(false, true))
 }
