@@ -3,6 +3,7 @@
 import server/backend { User }
 import ./access
 import ./history { ShownEntry }
+import ./roles
 import ./state { State }
 
 // Each number is an entry's. That two seals differ by a digit is no clue, since so does the next
@@ -13,8 +14,23 @@ pub type Clue =
   | from_other_pouch(id: Text, property: Text)
   | never_fitted
 
+pub spec fn gets_no_clues(user: User) -> Bool { roles.with_rank(user.role) is :staff | :checker }
+
+// Whether this user may read a clue. One that names a pouch has to name one that they may see, by
+// the property that it has now. A new kind of clue won't compile until it's listed here.
+pub spec fn Clue.is_fit_for(self, db: State, user: User) -> Bool {
+  not gets_no_clues(user) and match self {
+    :from_other_pouch(id, property) =>
+      access.may_read(db, user, id) and db.saved_details(id)?.property == property
+    :expected_found_again(_) | :here_before(_) | :never_fitted => true
+  }
+}
+
 // Returns the clues that this user may read, by the number of the entry that has the mismatch.
 pub fn in_log(db: State, user: User, pouch_id: Str, log: [ShownEntry]) -> Map<Int, Clue> {
+  claim if gets_no_clues(user) { result.size == 0 }
+  claim every _, clue in result { clue.is_fit_for(db, user) }
+
   var found = Map<Int, Clue>()
 
   // A clue could give away the seal that a pouch is under.

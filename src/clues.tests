@@ -3,7 +3,6 @@ import server/two_worlds
 import ../share/seals { Seal }
 import ./logbook
 import ./main { play }
-import ./mismatches
 import ./office { in_office, staff_the_office }
 import ./people { invited }
 

@@ -91,6 +91,11 @@ export query of_pouch(user: User, now: Now, db: State, id: Text) -> History {
 
   claim if db.is_valid() and succeeds { result.pouch.has_true_status(db, now) }
 
+  // Staff and checkers get no clue, and a client gets none that names someone else's pouch.
+  claim if succeeds {
+    every _, clue in result.clues { clue.is_fit_for(db, user) }
+  }
+
   load(db, user, access.pouch(db, user, id), now)
 }
 
@@ -117,6 +122,10 @@ pub fn load(db: State, user: User, saved: ClientPouch, now: Moment) -> History {
   }
 
   claim if db.is_valid() and succeeds { result.pouch.has_true_status(db, now) }
+
+  claim if succeeds {
+    every _, clue in result.clues { clue.is_fit_for(db, user) }
+  }
 
   log = access.log(db, user, saved.id)
   pouch = cabinet.summary(db, user, saved, now)

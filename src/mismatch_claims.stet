@@ -19,7 +19,11 @@ spec fn Report.is_true(self, db: State, user: User) -> Bool {
     and @later.mismatch?.period == Period { from: @earlier.at, until: @later.at }
 }
 
-spec fn gets_no_clues(user: User) -> Bool { roles.with_rank(user.role) is :staff | :checker }
+// Whether its clue, or its lack of one, is what this user would get in the pouch's history.
+spec fn Report.has_historys_clue(self, db: State, user: User, now: Now) -> Bool {
+  log = history.of_pouch(user, now, db, @pouch.id) catch _ { return false }
+  @clue == log.clues.get(@later.number)
+}
 
 // Whether it leaves staff and checkers to read any seal that may be on a pouch. A new field won't
 // compile until it's listed here.

@@ -5,7 +5,7 @@ import server/backend { Now, User }
 import ../share/seals { Seal }
 import ./access { ClientPouch }
 import ./cabinet { Summary }
-import ./clues { Clue }
+import ./clues { Clue, gets_no_clues }
 import ./entries { Period }
 import ./history { History, ShownEntry }
 import ./state { EntryKey, State }
@@ -36,6 +36,10 @@ export query list(user: User, now: Now, db: State) -> List<Report> {
     every report in result { report.is_discreet(db, user) }
   }
 
+  claim if db.is_valid() and succeeds {
+    every report in result { report.has_historys_clue(db, user, now) }
+  }
+
   access.permit(user, :see_cabinet)
   pouches = access.pouches(db, user)
   var reports = List<Report>()
@@ -53,6 +57,10 @@ export query list(user: User, now: Now, db: State) -> List<Report> {
 
     invariant if db.is_valid() {
       every report in reports { report.is_true(db, user) and report.is_discreet(db, user) }
+    }
+
+    invariant if db.is_valid() {
+      every report in reports { report.has_historys_clue(db, user, now) }
     }
 
     reports.append(reports_on(db, user, pouch, now))
@@ -73,7 +81,7 @@ fn newest_first(reports: [Report]) -> List<Report> {
   reports.sorted_by(report => report.later.at).reversed()
 }
 
-fn reports_on(db: State, user: User, pouch: ClientPouch, now: Moment) -> List<Report> {
+fn reports_on(db: State, user: User, pouch: ClientPouch, now: Now) -> List<Report> {
   spec is_readable = db.is_valid() and access.may_read(db, user, pouch.id)
   claim if is_readable and gets_no_clues(user) { succeeds }
   claim if is_readable and succeeds {
@@ -84,6 +92,10 @@ fn reports_on(db: State, user: User, pouch: ClientPouch, now: Moment) -> List<Re
 
   claim if is_readable and succeeds {
     every report in result { report.is_true(db, user) and report.is_discreet(db, user) }
+  }
+
+  claim if is_readable and pouch.is_saved_in(db) and succeeds {
+    every report in result { report.has_historys_clue(db, user, now) }
   }
 
   proof state.saved_mismatches_are_right(db)
