@@ -1,7 +1,7 @@
 #!/usr/bin/env node
-// Gives one pouch a very long log, with a mismatch in every entry, and another a loan that's extended
-// over and over. Nobody can remove those, so this fails if a query's time grows much faster than a
-// log does.
+// Gives one pouch a very long log, with a mismatch and a clue in every entry, and another a loan
+// that's extended over and over. Nobody can remove those, so this fails if a query's time grows much
+// faster than a log does.
 import assert from "node:assert/strict";
 import { spawn } from "node:child_process";
 import { once } from "node:events";
@@ -105,6 +105,8 @@ try {
 
   await Promise.all([growLog(id, shortLog, longLog), growLoan(lentId, shortLog / 4, longLog / 4)]);
   assert.equal(JSON.parse(await call("mismatches/list")).length, longLog - 1);
+  const { clues } = JSON.parse(await call("history/of_pouch", { id }));
+  assert.equal(Object.keys(clues).length, longLog - 1);
   for (const [query, before] of shortMs) {
     const after = await bestMs(query);
     const report = `${query[0]}: ${before} ms for ${shortLog} entries, ${after} ms for ${longLog}`;
