@@ -1,9 +1,11 @@
 import server/scenarios { TestClient }
 import server/two_worlds
 import ../share/seals { Seal }
+import ./entries { Extension, Handover }
+import ./loans
 import ./logbook
 import ./main { play }
-import ./office { in_office, staff_the_office }
+import ./office { in_office, on, staff_the_office }
 import ./people { invited }
 
 with scenarios
@@ -67,5 +69,15 @@ test "nothing tells a client which other pouch a seal that was found on theirs c
 
     office.check_seal(id, :intact("777"))
     expect read_by(office.ann, id) == []
+
+    // two_worlds can't make up the arguments for these.
+    handover = Handover { found: :intact("777"), reason: "Sold" }
+    extension = Extension { reason: "More work", due: on("03-05T17:00") }
+    expect office.ann.send(Server.logbook.hand_back(beech, handover)) fails e
+      and e.kind is :forbidden
+    expect office.ann.send(Server.loans.sign_in(beech, "777")) fails e and e.kind is :forbidden
+    expect office.ann.send(Server.loans.extend(beech, extension)) fails e and e.kind is :forbidden
+    expect office.ann.send(Server.loans.hand_back(beech, "Sold")) fails e and e.kind is :forbidden
+    expect office.ann.send(Server.loans.write_off(beech, "Lost")) fails e and e.kind is :forbidden
   })
 }
