@@ -1,6 +1,6 @@
 # Sealed Spare Keys
 
-A property office's log of the spare keys that it keeps in sealed pouches. Staff record the seal that they broke, their reason and the seal that they fitted. A checker goes along the hooks and types what she finds. When a number doesn't follow from the last entry, the app shows the period in which the pouch was opened unrecorded, and mails the managers, who add an explanation. A pouch that's found under a seal which the office didn't last fit on it is marked as needing a new one. Clients read their own keys' histories.
+A property office's log of the spare keys that it keeps in sealed pouches. Staff record the seal that they broke, their reason and the seal that they fitted. A checker goes along the hooks and types what she finds. When a number doesn't follow from the last entry, the app shows the period in which the pouch was opened unrecorded, and mails the managers, who add an explanation. A pouch that's found under a seal which the office didn't last fit on it is marked as needing a new one. Clients read their own keys' histories. There, they and the managers also get a one-line clue to a mismatch, such as that it may be a misreading.
 
 A key that leaves the office is signed out to a named holder until a due time, and signed in again under a new seal. Meanwhile the round skips its pouch, and the office has it on a list of keys out. The managers are mailed if it isn't back in time.
 
@@ -37,6 +37,7 @@ Open http://127.0.0.1:8081 and sign in as that manager. On People, correct your 
 - A pouch's history is given to its client and to the office, and is refused to anyone else.
 - It has every saved entry, in order, with its author, time, kind, reason, seals, holder and due time. It shows a period wherever the rule above makes an entry a mismatch, and nowhere else. It marks an entry as late exactly when the key was overdue as it was made. Its notes are only tested.
 - The list of mismatches has each one once, with the two entries that it lies between and their period, and has nothing else. Clients are refused it, and staff and checkers aren't. That managers get it is only tested, as is its order.
+- The list of mismatches gives each the clue that the same person gets in its pouch's history, or none in both. A clue in a history only names a pouch that its reader may see, by the property that it has now, so a client's never names someone else's. Which clue a mismatch gets, and that it gets one at all, are only tested.
 - A client's list of pouches has each of their own once, with its saved details, and no other. The office's has every pouch once. That this list isn't refused is only tested.
 - The list of keys out has each pouch whose key is out once, and no other. Clients are refused it. That the office isn't is only tested, as is its order.
 - In those lists, the round and a history, a pouch has a loan exactly when its last entry is a sign-out or an extension. The loan has that entry's due time, and the last sign-out's holder and author. The pouch isn't due a check. It's "Overdue" from the due time on, and "Out" or "Unexplained mismatch" before it, and no other pouch is "Overdue" or "Out". Which of the two before the due time is only tested.
@@ -62,14 +63,15 @@ Besides what's named above:
 - That a proper entry is accepted, and saved once and as it was sent, through races, lost replies and crashes.
 - That an entry is refused if its pouch's log or details have changed since it was begun.
 - That no query's time grows much faster than a log does, up to 16,000 entries (test/long_log.mjs).
-- That no count or refusal tells a client about someone else's pouch.
+- That no count or refusal tells a client about someone else's pouch. A clue that's withheld lets them infer that a seal found on their pouch was first logged elsewhere, but not where (see NOTES.md).
+- That a clue leaves its mismatch's heading as it was, and doesn't make it count as explained.
 - That no other reply tells staff or checkers which seal a pouch is under, and that a refused entry doesn't say whether its reading matched.
 - The times in the period that's shown to whoever makes an entry, the seal that a mismatch says was expected, and the count of unexplained mismatches.
 - The way from a reply to the screen, and everything else that the page shows, such as the warning about a clock that was set back.
-- When a check is due, hooks, the checker's round, clues, mail and everything else about accounts.
+- When a check is due, hooks, the checker's round, mail and everything else about accounts.
 
 ## Finding your way
-- src/ is the server. Start with entries.stet, state.stet and rules.stet. access.stet says who may do what, and logbook.stet and loans.stet make the entries. The _claims.stet files define the words in the claims about replies.
+- src/ is the server. Start with entries.stet, state.stet and rules.stet. access.stet says who may do what, and logbook.stet and loans.stet make the entries. clues.stet finds the clue to a mismatch. The _claims.stet files define the words in the claims about replies.
 - site/ is the page, which starts in site/src/app.stet. share/ has the seal numbers, which both sides use.
 - The .tests files are the tests. Those in src/scenes/ follow a job from start to end.
 
