@@ -19,40 +19,49 @@ Open http://127.0.0.1:8081 and sign in as that manager. On People, correct your 
 `stet test` runs the tests, and `stet prove` the proofs. The tests and `--watch` need Node 22.15 or later.
 
 ## What's proved
-**What's saved.** These are proved for every mutation, and are checked again as each one runs (src/rules.stet):
+The proofs are about what the server saves and sends, and not what the page then shows. They don't cover someone who edits the data folder or sets the machine's clock, they don't rule out a panic, and they take Stet's store and sign-in on trust. Where a rule names a role, it's the role that the person has then. That only a manager can give someone a role is only tested.
+
+**What's saved.** Every change keeps to these rules, which are also checked as it runs (src/rules.stet):
 - No entry fits a seal that has already been fitted or found on a pouch, however it's spelled. A log from the first release may have fitted both K100 and 0K100.
-- An entry is saved as a mismatch exactly when it doesn't find, intact, the seal that the entry before it left, unless it signs in, extends, hands back or writes off a key that's out. The mismatch's period runs from that earlier entry to this one. A sign-out has just the mismatch that a check with the same reading would have (src/entries.stet).
-- Those four entries are only saved while the key is out. The only other that's saved then is a check that found an intact seal, so there's no second holder.
-- A due time is after its entry's time and at most 30 days ahead of it, and an extension's is later than the one before.
-- Each due time is saved to be mailed about, just once. An entry that follows before that time cancels it, and nothing else removes it early. A late entry doesn't cancel it. That the mail then goes is only tested.
+- An entry is saved as a mismatch exactly when it doesn't find, intact, the seal that the entry before it left. Its period runs from that earlier entry to this one. A sign-out is compared just as a check is (src/entries.stet).
+- Four entries read no seal, and are never mismatches: signing in, extending, handing back or writing off a key that's out. The only other entry that a key can have while it's out is a check that found an intact seal, so there's no second holder.
+- A due time is after its entry's time and at most 30 days ahead of it. An extension's is later than the one before.
+- Each due time is saved as a reminder for the managers. Before that time, the pouch's next entry cancels it, and nothing else does. A late entry doesn't cancel it. That the mail then goes, and goes once, is only tested.
 - No entry or note is edited or removed, and no entry follows the one that closes a log.
 - Each entry and note has its author's name and the server's time, and comes from a role that may make it.
-- Only a manager changes a name, and only staff and managers add or remove one.
+- Only a manager changes a person's name, and only staff and managers add or remove one.
 - A pouch is never removed or moved to another client, and its entries and notes belong to that client.
-- A closed pouch's details don't change. Any other's first entry gains a note for each detail that does. What the note says is only tested.
+- A closed pouch's details don't change. On any other pouch, each detail that changes adds a note to the first entry. What the note says is only tested.
 - A key is written off only straight after a check has found it missing, or by a manager while it's out. No opening or sign-out records its pouch as missing.
 - A note is on an entry that exists, and an explanation is on a mismatch.
 
-**What's sent.** These are claims on the queries themselves (src/history.stet, mismatches.stet and cabinet.stet):
+Every change also keeps the logs whole: each pouch has one, with no gaps, and each entry has been compared with the one before (src/invariants.stet). The rules below rest on that.
+
+**Histories and mismatches** (src/history.stet and mismatches.stet):
 - A pouch's history is given to its client and to the office, and is refused to anyone else.
-- It has every saved entry, in order, with its author, time, kind, reason, seals, holder and due time. It shows a period wherever the rule above makes an entry a mismatch, and nowhere else. It marks an entry as late exactly when the key was overdue as it was made. Its notes are only tested.
-- The list of mismatches has each one once, with the two entries that it lies between and their period, and has nothing else. Clients are refused it, and staff and checkers aren't. That managers get it is only tested, as is its order.
-- The list of mismatches gives each the clue that the same person gets in its pouch's history, or none in both. A clue in a history only names a pouch that its reader may see, by the property that it has now, so a client's never names someone else's. Which clue a mismatch gets, and that it gets one at all, are only tested.
-- A client's list of pouches has each of their own once, with its saved details, and no other. The office's has every pouch once. That this list isn't refused is only tested.
-- The list of keys out has each pouch whose key is out once, and no other. Clients are refused it. That the office isn't is only tested, as is its order.
-- In those lists, the round and a history, a pouch has a loan exactly when its last entry is a sign-out or an extension. The loan has that entry's due time, and the last sign-out's holder and author. The pouch isn't due a check. It's "Overdue" from the due time on, and "Out" or "Unexplained mismatch" before it, and no other pouch is "Overdue" or "Out". Which of the two before the due time is only tested.
-- In the same places, a pouch is "Sealed" only if its last entry fitted a seal, or is a check that found the one last fitted on it, in either spelling, with no sign-out since that fitting. It's marked as needing a new seal exactly when its last entry is any other check that found a seal. Its status is then "Needs a new seal", which no other pouch has, or "Unexplained mismatch". Which of those two is only tested, as are the other statuses and the rest of each row.
-- In a history or the list of mismatches, staff and checkers are only sent a seal that the same pouch's log has both fitted and broken, and never an open log's last known seal, unless a sign-out has broken a seal since. Nor are they sent any clue. This doesn't cover a number that someone wrote in a reason, a note, a holder's name or a pouch's details.
+- It has every saved entry, in order, with its author, time, kind, reason, seals, holder and due time. It has a period for each mismatch, and no other. An entry is marked as late exactly when the key was overdue as it was made. Its notes, its explanations and its "Seal on record" are only tested.
+- The list of mismatches has each one once, with the two entries that it lies between and their period, and has nothing else. Clients are refused it, and staff and checkers aren't. That managers get it is only tested.
+- In both, staff and checkers are only sent a seal's number once that pouch's log has fitted it and broken it. Even then it's hidden while it's again the last seal known to be on a pouch that's still held. This doesn't cover a number that someone wrote in a reason, a note, a holder's name or a pouch's details.
+- Staff and checkers are sent no clues. A manager is sent the same clue in the list as in the history.
+- A clue only names a pouch that its reader may see, by the property that it has now. So a client's never names someone else's. Which clue a mismatch gets, and that it gets one at all, are only tested.
 
-Those about entries rest on the logs being whole: every pouch has one, with no gaps, and each entry has been compared with the one before. Every mutation is proved to keep them so (src/invariants.stet).
+**Lists of pouches** (src/cabinet.stet):
+- A client's list has each of their own pouches once, with its saved details, and no other. The office's has every pouch once.
+- The list of keys out has each pouch whose key is out once, and no other. Clients are refused it.
+- That these lists aren't refused to the people who may read them is only tested, and so is that the checker's round leaves out no pouch.
 
-**What an entry's author is told.** An opening, a check, a sign-out or a handover with a reading that's accepted returns a mismatch exactly when the reading that was sent isn't the seal that the last entry left, in either spelling (src/logbook.stet and loans.stet).
+**A pouch's status,** in those two lists, the round and its history (src/cabinet_claims.stet):
+- It's shown as on loan exactly when its last entry is a sign-out or an extension. The loan has that entry's due time, and the last sign-out's holder and author. The pouch isn't due a check meanwhile.
+- A key that's out is "Overdue" from its due time on. Before that it's "Out" or "Unexplained mismatch". No other pouch is "Overdue" or "Out".
+- A pouch is "Sealed" only if its last entry fitted a seal, or is a check that found the seal last fitted on it, with no sign-out since that fitting.
+- It's marked as needing a new seal exactly when its last entry is any other check that found a seal. Its status is then "Needs a new seal", which no other pouch has, or "Unexplained mismatch".
+- That an unexplained mismatch shows in the status, in place of "Sealed", "Out" or "Needs a new seal", is only tested. So are the other statuses.
 
-**Accounts.** Only a manager's call can disable an account, enable one, or withdraw a disabled invitation (src/people.stet), and nothing else in the app disables, enables or removes one (src/main.stet). That a manager's call works is only tested, and so is the refusal to send a disabled invitation again.
+**What an entry's author is told.** When an entry with a reading is accepted, the reply reports a mismatch exactly when that reading isn't the seal that the last entry left, however it's spelled (src/logbook.stet and loans.stet).
 
-**What's typed.** Two typed numbers that are accepted give the same seal exactly when they differ only in case, spaces, hyphens and zeros at the start. A number is accepted exactly when 1 to 20 letters and digits are left, with a digit among them (share/seals.stet). Whether one with a tab or a line break is accepted isn't proved, and that the page's fields are read in this way is only tested.
+**Accounts.** Only a manager can disable an account, enable one, or withdraw a disabled invitation (src/people.stet). Withdrawing an invitation is the only way that the app removes an account (src/main.stet). That a manager's attempt works is only tested, and so is the refusal to send a disabled invitation again.
 
-The proofs cover what the app does, and not someone who edits its data folder or sets the machine's clock. They don't rule out a panic, and they take Stet's store and sign-in on trust.
+**What's typed.** Case, spaces, hyphens and zeros at the start are set aside. A number is accepted exactly when 1 to 20 letters and digits are left, with a digit among them. Two accepted numbers are the same seal exactly when what's left is the same (share/seals.stet). Whether one with a tab or a line break is accepted isn't proved, and that the page's fields are read in this way is only tested.
 
 ## What's only checked as it runs
 - A name is only removed along with its account.
@@ -61,13 +70,14 @@ The proofs cover what the app does, and not someone who edits its data folder or
 ## What's only tested
 Besides what's named above:
 - That a proper entry is accepted, and saved once and as it was sent, through races, lost replies and crashes.
-- That an entry is refused if its pouch's log or details have changed since it was begun.
+- That an entry is refused if its pouch's log or details have changed since it was begun. The checker's round doesn't always keep to this (bug 1 in [REVIEWS.md](REVIEWS.md)).
 - That no query's time grows much faster than a log does, up to 16,000 entries (test/long_log.mjs).
 - That no count or refusal tells a client about someone else's pouch. A clue that's withheld lets them infer that a seal found on their pouch was first logged elsewhere, but not where (see NOTES.md).
 - That a clue leaves its mismatch's heading as it was, and doesn't make it count as explained.
 - That no other reply tells staff or checkers which seal a pouch is under, and that a refused entry doesn't say whether its reading matched.
 - The times in the period that's shown to whoever makes an entry, the seal that a mismatch says was expected, and the count of unexplained mismatches.
 - The way from a reply to the screen, and everything else that the page shows, such as the warning about a clock that was set back.
+- The order of each list, and whatever isn't named above about a pouch in a list or a history, such as its client's name.
 - When a check is due, hooks, the checker's round, mail and everything else about accounts.
 
 ## Finding your way
