@@ -1,0 +1,97 @@
+// Entries that someone else's entry or correction overtakes between being typed and being sent.
+import test_tabs { BrowserTab, css }
+import server/scenarios { checkpoint, day, move_clock, wait }
+import ../account { sign_in_by_form }
+import ../entries { Opening }
+import ../logbook
+import ../mismatches
+import ../office { in_office }
+
+with scenarios, test_tabs
+
+fn send(tab: BrowserTab) {
+  tab.click("Continue")
+  tab.click("Record it")
+}
+
+test "a reading that was overtaken isn't saved after a long wait and another row" {
+  in_office(office => {
+    (id, _) = (office.lodge("A1", "100"), office.lodge("A2", "200"))
+    (tab, since) = (office.chris.open_tab("/check"), checkpoint())
+    tab.type("Seal on A1", "100")
+    office.open(id, "100", "101")
+    wait(11m)
+    tab.type("Seal on A2", "200")
+    tab.click("Record A2")
+    tab.click("Record A1")
+    wait(20s)
+    expect office.summary(id).entry_count == 2 and since.outgoing_calls("MAIL").is_empty()
+    expect tab.texts(css(".outcome")) == ["Matches"]
+
+    tab.type("Seal on A1", "101")
+    tab.click("Record A1")
+    expect tab.texts(css(".outcome")) == ["Matches", "Matches"]
+  })
+}
+
+test "a reading that failed offline isn't saved once it has been overtaken" {
+  in_office(office => {
+    (first, second) = (office.lodge("A1", "100"), office.lodge("A2", "200"))
+    tab = office.chris.open_tab("/check")
+    tab.set_network(:offline)
+    for (hook, seal) in [("A1", "100"), ("A2", "200")] {
+      tab.type("Seal on {hook}", seal)
+      tab.click("Record {hook}")
+    }
+
+    wait(1m)
+    expect tab.count(css(".form-error"), showing: "can't be reached") == 2
+    office.open(second, "200", "201")
+    tab.set_network(:ok)
+    wait(12m)
+    tab.click("Record A1")
+    tab.click("Record A2")
+    wait(20s)
+    expect office.summary(first).entry_count == 2 and office.summary(second).entry_count == 2
+    expect office.sam.send(Server.mismatches.unexplained_count()) == 0
+  })
+}
+
+test "a reading that's left for another screen is only saved if nothing has overtaken it" {
+  in_office(office => {
+    id = office.lodge("A1", "100")
+    tab = office.chris.open_tab("/check")
+    tab.type("Seal on A1", "100")
+    tab.click("Cabinet")
+    is_overtaken = each(true, false)
+    if is_overtaken { office.open(id, "100", "101") }
+    if each(true, false) { tab.back() } else { tab.click("Check") }
+    wait(3s)
+    tab.click("Record A1")
+    wait(20s)
+    expect office.summary(id).entry_count == 2 and office.summary(id).standing is :sealed
+    expect tab.is_visible("Matches") == not is_overtaken
+  })
+}
+
+test "a handover that was overtaken while its author was signed out doesn't close the log" {
+  in_office(office => {
+    id = office.lodge("A1", "100")
+    move_clock(day * 30 - 1m)
+    tab = office.sam.open_tab("/pouches/{id}")
+    tab.click("Hand back")
+    tab.type("Seal you broke", "100")
+    tab.type("Who took it, and why", "Ann, who has sold the house")
+    wait(2m)
+    expect tab.is_visible("Your session has ended.")
+
+    later = office.after(1m)
+    opening = Opening { found: :intact("100"), reason: "A viewing", fitted: "101" }
+    _ = later.manager.send(Server.logbook.open(later.position(id), opening))
+    sign_in_by_form(tab, "sam", "a-password")
+    wait(5s)
+    send(tab)
+    expect later.summary(id).entry_count == 2 and later.summary(id).is_in_cabinet
+    expect tab.has_text(css("dialog"), "changed since")
+  })
+}
