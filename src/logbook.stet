@@ -101,11 +101,9 @@ spec fn seal_left(db: State, pouch_id: Str) -> Seal? {
   db.saved_entry((pouch_id, db.entries.count_under(pouch_id)))?.event.left()
 }
 
-const log_has_moved_on =
-  "Someone has just made an entry for this pouch. Look at it again before you send yours."
+const log_has_moved_on = "Someone has just made an entry for this pouch. It has changed since you began, so look at it again."
 
-const details_have_changed =
-  "Someone has just changed this pouch's hook or details. Look at it again before you send this."
+const details_have_changed = "This pouch's hook or details have changed since you began. Look at it again before you send this."
 
 // No refusal here depends on whether the reading matches, so nobody can try one without saving it.
 pub fn append(

@@ -18,4 +18,4 @@ li:focus-within { background: var(--selected) }
 .reading { display: flex; flex: 0 1 26rem; flex-direction: row; align-items: center; gap: 0.5rem }
 .reading > :first-child { flex: 1; min-width: 0; margin: 0 }
 form.reading { flex-wrap: wrap; align-items: start }
-form.reading :global(.form-error) { flex-basis: 100% }
+form.reading :global(.form-error), .emptied { flex-basis: 100% }

@@ -1,12 +1,13 @@
 // One pouch in the checker's round: a field for its seal, or else what today's check found, or that
 // its key is out.
-import calls
+import calls { Seen }
 import icons { Icon }
 import widgets/menus
 import ../../share/seals { Reading }
 import ../../src/cabinet { Summary }
-import ../../src/logbook
-import ./entry_dialogs { position_of, read_back }
+import ../../src/logbook { LogPosition }
+import ./entry_dialogs { read_back }
+import ./entry_draft { position_of }
 import ./marks { HookTag, LastChecked, StandingBadge }
 import ./mismatch_card
 import ./seal_fields { SealInput, read_seal }
@@ -66,14 +67,24 @@ view Outcome(pouch: Summary) {
   </p>
 }
 
+// The field is keyed by the log's position. So any change to the pouch empties it, and Stet doesn't
+// put an older number back in it when she returns to the round.
 view ReadingForm(pouch: Summary, on.sent, on.saved) {
-  live decision = calls.deciding_on(position_of(pouch))
+  var first_typed_at: LogPosition? = none
+  live position = position_of(pouch)
+  live was_emptied = @first_typed_at is some(typed_at) and typed_at != @position
+
+  // A change from just before she began stops her once, as she may have read the seal already.
+  live decision = calls.deciding_on(@position)
+
+  // allow(unchecked-edit): The row has told her of the change, and she has had to type afresh.
+  live seen = if @was_emptied { Seen.of(@position) } else { @decision.seen }
   live hook = pouch.details.hook
 
   // The focus moves on before the reply comes, so that a quick typist loses no digits.
   fn save(found: Reading) {
     on.sent()
-    _ = await Server.logbook.check_seal(@decision.seen, found)
+    _ = await Server.logbook.check_seal(@seen, found)
     await on.saved()
   }
 
@@ -98,10 +109,12 @@ view ReadingForm(pouch: Summary, on.sent, on.saved) {
   <form class="reading" on.submit={save_number(form)}>
     <div>
       <SealInput
+        key={@position}
         id="seal-{pouch.id}"
         name="number"
         aria-label="Seal on {@hook}"
         placeholder="Seal number"
+        on.input={if @first_typed_at is none { @first_typed_at = @position }}
       />
     </div>
     <button aria-label="Record {@hook}">"Record"</button>
@@ -115,6 +128,11 @@ view ReadingForm(pouch: Summary, on.sent, on.saved) {
           "The pouch is missing"
         </menus.MenuItem>
       </menus.Menu>
+    }
+    if @was_emptied {
+      <small class="emptied danger" role="alert">
+        "This pouch has changed since you began typing, so read its seal again."
+      </small>
     }
   </form>
 }

@@ -1,18 +1,14 @@
 // The forms for the entries that staff make. Each reads the entry back before saving it.
-import calls
 import widgets/dialog
 import widgets/toasts
 import ../../share/seals { Reading }
 import ../../src/cabinet { Summary }
 import ../../src/entries { Handover, Opening, Period, Remark }
-import ../../src/logbook { LogPosition }
+import ../../src/logbook
+import ./entry_draft { entry_draft }
 import ./layout { Field, FormButtons }
 import ./mismatch_card
 import ./seal_fields { SealField, read_seal }
-
-pub fn position_of(pouch: Summary) -> LogPosition {
-  LogPosition { pouch_id: pouch.id, entry_count: pouch.entry_count, details: pouch.details }
-}
 
 const usual_reasons: List<Text> = [
   "Viewing",
@@ -23,14 +19,14 @@ const usual_reasons: List<Text> = [
 ]
 
 pub view OpeningDialog(pouch: Summary, on.close) {
-  live decision = calls.deciding_on(position_of(pouch))
+  live draft = entry_draft(pouch)
 
   action record(broke: Text?, reason: Remark, fitted: Text) {
     skip if running
 
     opening = Opening { found: read_broken(broke), reason, fitted: read_seal(fitted, "fitted") }
     if not await read_back("You {deed(opening.found)} and fitted {opening.fitted}?") { return }
-    announce(await Server.logbook.open(@decision.seen, opening))
+    await @draft.send(seen => announce(await Server.logbook.open(seen, opening)))
     await on.close()
   }
 
@@ -46,14 +42,14 @@ pub view OpeningDialog(pouch: Summary, on.close) {
 }
 
 pub view HandoverDialog(pouch: Summary, on.close) {
-  live decision = calls.deciding_on(position_of(pouch))
+  live draft = entry_draft(pouch)
 
   action record(broke: Text?, reason: Remark) {
     skip if running
 
     handover = Handover { found: read_broken(broke), reason }
     if not await read_back("You {deed(handover.found)} and handed the key back?") { return }
-    announce(await Server.logbook.hand_back(@decision.seen, handover))
+    await @draft.send(seen => announce(await Server.logbook.hand_back(seen, handover)))
     await on.close()
   }
 
@@ -69,13 +65,17 @@ pub view HandoverDialog(pouch: Summary, on.close) {
 }
 
 pub view WriteOffDialog(pouch: Summary, on.close) {
-  live decision = calls.deciding_on(position_of(pouch))
+  live draft = entry_draft(pouch)
 
   action record(reason: Remark) {
     skip if running
 
     if not await read_back("This key is lost for good?") { return }
-    announce(await Server.logbook.hand_back(@decision.seen, Handover { found: :missing, reason }))
+    await @draft.send(seen => announce(await Server.logbook.hand_back(seen, Handover {
+      found: :missing,
+      reason,
+    })))
+
     await on.close()
   }
 

@@ -1,5 +1,4 @@
 // The forms for a loan's entries. Each reads the entry back before saving it.
-import calls
 import locale
 import widgets/dialog
 import widgets/toasts
@@ -7,14 +6,14 @@ import ../../src/cabinet { Summary }
 import ../../src/entries { Extension, Holder, Remark, SignOut }
 import ../../src/loans
 import ./entry_dialogs {
-  BrokenSealFields, Heading, NewSealField, ReasonField, announce, deed, position_of, read_back,
-  read_broken,
+  BrokenSealFields, Heading, NewSealField, ReasonField, announce, deed, read_back, read_broken,
 }
+import ./entry_draft { entry_draft }
 import ./layout { Field, FormButtons }
 import ./seal_fields { read_seal }
 
 pub view SignOutDialog(pouch: Summary, on.close) {
-  live decision = calls.deciding_on(position_of(pouch))
+  live draft = entry_draft(pouch)
 
   action record(broke: Text?, holder: Holder, reason: Remark, due: Moment) {
     skip if running
@@ -22,7 +21,7 @@ pub view SignOutDialog(pouch: Summary, on.close) {
     loan = SignOut { found: read_broken(broke), holder, reason, due }
     question = "You {deed(loan.found)} and lent the key to {holder} until {locale.date_time(due)}?"
     if not await read_back(question) { return }
-    announce(await Server.loans.sign_out(@decision.seen, loan))
+    await @draft.send(seen => announce(await Server.loans.sign_out(seen, loan)))
     await on.close()
   }
 
@@ -39,14 +38,14 @@ pub view SignOutDialog(pouch: Summary, on.close) {
 }
 
 pub view SignInDialog(pouch: Summary, on.close) {
-  live decision = calls.deciding_on(position_of(pouch))
+  live draft = entry_draft(pouch)
 
   action record(fitted: Text) {
     skip if running
 
     seal = read_seal(fitted, "fitted")
     if not await read_back("The key is back, and you fitted {seal}?") { return }
-    await Server.loans.sign_in(@decision.seen, seal)
+    await @draft.send(seen => await Server.loans.sign_in(seen, seal))
     toasts.show("Recorded. The key is signed in.", kind: :success)
     await on.close()
   }
@@ -61,13 +60,13 @@ pub view SignInDialog(pouch: Summary, on.close) {
 }
 
 pub view ExtensionDialog(pouch: Summary, on.close) {
-  live decision = calls.deciding_on(position_of(pouch))
+  live draft = entry_draft(pouch)
 
   action record(reason: Remark, due: Moment) {
     skip if running
 
     if not await read_back("The key can stay out until {locale.date_time(due)}?") { return }
-    await Server.loans.extend(@decision.seen, Extension { reason, due })
+    await @draft.send(seen => await Server.loans.extend(seen, Extension { reason, due }))
     toasts.show("Recorded. The loan is extended.", kind: :success)
     await on.close()
   }
@@ -92,16 +91,16 @@ pub table Closing | title: Str                  | prompt: Str                 | 
 }
 
 pub view ClosingDialog(pouch: Summary, closing: Closing, on.close) {
-  live decision = calls.deciding_on(position_of(pouch))
+  live draft = entry_draft(pouch)
 
   action record(reason: Remark) {
     skip if running
 
     if not await read_back(closing.question) { return }
-    match closing {
-      :kept => await Server.loans.hand_back(@decision.seen, reason)
-      :lost => await Server.loans.write_off(@decision.seen, reason)
-    }
+    await @draft.send(seen => match closing {
+      :kept => await Server.loans.hand_back(seen, reason)
+      :lost => await Server.loans.write_off(seen, reason)
+    })
 
     toasts.show("Recorded. The log is closed.", kind: :success)
     await on.close()

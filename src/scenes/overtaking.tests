@@ -5,6 +5,7 @@ import ../account { sign_in_by_form }
 import ../entries { Opening }
 import ../logbook
 import ../mismatches
+import ../notes
 import ../office { in_office }
 
 with scenarios, test_tabs
@@ -93,5 +94,85 @@ test "a handover that was overtaken while its author was signed out doesn't clos
     send(tab)
     expect later.summary(id).entry_count == 2 and later.summary(id).is_in_cabinet
     expect tab.has_text(css("dialog"), "changed since")
+  })
+}
+
+test "a question that was overtaken while its author was signed out saves nothing" {
+  in_office(office => {
+    id = office.lodge("A1", "100")
+    move_clock(day * 30 - 1m)
+    is_out = each(false, true)
+    if is_out { office.sign_out(id, due: "04-05T17:00") }
+    tab = office.chris.open_tab("/check")
+    if is_out {
+      tab.click("Report a seal on A1")
+      tab.type("Seal on A1", "100")
+      tab.click("Record A1")
+    } else {
+      tab.click("Report a problem with A1")
+      tab.click("The pouch is missing")
+    }
+
+    wait(2m)
+    later = office.after(1m)
+    if is_out { later.sign_in(id, "101") } else { later.open(id, "100", "101") }
+    sign_in_by_form(tab, "chris", "a-password")
+    wait(5s)
+    tab.click("Record it")
+    expect later.summary(id).standing is :sealed and tab.has_text(css("body"), "changed since")
+  })
+}
+
+test "a change empties that pouch's field alone, and its row says why" {
+  in_office(office => {
+    (first, second) = (office.lodge("A1", "100"), office.lodge("A2", "200"))
+    tab = office.chris.open_tab("/check")
+    tab.type("Seal on A2", "200")
+    tab.type("Seal on A1", "10")
+    office.open(first, "100", "101")
+    office.sam.send(Server.notes.add(second, 1, "There's a fob too."))
+    wait(1s)
+    expect tab.value("Seal on A1") == "" and tab.value("Seal on A2") == "200"
+    expect tab.texts(css(".round [role=alert]"))
+      == ["This pouch has changed since you began typing, so read its seal again."]
+
+    // The rest of the number mustn't be taken for a whole one.
+    tab.press("0")
+    tab.press("enter")
+    expect office.summary(first).entry_count == 2
+  })
+}
+
+test "a number that's typed just after a change is stopped once" {
+  in_office(office => {
+    id = office.lodge("A1", "100")
+    tab = office.chris.open_tab("/check")
+    office.open(id, "100", "101")
+    wait(5s)
+    tab.type("Seal on A1", "100")
+    tab.click("Record A1")
+    expect office.summary(id).entry_count == 2 and tab.has_text(css(".round"), "changed since")
+    tab.type("Seal on A1", "101")
+    tab.click("Record A1")
+    expect tab.texts(css(".outcome")) == ["Matches"]
+  })
+}
+
+test "a form that has told of one change is stopped again by the next" {
+  in_office(office => {
+    id = office.lodge("A1", "100")
+    tab = office.sam.open_tab("/pouches/{id}")
+    tab.click("Hand back")
+    tab.type("Seal you broke", "100")
+    tab.type("Who took it, and why", "Ann, who has sold the house")
+    for _ in 0..2 {
+      office.check_seal(id, :intact("100"))
+      wait(5s)
+      send(tab)
+      expect office.summary(id).is_in_cabinet
+    }
+
+    send(tab)
+    expect office.summary(id).standing is :handed_back
   })
 }

@@ -1,0 +1,31 @@
+// A dialog's entry is sent with the position that its pouch's log had when the dialog opened, so
+// that the server can refuse one that has been overtaken. calls.deciding_on isn't enough for that,
+// since it forgets an old change, and misses one that's made while the person is signed out.
+import calls { CallError, Seen }
+import ../../src/cabinet { Summary }
+import ../../src/logbook { LogPosition }
+
+pub fn position_of(pouch: Summary) -> LogPosition {
+  LogPosition { pouch_id: pouch.id, entry_count: pouch.entry_count, details: pouch.details }
+}
+
+pub helper entry_draft(pouch: Summary) {
+  var position = position_of(pouch)
+  var was_told = false
+
+  // This is a task because `send` only sees the pouch as it was at the press.
+  task catch_up {
+    run while @was_told
+
+    @position = position_of(pouch)
+    @was_told = false
+  }
+
+  pub fn send(save: fn(Seen<LogPosition>) fails CallError) {
+    // allow(unchecked-edit): The position only moves once a refusal has told of the change.
+    await save(Seen.of(@position)) catch e {
+      @was_told = e.code == "changed_elsewhere"
+      fail e
+    }
+  }
+}
