@@ -176,3 +176,19 @@ test "a form that has told of one change is stopped again by the next" {
     expect office.summary(id).standing is :handed_back
   })
 }
+
+test "a pouch that was moved away and back isn't recorded as missing" {
+  in_office(office => {
+    id = office.lodge("A1", "100")
+    tab = office.chris.open_tab("/check")
+    tab.click("Report a problem with A1")
+    tab.click("The pouch is missing")
+    tab.hide()
+    office.correct(id, details => { details.hook = "B2" })
+    office.correct(id, details => { details.hook = "A1" })
+    tab.show()
+    wait(5s)
+    tab.click("Record it")
+    expect office.summary(id).standing is :sealed and tab.has_text(css(".round"), "changed since")
+  })
+}
