@@ -43,7 +43,7 @@ fn Form.fields(self) -> List<(Text, Text)> {
   }
 }
 
-type Change = entry | correction
+type Change = entry | correction | undone_correction
 
 // What the form's author is doing while the change is made.
 type Interruption =
@@ -80,6 +80,10 @@ fn Desk.send(self) {
 fn Desk.overtake(self, office: Office, change: Change) {
   match (change, @form.start) {
     (:correction, _) => office.correct(@id, details => { details.contents = "A fob" })
+    (:undone_correction, _) => {
+      office.correct(@id, details => { details.contents = "A fob" })
+      office.correct(@id, details => { details.contents = "" })
+    }
     (:entry, :lodged | :checked) => office.open(@id, "100", "101")
     (:entry, :missing) => office.check_seal(@id, :missing)
     (:entry, :out) => office.extend(@id, "04-10T17:00")
@@ -193,5 +197,5 @@ test "no form saves what a newer entry has overtaken, whatever interrupts it" {
 
 test "no form saves what a correction has overtaken, whatever interrupts it" {
   set_time_limit(5m)
-  expect_stopped(each(Form.all), :correction, each(Interruption.all))
+  expect_stopped(each(Form.all), each(:correction, :undone_correction), each(Interruption.all))
 }
