@@ -45,7 +45,7 @@
 - The log goes on from what was found. So a mistyped check makes one mismatch, and the correct reading after it makes a second.
 - A pouch that's found unsealed or missing is a mismatch, and so is each later entry up to the one that seals it again, finds a seal on it or signs its key out, since no seal vouches for that time.
 - An entry is saved with the server's time even if that's behind the log. Where a mismatch's later entry has the earlier time, every wording of its period has the two times as saved, no length, and "The server's clock was set back, so these times can't be relied on." Equal times don't get those words.
-- A form on a pouch's page is refused if someone else has made an entry for that pouch, or corrected its details, since it was opened or last refused for that. It keeps what was typed, so they look at the pouch again, and send it again. A note stops nothing.
+- A form on a pouch's page is refused if someone else has made an entry for that pouch, or corrected its details, since it was opened or last refused for that. It keeps what was typed, so they look at the pouch again, and send it again. A correction counts even if it has been undone, and a note never does.
 - In the round, such a change empties that pouch's field, and its row says why. A number that's left for another screen is only put back if its pouch hasn't changed. A reading that's already on its way or being read back is refused, and so, once, is one that's begun just after a change.
 - A pouch needs a new seal while its last entry is a check that found an intact seal, used or unknown, other than the one last fitted on it. If its key has been signed out since that fitting, any intact seal counts, even that one. No explanation ends the need. An opening, a sign-out or a handover does, as does a check that finds the seal that was last fitted, if there's been no sign-out since.
 - Such a pouch's status is "Needs a new seal", though "Unexplained mismatch" comes first. Either way it counts under "Need attention", and its page tells the office, but not its client, to check it again or reseal it. After a loan, it only says to reseal it.

@@ -60,6 +60,7 @@ pub data Summary {
   is_in_cabinet: Bool,   // Whether its log is open. A pouch keeps its hook while its key is out.
   loan: Loan?,
   entry_count: Int,
+  correction_count: Int,
   last_checked: Moment?,
   revealed_by_last_check: Period?,
   is_due: Bool,
@@ -177,6 +178,7 @@ pub fn summary(db: State, user: User, pouch: ClientPouch, now: Moment) -> Summar
     is_in_cabinet,
     loan,
     entry_count,
+    correction_count: db.correction_count(pouch.id),
     last_checked,
     revealed_by_last_check: last_check?.unrecorded_period(),
     is_due: is_in_cabinet and loan is none and now - unchecked_since >= check_interval,

@@ -28,6 +28,7 @@ export mutation save(
   after = change.over(before)
   cabinet.check_hook_is_free(db, user, after.hook, id)
   db.pouches.put(id, Private(pouch.client_id, after.to_save()))
+  if after != before { db.correction_counts.put(id, db.correction_count(id) + 1) }
   note(edit db, edit tx, user, id, describe("property", before.property, after.property))
   note(edit db, edit tx, user, id, describe("contents", before.contents, after.contents))
   note(edit db, edit tx, user, id, describe("hook", before.hook, after.hook))

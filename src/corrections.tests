@@ -34,7 +34,7 @@ test "the client reads a note for each detail that changed, and for no other" wi
     _ = office.sam.send(Server.corrections.save(id, Edit.of(first, second)))
 
     log = office.ann.send(Server.history.of_pouch(id))
-    expect log.pouch.details == second
+    expect log.pouch.details == second and log.pouch.correction_count == 1
     expect log.entries[0].notes.map(it => it.text) == [
       "Changed the property from “Ash” to “Beech”.",
       "Changed the contents from “” to “A fob”.",

@@ -13,7 +13,12 @@ import ./state { State }
 
 // How far a log had got when someone looked at the pouch, and the details that they picked it by.
 // If either has changed since, saving what they read could report an opening that never happened.
-pub data LogPosition { pouch_id: Text, entry_count: Int, details: Details }
+pub data LogPosition {
+  pouch_id: Text,
+  entry_count: Int,
+  details: Details,
+  correction_count: Int? = none,  // The page gives this. Without it, only the details are compared.
+}
 
 // Starts a log, and returns the new pouch's id.
 export mutation lodge(
@@ -101,6 +106,14 @@ spec fn seal_left(db: State, pouch_id: Str) -> Seal? {
   db.saved_entry((pouch_id, db.entries.count_under(pouch_id)))?.event.left()
 }
 
+// Whether the pouch has had no entry or correction since its log stood at `position`.
+spec fn is_up_to_date(db: State, position: LogPosition) -> Bool {
+  LogPosition { pouch_id, entry_count, details, correction_count } = position
+  entry_count == db.entries.count_under(pouch_id)
+    and db.saved_details(pouch_id) == details.to_save()
+    and (correction_count is none or correction_count == db.correction_count(pouch_id))
+}
+
 const log_has_moved_on = "Someone has just made an entry for this pouch. It has changed since you began, so look at it again."
 
 const details_have_changed = "This pouch's hook or details have changed since you began. Look at it again before you send this."
@@ -113,14 +126,18 @@ pub fn append(
   seen: Seen<LogPosition>,
   event: Event,
 ) -> Period? {
+  claim if succeeds { is_up_to_date(old db, seen.value) }
+
   pouch = access.pouch(db, user, seen.value.pouch_id)
   (entry_count, previous) = access.last_entry(db, user, pouch.id)
   if previous.event.closes_log() {
     fail calls.invalid("This key has been handed back or written off, so its log is closed.")
   }
 
+  details = Details.of(pouch.details)
+  correction_count = seen.value.correction_count.map(_ => db.correction_count(pouch.id))
   seen.check_unchanged(
-    LogPosition { pouch_id: pouch.id, entry_count, details: Details.of(pouch.details) },
+    LogPosition { pouch_id: pouch.id, entry_count, details, correction_count },
     if entry_count == seen.value.entry_count { details_have_changed } else { log_has_moved_on },
   )
   check_suits_loan(previous.event, event)

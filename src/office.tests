@@ -126,6 +126,6 @@ pub fn Office.summary(self, id: Str) -> Summary {
 }
 
 pub fn Office.position(self, id: Str) -> Seen<LogPosition> {
-  Summary { entry_count, details, .. } = @summary(id)
-  Seen.of(LogPosition { pouch_id: id, entry_count, details })
+  Summary { entry_count, details, correction_count, .. } = @summary(id)
+  Seen.of(LogPosition { pouch_id: id, entry_count, details, correction_count })
 }

@@ -10,7 +10,15 @@ pub State is saved_state.Stored {
 
   fn rules(before: State, after: State, edit tx: Tx) {
     // A new table won't compile until it's listed here, as a reminder to give it rules.
-    State { names: _, pouches: _, entries: _, notes: _, seals: _, due_times: _ } = after
+    State {
+      names: _,
+      pouches: _,
+      entries: _,
+      notes: _,
+      seals: _,
+      due_times: _,
+      correction_counts: _,
+    } = after
 
     kept_clients = tx.keeps_rule(
       "a pouch is never removed or moved to another client",
@@ -54,6 +62,10 @@ pub State is saved_state.Stored {
     kept_corrections =
       tx.keeps_rule("each corrected detail leaves a note", corrections_are_noted(before, after))
     proved require kept_corrections
+
+    kept_counts =
+      tx.keeps_rule("each correction is counted for good", corrections_are_counted(before, after))
+    proved require kept_counts
 
     kept_missing = tx.keeps_rule(
       "only a check can declare a pouch missing",
@@ -201,6 +213,17 @@ fn corrections_are_noted(before: State, after: State) -> Bool {
     Pouch { property, hook, contents: held } = contents(new_pouch else return true)
     changed = Int(property != was.property) + Int(hook != was.hook) + Int(held != was.contents)
     after.notes.count_under((id, 1)) - before.notes.count_under((id, 1)) >= changed
+  })
+}
+
+fn corrections_are_counted(before: State, after: State) -> Bool {
+  counts_rise = after.correction_counts.all_changes(before.correction_counts, (id, _, _) => {
+    after.correction_count(id) >= before.correction_count(id)
+  })
+
+  counts_rise and after.pouches.all_changes(before.pouches, (id, old_pouch, new_pouch) => {
+    contents(old_pouch else return true) == contents(new_pouch else return true)
+      or after.correction_count(id) > before.correction_count(id)
   })
 }
 

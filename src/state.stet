@@ -91,9 +91,17 @@ pub type State {
 
   // Each due time that may yet have to be mailed about, by the entry that set it.
   pub due_times: store.Table<EntryKey, Moment, store.InMemory, DueTimeIndexes> = store.Table(),
+
+  // How often each pouch's details have been corrected, so that a change which was undone still
+  // stops an entry that it overtook. Earlier releases' corrections aren't counted.
+  pub correction_counts: store.Table<Text, Int> = store.Table(),
 }
 
 pub State is store.Tables
+
+pub fn State.correction_count(self, pouch_id: Str) -> Int {
+  @correction_counts.get(pouch_id) else 0
+}
 
 pub const database = saved_state.Database<State>.new()
 

@@ -31,6 +31,7 @@ fn sample_state() -> State {
   force(edit db, ("yew", 1), yew_lodging)
   force(edit db, ("yew", 2), yew_out)
   db.notes.put(("elm", 1, "first"), Private("ann", remark))
+  db.correction_counts.put("ash", 2)
   db
 }
 
@@ -73,6 +74,7 @@ fn broken_by_noting(note: Note, role: Role = :manager, owner: Str = "ann") -> Te
 // Changes a pouch's details, and adds that many notes to the entry `noted`.
 fn correct(edit db: State, id: Str, details: Pouch, noted: EntryKey, note_count: Int) {
   db.pouches.put(id, Private("ann", details))
+  db.correction_counts.put(id, db.correction_count(id) + 1)
   for i in 0..note_count {
     db.notes.put((noted.0, noted.1, "{i}"), Private("ann", remark))
   }
@@ -179,6 +181,16 @@ test "each corrected detail leaves a note" {
   expect broken_by(db => correct(edit db, "elm", details, ("elm", 1), changed)) is none
   expect broken_by(db => correct(edit db, "elm", details, ("elm", 1), changed - 1)) == rule
   expect broken_by(db => correct(edit db, "elm", details, ("oak", 1), changed)) == rule
+}
+
+test "each correction is counted for good" {
+  rule = "each correction is counted for good"
+  expect broken_by(db => db.correction_counts.put("ash", 1)) == rule
+  expect broken_by(db => db.correction_counts.remove("ash")) == rule
+  expect broken_by(db => {
+    correct(edit db, "elm", rehung, ("elm", 1), 1)
+    db.correction_counts.remove("elm")
+  }) == rule
 }
 
 test "only a check can declare a pouch missing" {

@@ -6,7 +6,8 @@ import ../../src/cabinet { Summary }
 import ../../src/logbook { LogPosition }
 
 pub fn position_of(pouch: Summary) -> LogPosition {
-  LogPosition { pouch_id: pouch.id, entry_count: pouch.entry_count, details: pouch.details }
+  Summary { id, entry_count, details, correction_count, .. } = pouch
+  LogPosition { pouch_id: id, entry_count, details, correction_count }
 }
 
 pub helper entry_draft(pouch: Summary) {

@@ -189,6 +189,6 @@ test "a pouch that was moved away and back isn't recorded as missing" {
     tab.show()
     wait(5s)
     tab.click("Record it")
-    expect office.summary(id).standing is :sealed and tab.has_text(css(".round"), "changed since")
+    expect office.summary(id).standing is :sealed and tab.has_text(css("#notices"), "changed since")
   })
 }
