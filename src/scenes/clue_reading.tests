@@ -62,6 +62,50 @@ test "a later entry changes a clue, and leaves its mismatch as it was" {
   })
 }
 
+// The client and a manager read these in the history, and the manager in the list of mismatches.
+fn expect_clues(office: Office, id: Str, clues: [Text]) {
+  for person in [office.ann, office.manager] {
+    expect clues_in(person.open_tab("/pouches/{id}")) == clues
+  }
+
+  expect office.manager.open_tab("/mismatches").texts(css(".clue")).reversed()
+    == clues.filter(it => it != "")
+}
+
+test "a pouch that was unsealed or missing isn't called a misreading when its seal turns up" {
+  in_office(office => {
+    (elm, _) = lodge_both(office)
+    if each(true, false) {
+      office.check_seal(elm, :unsealed)
+      office.open(elm, "100", "101")
+    } else {
+      office.check_seal(elm, :missing)
+      office.check_seal(elm, :intact("100"))
+    }
+
+    expect_clues(office, elm, ["", "", here_before])
+  })
+}
+
+test "a number that two people read isn't called a misreading" {
+  in_office(office => {
+    (elm, _) = lodge_both(office)
+    office.check_seal(elm, :intact("107"))
+    office.open(elm, "107", "101")
+    office.check_seal(elm, :intact("100"))
+    expect_clues(office, elm, ["", never_fitted, "", here_before])
+  })
+}
+
+test "a check that the next opening contradicts may be a misreading" {
+  in_office(office => {
+    (_, mill) = lodge_both(office)
+    office.check_seal(mill, :intact("207"))
+    office.open(mill, "200", "201")
+    expect_clues(office, mill, ["", found_again, here_before])
+  })
+}
+
 test "a clue links to the pouch that the seal came from, by the name that it has now" {
   in_office(office => {
     (elm, mill) = lodge_both(office)
