@@ -1,7 +1,7 @@
 # Notes
 
 ## Open questions
-- **What should a client read when the seal that was found was first logged on someone else's pouch?** They get no clue. A manager's clue names that property and links to it, which rule 6 forbids, and "Nobody recorded fitting the seal that was found." could be untrue. A client who knows the clues can tell from the gap that the office had logged that number elsewhere, though not where or for whom. Wording such as "first logged on another pouch" would help them more, but would say so outright.
+None.
 
 ## Rules that always hold
 1. No seal number is fitted twice, on the same pouch or on any other.
@@ -20,7 +20,8 @@
 14. A clue never changes a mismatch's heading or period, or whether it counts as explained.
 15. A manager reads the same clue in a pouch's history as on the Mismatches screen.
 16. What was typed before someone else's entry or correction on that pouch is never saved until its author has been told of the change or has typed it afresh.
-17. Each person can do only what their role allows:
+17. Only a check's number that the very next entry contradicts, by finding the expected seal, is called a possible misreading.
+18. Each person can do only what their role allows:
 
 | | Client | Staff | Checker | Manager |
 |-|-|-|-|-|
@@ -66,9 +67,9 @@
 - Inviting someone again sends them a new link, and is refused while their invitation is disabled. Staff have to give the same name as before, since only a manager corrects one.
 
 ### Clues
-- A mismatch has at most one clue, which is the first of these that applies: a later entry found the expected seal; the seal that was found was first logged on another pouch; it was first logged in an earlier entry on this one; or nobody recorded fitting it. So a pouch that's found missing or unsealed has no clue until the expected seal turns up.
+- A mismatch has at most one clue, which is the first of these that applies: it may be a misreading, by rule 17; the seal that was found was first logged on another pouch; it was first logged in an earlier entry on this one; or nobody recorded fitting it. So a pouch that's found missing or unsealed has no clue, even once the expected seal turns up.
 - A clue goes by the log and the pouches' details as they are now, and isn't an entry or a note. It's shown with its mismatch in the history and its printout, even once the mismatch is explained or the log is closed. It isn't in mail or on a client's cards.
-- A client reads the clue that a manager does, unless it names someone else's pouch. They then get none for that mismatch.
+- A client reads the clue that a manager does, unless it names someone else's pouch. They then get none for that mismatch, though one who knows the clues can tell from the gap that the number was logged elsewhere.
 
 ### Loans
 - A sign-out has the seal that was broken, the holder's name, a reason and a due time, and fits no seal. The name isn't blank, and has up to 100 characters. The reading is taken and compared as an opening's is, so it may be "no intact seal" but not "missing", and the key is out even if it's a mismatch.

@@ -26,10 +26,28 @@ pub spec fn Clue.is_fit_for(self, db: State, user: User) -> Bool {
   }
 }
 
+// Whether `clues` calls a mismatch a possible misreading just where a check found a number and the
+// very next entry found the expected seal, and names that entry.
+pub spec fn tell_misreadings(clues: Map<Int, Clue>, log: [ShownEntry]) -> Bool {
+  every index, entry in log {
+    is_contradicted = entry.kind is :checked
+      and entry.found is some(:number(_))
+      and entry.mismatch?.expected is some(:number(expected))
+      and log.get(index + 1)?.found == :number(expected)
+    if is_contradicted {
+      clues.get(index + 1) == :expected_found_again(index + 2)
+    } else {
+      clues.get(index + 1) is not some(:expected_found_again(_))
+    }
+  }
+}
+
 // Returns the clues that this user may read, by the number of the entry that has the mismatch.
 pub fn in_log(db: State, user: User, pouch_id: Str, log: [ShownEntry]) -> Map<Int, Clue> {
   claim if gets_no_clues(user) { result.size == 0 }
   claim every _, clue in result { clue.is_fit_for(db, user) }
+  spec is_numbered = every index, entry in log { entry.number == index + 1 }
+  claim if is_numbered and not gets_no_clues(user) { tell_misreadings(result, log) }
 
   var found = Map<Int, Clue>()
 

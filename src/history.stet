@@ -96,6 +96,10 @@ export query of_pouch(user: User, now: Now, db: State, id: Text) -> History {
     every _, clue in result.clues { clue.is_fit_for(db, user) }
   }
 
+  claim if db.is_valid() and succeeds and not clues.gets_no_clues(user) {
+    clues.tell_misreadings(result.clues, result.entries)
+  }
+
   load(db, user, access.pouch(db, user, id), now)
 }
 
@@ -125,6 +129,10 @@ pub fn load(db: State, user: User, saved: ClientPouch, now: Moment) -> History {
 
   claim if succeeds {
     every _, clue in result.clues { clue.is_fit_for(db, user) }
+  }
+
+  claim if succeeds and not clues.gets_no_clues(user) {
+    clues.tell_misreadings(result.clues, result.entries)
   }
 
   log = access.log(db, user, saved.id)

@@ -50,7 +50,7 @@ data ModelLoan { holder: Text, due_day: Int }
 fn moment_of(day_count: Int) -> Moment { on("03-01T09:00") + day * day_count }
 
 // An entry that read a seal, and what the entry before it had left.
-data ModelReading { number: Int, expected: Reading, found: Reading }
+data ModelReading { number: Int, is_check: Bool, expected: Reading, found: Reading }
 
 // An entry that fitted or found a seal.
 data Mention { seal: Seal, pouch_id: Text, number: Int }
@@ -115,7 +115,13 @@ fn ModelPouch.apply(edit self, deed: Deed, edit used: Set<Text>) -> Bool {
   if found is :intact(seal) { used.add(seal) }
   if found is :intact(seal) and deed is not :inspect(_) { @broken.push(seal) }
   @add_entry()
-  @readings.push(ModelReading { number: @entry_count, expected: @left, found })
+  @readings.push(ModelReading {
+    number: @entry_count,
+    is_check: deed is :inspect(_),
+    expected: @left,
+    found,
+  })
+
   if found is not :intact(_) or found != @left { @mismatches.push(@entry_count) }
   @left = if deed is :open(_, fitted) { :intact("{fitted}") } else { found }
   @loan = none
@@ -206,13 +212,12 @@ fn ModelPouch.newest_mentions(self) -> List<Mention> {
 fn ModelPouch.clue(self, number: Int, pouches: [ModelPouch], mentions: [Mention]) -> Clue? {
   if not @mismatches.has(number) { return none }
   reading = @readings.first_where(it => it.number == number) else panic("no reading")
-  for later in @readings {
-    if later.number > number and later.found is :intact(_) and later.found == reading.expected {
-      return :expected_found_again(later.number)
-    }
+  :intact(seal) = reading.found else return none
+  next = @readings.first_where(it => it.number == number + 1)
+  if reading.is_check and reading.expected is :intact(_) and next?.found == reading.expected {
+    return :expected_found_again(number + 1)
   }
 
-  :intact(seal) = reading.found else return none
   first = mentions.first_where(it => it.seal == seal) else panic("not mentioned")
   for other in pouches {
     if other.id != @id and other.id == first.pouch_id {
