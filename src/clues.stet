@@ -29,16 +29,19 @@ pub spec fn Clue.is_fit_for(self, db: State, user: User) -> Bool {
 // Whether `clues` calls a mismatch a possible misreading just where a check found a number and the
 // very next entry found the expected seal, and names that entry.
 pub spec fn tell_misreadings(clues: Map<Int, Clue>, log: [ShownEntry]) -> Bool {
-  every index, entry in log {
-    is_contradicted = entry.kind is :checked
-      and entry.found is some(:number(_))
-      and entry.mismatch?.expected is some(:number(expected))
-      and log.get(index + 1)?.found == :number(expected)
-    if is_contradicted {
-      clues.get(index + 1) == :expected_found_again(index + 2)
-    } else {
-      clues.get(index + 1) is not some(:expected_found_again(_))
-    }
+  every index in 0..log.size { tells_misreading(clues.get(index + 1), log, index) }
+}
+
+spec fn tells_misreading(clue: Clue?, log: [ShownEntry], index: Int) -> Bool {
+  is_contradicted = log.get(index) is some(entry)
+    and entry.kind is :checked
+    and entry.found is some(:number(_))
+    and entry.mismatch?.expected is some(:number(expected))
+    and log.get(index + 1)?.found == :number(expected)
+  if clue is some(:expected_found_again(named)) {
+    is_contradicted and named == index + 2
+  } else {
+    not is_contradicted
   }
 }
 
@@ -54,10 +57,17 @@ pub fn in_log(db: State, user: User, pouch_id: Str, log: [ShownEntry]) -> Map<In
   // A clue could give away the seal that a pouch is under.
   if not access.may(user, :see_current_seal) { return found }
 
-  sightings = sightings_in(log)
-  for entry in log {
+  for index, entry in log {
+    invariant if is_numbered {
+      every number, _ in found { number <= index }
+    }
+
+    invariant if is_numbered {
+      every done in 0..index { tells_misreading(found.get(done + 1), log, done) }
+    }
+
     if entry.mismatch is not none
-        and find_clue(db, user, pouch_id, sightings, entry) is some(clue) {
+        and find_clue(db, user, pouch_id, entry, log.get(index + 1)) is some(clue) {
       found[entry.number] = clue
     }
   }
@@ -65,32 +75,21 @@ pub fn in_log(db: State, user: User, pouch_id: Str, log: [ShownEntry]) -> Map<In
   found
 }
 
-// For each seal, the numbers of the entries that found it, in order.
-type Sightings = Map<Text, List<Int>>
-
-fn sightings_in(log: [ShownEntry]) -> Sightings {
-  var sightings: Sightings = Map()
-  for entry in log {
-    if entry.found is some(:number(seal)) { sightings.get_or_insert(seal, []).push(entry.number) }
-  }
-
-  sightings
-}
-
 fn find_clue(
   db: State,
   user: User,
   this_pouch: Str,
-  sightings: Sightings,
   entry: ShownEntry,
+  next: ShownEntry?,
 ) -> Clue? {
-  if entry.mismatch?.expected is some(:number(expected))
-      and sightings.get(expected) is some(numbers) {
-    next = numbers.partition_point(number => number <= entry.number)
-    if numbers.get(next) is some(later) { return :expected_found_again(later) }
+  :number(found) = try entry.found else return none
+  if entry.kind is :checked
+      and next is some(later)
+      and later.found is some(:number(_))
+      and later.found == entry.mismatch?.expected {
+    return :expected_found_again(later.number)
   }
 
-  :number(found) = try entry.found else return none
   (pouch_id, number) = db.seals.get(found) else panic("every seal that's found is saved")
   if pouch_id != this_pouch {
     // If that pouch is someone else's, a client gets no clue, since those below could be untrue.

@@ -31,7 +31,7 @@ test "each mismatch is listed with its two entries and a clue, newest first" {
   })
 }
 
-test "a clue names the first later entry that found the expected seal, and no earlier one" {
+test "a clue names the next entry if that found the expected seal, and never an earlier one" {
   in_office(office => {
     id = office.lodge("A1", "100")
     readings: List<Seal> = ["100", "7", "100", "100", "8"]
