@@ -205,6 +205,20 @@ test "the checker can report a seal on a pouch whose key is out, and nothing els
   })
 }
 
+test "a pouch that she's checking again shows as out once its key has gone" {
+  in_office(office => {
+    id = office.lodge("A1", "100")
+    tab = office.chris.open_tab("/check")
+    enter(tab, "A1", "100")
+    tab.click("Check A1 again")
+    office.sign_out(id)
+    wait(5s)
+    expect tab.texts(css(".outcome")) == ["Out"] and not tab.is_visible("Seal on A1")
+    tab.click("Report a seal on A1")
+    expect tab.is_focused("Seal on A1")
+  })
+}
+
 test "a reading that a sign-out overtakes doesn't end the loan" {
   in_office(office => {
     id = office.lodge("A1", "100")
