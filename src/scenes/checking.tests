@@ -219,6 +219,36 @@ test "a pouch that she's checking again shows as out once its key has gone" {
   })
 }
 
+// She presses the row's button, or staff sign the key out or in, whichever they can.
+type RowStep = press | move_key
+
+test "a key that's out shows as out, until she asks to report a seal during that loan" {
+  steps = List.filled_by(5, _ => each(RowStep.press, RowStep.move_key))
+  in_office(office => {
+    id = office.lodge("A1", "100")
+    if each(false, true) { office.check_seal(id, :intact("100")) }
+    tab = office.chris.open_tab("/check")
+    var seal = 100, is_out = false, is_reporting = false
+    for step in steps {
+      if step is :move_key {
+        if is_out { seal += 1 }
+        if is_out { office.sign_in(id, "{seal}") } else { office.sign_out(id, "{seal}") }
+        (is_out, is_reporting) = (not is_out, false)
+        wait(5s)
+      } else if not tab.is_visible("Seal on A1") {
+        tab.click(if is_out { "Report a seal on A1" } else { "Check A1 again" })
+        is_reporting = is_out
+        expect tab.is_visible("Seal on A1")
+      }
+
+      shows_out = is_out and not is_reporting
+      expect tab.is_visible("Out") == shows_out
+      expect tab.is_visible("Report a seal on A1") == shows_out
+      if is_out { expect tab.is_visible("Seal on A1") == is_reporting }
+    }
+  })
+}
+
 test "a reading that a sign-out overtakes doesn't end the loan" {
   in_office(office => {
     id = office.lodge("A1", "100")
