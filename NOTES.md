@@ -81,4 +81,4 @@ None.
 - A history's strip marks a loan as "Signed out", except where a mismatch lies.
 - "Keys held" counts the keys that are out too, since the office still answers for them.
 - The list of keys out has the earliest due first. Its search goes by the holder alone, and a printout has every key that the search leaves.
-- The round shows a key that's out as out, beside any worse status. It asks for no number, skips it when moving on, and leaves it out of its counts, even if it was checked earlier that day. The checker can still report a seal on it.
+- The round shows a key that's out as out, beside any worse status. It asks for no number, skips it when moving on, and leaves it out of its counts, even if it was checked earlier that day. The checker can still report a seal on it. A field that she has asked for, by that or by "Check again", goes when the key goes out or comes back.

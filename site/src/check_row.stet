@@ -16,6 +16,13 @@ pub view CheckRow(pouch: Summary, is_done: Bool, on.sent) {
   var wants_field = false
   live hook = pouch.details.hook
 
+  // She asked for the field on the pouch as it stood then, and not for once its key had moved.
+  task hide_field {
+    restart on pouch.loan?.holder
+
+    @wants_field = false
+  }
+
   fn show_field() {
     @wants_field = true
     Window.focus("seal-{pouch.id}")
