@@ -1,7 +1,11 @@
 // Where a history's strip puts its marks, on a phone.
 import test_tabs { BrowserTab, css }
-import server/scenarios { day, wait }
-import ../office { Office, in_office }
+import server/scenarios { day, move_clock, wait }
+import ../../share/seals { Seal }
+import ../entries { SignOut }
+import ../history
+import ../loans
+import ../office { Office, in_office, plumbers_loan }
 
 with scenarios, test_tabs
 
@@ -65,4 +69,102 @@ test "three years of weekly checks are unbroken from end to end, and a mismatch 
     expect marks(tab, "unrecorded") is [mismatch] and mismatch.is_seen()
     expect label_at(tab, width - 4.0) == "Not accounted for"
   })
+}
+
+type Deed = matching_check | mismatch | loan
+
+table Gap | length: Duration {
+  minute  | 1m
+  night   | 12h
+  month   | 720h
+}
+
+// The same deed, once or many times, each after the same gap. A loan lasts for a minute.
+data Run { deed: Deed, gap: Gap, is_long: Bool }
+
+// Returns the office as it's signed in afterward.
+fn make_log(first: Office, id: Str, runs: [Run]) -> Office {
+  var office = first, seal: Seal = "100", used = 100
+  for run in runs {
+    for _ in 0..(if run.is_long { 40 } else { 1 }) {
+      office = office.after(run.gap.length)
+      if run.deed is :loan {
+        due = office.sam.send(Server.history.of_pouch(id)).as_of + 1h
+        loan = SignOut { ..plumbers_loan(), found: :intact(seal), due }
+        _ = office.sam.send(Server.loans.sign_out(office.position(id), loan))
+        move_clock(1m)
+      }
+
+      if run.deed is not :matching_check {
+        used += 1
+        seal = "{used}"
+      }
+
+      if run.deed is :loan {
+        office.sign_in(id, seal)
+      } else {
+        office.check_seal(id, :intact(seal))
+      }
+    }
+  }
+
+  office
+}
+
+// Each period has a mark of its own kind, inside the strip, which covers it and little else. A
+// loan's or a mismatch's is wide enough to see, and only a mismatch's may lie over it.
+fn expect_true_strip(runs: [Run]) {
+  in_office(first => {
+    id = first.lodge("A1", "100")
+    office = make_log(first, id, runs)
+    (log, tab) = (office.ann.send(Server.history.of_pouch(id)), on_phone(office, id))
+    (began, width) = (log.entries[0].at, strip_width(tab))
+    scale = width / F64((log.as_of - began).ms())
+
+    var periods = Map<Text, List<Span>>()
+    for index in 1..log.entries.size {
+      (earlier, later) = (log.entries[index - 1], log.entries[index])
+      cover = match (later.mismatch, earlier.kind) {
+        (some(_), _) => "unrecorded"
+        (_, :signed_out) => "lent"
+        _ => "sealed"
+      }
+
+      (left, right) = (F64((earlier.at - began).ms()), F64((later.at - began).ms()))
+      periods.get_or_insert(cover, []).push(Span { left: left * scale, right: right * scale })
+    }
+
+    for cover, spans in periods {
+      drawn = marks(tab, cover)
+      expect drawn.size == spans.size
+      for index, period in spans {
+        mark = drawn[index]
+        expect period.left - 10.0 <= mark.left <= period.left + 3.0
+        expect period.right - 1.0 <= mark.right <= period.right + 10.0
+        expect cover == "sealed" or mark.is_seen()
+      }
+
+      if cover == "sealed" { continue }
+      for mark in [drawn[0], drawn[drawn.size - 1]] {
+        x = (mark.left + mark.right) / 2.0
+        is_by_mismatch = marks(tab, "unrecorded").any(it => it.left - 1.0 <= x <= it.right + 1.0)
+        label = label_at(tab, x)
+        expect (label == "Not accounted for" and is_by_mismatch)
+          or (label == "Signed out" and cover == "lent")
+      }
+    }
+  })
+}
+
+test "the strip shows where each mismatch and loan lies, whatever the log" (runs: [Run; 4]) {
+  set_time_limit(5m)
+  expect_true_strip(runs)
+}
+
+test "the strip has room for a crowd of mismatches, and for a loan at either end" {
+  set_time_limit(5m)
+  loan = Run { deed: :loan, gap: :minute, is_long: false }
+  years = Run { deed: :matching_check, gap: :month, is_long: true }
+  crowd = Run { deed: :mismatch, gap: :minute, is_long: true }
+  expect_true_strip([loan, years, crowd, years, crowd, years, loan])
 }
