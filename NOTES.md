@@ -21,7 +21,8 @@ None.
 15. A manager reads the same clue in a pouch's history as on the Mismatches screen.
 16. What was typed before someone else's entry or correction on that pouch is never saved until its author has been told of the change or has typed it afresh.
 17. Only a check's number that the very next entry contradicts, by finding the expected seal, is called a possible misreading.
-18. Each person can do only what their role allows:
+18. However long the log, a history's strip shows where each mismatch lies.
+19. Each person can do only what their role allows:
 
 | | Client | Staff | Checker | Manager |
 |-|-|-|-|-|
@@ -78,7 +79,7 @@ None.
 - A key that's out is overdue from its due time on, and then counts under "Need attention". Its status is "Overdue", or else "Unexplained mismatch", or else "Out". The pouch's page and the client's card give the holder and the due time with any of those.
 - The managers are mailed a link once for each due time that's missed, even if the server was stopped then, or the key has come back before the mail could go. Nothing is sent if the loan was ended or extended before that time.
 - An entry is marked "Late" if the key was overdue when it was made. That includes a check that ends the loan.
-- A history's strip marks a loan as "Signed out", except where a mismatch lies.
+- A history's strip marks a loan as "Signed out", however short it was, except where a mismatch lies. Marks that are too close to tell apart merge, and a mismatch's then comes first.
 - "Keys held" counts the keys that are out too, since the office still answers for them.
 - The list of keys out has the earliest due first. Its search goes by the holder alone, and a printout has every key that the search leaves.
 - The round shows a key that's out as out, beside any worse status. It asks for no number, skips it when moving on, and leaves it out of its counts, even if it was checked earlier that day. The checker can still report a seal on it. A field that she has asked for, by that or by "Check again", goes when the key goes out or comes back.

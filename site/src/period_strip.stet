@@ -45,9 +45,21 @@ fn stretches_of(log: History) -> List<Stretch> {
   stretches
 }
 
+// Where each stretch starts, and then where the last one ends, as a percentage of the strip.
+fn edges_of(stretches: [Stretch]) -> List<F64> {
+  total = stretches.sum(stretch => stretch.ms())
+  var edges: List<F64> = [0.0], elapsed = 0
+  for stretch in stretches {
+    elapsed += stretch.ms()
+    edges.push(100.0 * F64(elapsed) / F64(total))
+  }
+
+  edges
+}
+
 pub view PeriodStrip(log: History) {
   live stretches = stretches_of(log)
-  live total = @stretches.sum(stretch => stretch.ms())
+  live edges = edges_of(@stretches)
 
   first = @stretches.first() else return
   last = @stretches.last() else return
@@ -58,7 +70,8 @@ pub view PeriodStrip(log: History) {
       for i, stretch in @stretches key i {
         <span
           class="cover-{stretch.cover.name}"
-          style.width="{(100.0 * F64(stretch.ms()) / F64(@total)).round_to(1)}%"
+          style.--start="{@edges[i].round_to(3)}%"
+          style.--share="{(@edges[i + 1] - @edges[i]).round_to(3)}%"
           data-tip={stretch.tip()}
         ></span>
       }

@@ -35,7 +35,7 @@ test "a client reads each entry, and the period in which their pouch was opened 
       ("sealed", "10"), ("sealed", "20"), ("unrecorded", "40"), ("unconfirmed", "30"),
     ] {
       stretch = css(".strip > .cover-{cover}:nth-child({i + 1})")
-      expect tab.attribute(stretch, "style") is some(style) and style.contains(width)
+      expect tab.attribute(stretch, "style") is some(style) and style.contains("--share: {width}%")
     }
   })
 }

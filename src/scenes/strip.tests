@@ -143,10 +143,14 @@ fn expect_true_strip(runs: [Run]) {
         expect period.right - 1.0 <= mark.right <= period.right + 10.0
         expect cover == "sealed" or mark.is_seen()
       }
+    }
 
-      if cover == "sealed" { continue }
-      for mark in [drawn[0], drawn[drawn.size - 1]] {
-        x = (mark.left + mark.right) / 2.0
+    // This comes last, since the strip goes on growing while the pointer rests on it.
+    for cover in ["lent", "unrecorded"] {
+      drawn = marks(tab, cover)
+      for mark in [drawn.first(), drawn.last()] {
+        Span { left, right } = mark else continue
+        x = (left + right) / 2.0
         is_by_mismatch = marks(tab, "unrecorded").any(it => it.left - 1.0 <= x <= it.right + 1.0)
         label = label_at(tab, x)
         expect (label == "Not accounted for" and is_by_mismatch)
