@@ -31,7 +31,7 @@ The proofs are about what the server saves and sends, and not what the page then
 - Each entry and note has its author's name and the server's time, and comes from a role that may make it.
 - Only a manager changes a person's name, and only staff and managers add or remove one.
 - A pouch is never removed or moved to another client, and its entries and notes belong to that client.
-- A closed pouch's details don't change. On any other pouch, each detail that changes adds a note to the first entry. What the note says is only tested.
+- A closed pouch's details don't change. On any other pouch, each detail that changes adds a note to the first entry, and raises the pouch's count of corrections, which never falls. What the note says is only tested.
 - A key is written off only straight after a check has found it missing, or by a manager while it's out. No opening or sign-out records its pouch as missing.
 - A note is on an entry that exists, and an explanation is on a mismatch.
 
@@ -43,7 +43,8 @@ Every change also keeps the logs whole: each pouch has one, with no gaps, and ea
 - The list of mismatches has each one once, with the two entries that it lies between and their period, and has nothing else. Clients are refused it, and staff and checkers aren't. That managers get it is only tested.
 - In both, staff and checkers are only sent a seal's number once that pouch's log has fitted it and broken it. Even then it's hidden while it's again the last seal known to be on a pouch that's still held. This doesn't cover a number that someone wrote in a reason, a note, a holder's name or a pouch's details.
 - Staff and checkers are sent no clues. A manager is sent the same clue in the list as in the history.
-- A clue only names a pouch that its reader may see, by the property that it has now. So a client's never names someone else's. Which clue a mismatch gets, and that it gets one at all, are only tested.
+- A client or a manager is told that a mismatch may be a misreading exactly when its entry is a check that found a number, and the very next entry found the expected seal. The clue names that next entry. This goes by the seals as they were spelled, so a log from the first release counts K100 and 0K100 as different here.
+- A clue only names a pouch that its reader may see, by the property that it has now. So a client's never names someone else's. Which of the other clues a mismatch gets, and that it gets one at all, are only tested.
 
 **Lists of pouches** (src/cabinet.stet):
 - A client's list has each of their own pouches once, with its saved details, and no other. The office's has every pouch once.
@@ -59,6 +60,8 @@ Every change also keeps the logs whole: each pouch has one, with no gaps, and ea
 
 **What an entry's author is told.** When an entry with a reading is accepted, the reply reports a mismatch exactly when that reading isn't the seal that the last entry left, however it's spelled (src/logbook.stet and loans.stet).
 
+**Overtaken entries.** An entry is only added to a log if it's sent with the number of entries and the details that the pouch has now, and with its count of corrections if it gives one (src/logbook.stet). That the page sends all three, as they were when the entry was typed, is only tested.
+
 **Accounts.** Only a manager can disable an account, enable one, or withdraw a disabled invitation (src/people.stet). Withdrawing an invitation is the only way that the app removes an account (src/main.stet). That a manager's attempt works is only tested, and so is the refusal to send a disabled invitation again.
 
 **What's typed.** Case, spaces, hyphens and zeros at the start are set aside. A number is accepted exactly when 1 to 20 letters and digits are left, with a digit among them. Two accepted numbers are the same seal exactly when what's left is the same (share/seals.stet). Whether one with a tab or a line break is accepted isn't proved, and that the page's fields are read in this way is only tested.
@@ -70,7 +73,8 @@ Every change also keeps the logs whole: each pouch has one, with no gaps, and ea
 ## What's only tested
 Besides what's named above:
 - That a proper entry is accepted, and saved once and as it was sent, through races, lost replies and crashes.
-- That an entry is refused if its pouch's log or details have changed since it was begun. The checker's round doesn't always keep to this (bug 1 in [REVIEWS.md](REVIEWS.md)).
+- That no form saves what was typed before someone else's entry or correction, until its author has been told or has typed it afresh. Each form is tried through a long wait, a hidden tab, a failed or slow try, a link, a reload and the end of a session (src/scenes/interruptions.tests).
+- That a history's strip has a mark where each mismatch and loan lies. Their places, widths and order are measured in Chromium at a phone's width, but not their colors.
 - That no query's time grows much faster than a log does, up to 16,000 entries (test/long_log.mjs).
 - That no count or refusal tells a client about someone else's pouch. A clue that's withheld lets them infer that a seal found on their pouch was first logged elsewhere, but not where (see NOTES.md).
 - That a clue leaves its mismatch's heading as it was, and doesn't make it count as explained.
@@ -97,4 +101,4 @@ For a hosting service, run `stet release --verify --target x86_64-linux-gnu` and
 - ADMIN_EMAIL and ADMIN_PASSWORD add a manager. Use an address that's yours, since its mail can reset the password. If no manager can sign in, a new address adds another.
 - SMTP is the mail relay's HOST:PORT, and SMTP_LOGIN is user:password@HOST if it needs a login. MAIL_FROM is the sender's address, and SITE_URL is where a mail's links lead.
 
-Once a key has been signed out, a release from before loans won't start on that data. Take a backup before you upgrade.
+Once a key has been signed out, a release from before loans won't start on that data. Nor will one from before corrections were counted, once a pouch's details have been corrected. Take a backup before you upgrade.
