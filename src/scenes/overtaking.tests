@@ -192,3 +192,24 @@ test "a pouch that was moved away and back isn't recorded as missing" {
     expect office.summary(id).standing is :sealed and tab.has_text(css("#notices"), "changed since")
   })
 }
+
+test "a number that was overtaken doesn't come back, wherever she goes before or after" {
+  moves = List.filled_by(3, _ => each("Cabinet", "Check", "Back"))
+  overtaken_after = each(0..=3)
+  in_office(office => {
+    id = office.lodge("A1", "100")
+    tab = office.chris.open_tab("/out")
+    for link in ["Mismatches", "Cabinet", "Check"] { tab.click(link) }
+    tab.type("Seal on A1", "100")
+    for done in 0..=3 {
+      if done == overtaken_after { office.open(id, "100", "101") }
+      wait(3s)
+      move = moves.get(done) else "Check"
+      if move == "Back" { tab.back() } else { tab.click(move) }
+    }
+
+    wait(3s)
+    tab.click("Record A1")
+    expect office.summary(id).entry_count == 2
+  })
+}
