@@ -60,7 +60,7 @@ Every change also keeps the logs whole: each pouch has one, with no gaps, and ea
 
 **What an entry's author is told.** When an entry with a reading is accepted, the reply reports a mismatch exactly when that reading isn't the seal that the last entry left, however it's spelled (src/logbook.stet and loans.stet).
 
-**Overtaken entries.** An entry is only added to a log if it's sent with the number of entries and the details that the pouch has now, and with its count of corrections if it gives one (src/logbook.stet). That the page sends all three, as they were when the entry was typed, is only tested.
+**Overtaken entries.** The function that adds an entry to an existing log only does so if it's sent with the number of entries and the details that the pouch has now, and with its count of corrections if it gives one (src/logbook.stet). That every form's entry goes through it, with all three as they were when it was typed, is only tested.
 
 **Accounts.** Only a manager can disable an account, enable one, or withdraw a disabled invitation (src/people.stet). Withdrawing an invitation is the only way that the app removes an account (src/main.stet). That a manager's attempt works is only tested, and so is the refusal to send a disabled invitation again.
 

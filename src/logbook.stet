@@ -114,9 +114,11 @@ spec fn is_up_to_date(db: State, position: LogPosition) -> Bool {
     and (correction_count is none or correction_count == db.correction_count(pouch_id))
 }
 
-const log_has_moved_on = "Someone has just made an entry for this pouch. It has changed since you began, so look at it again."
+const log_has_moved_on =
+  "Someone has just made an entry for this pouch. It has changed since you began, so look again."
 
-const details_have_changed = "This pouch's hook or details have changed since you began. Look at it again before you send this."
+const details_have_changed =
+  "This pouch's hook or details have changed since you began, so look at it again."
 
 // No refusal here depends on whether the reading matches, so nobody can try one without saving it.
 pub fn append(

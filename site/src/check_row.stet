@@ -16,7 +16,7 @@ pub view CheckRow(pouch: Summary, is_done: Bool, on.sent) {
   var wants_field = false
   live hook = pouch.details.hook
 
-  // She asked for the field on the pouch as it stood then, and not for once its key had moved.
+  // "Check again" is for a key that's in, and "Report a seal" for one that's out.
   task hide_field {
     restart on pouch.loan?.holder
 

@@ -71,11 +71,8 @@ pub view WriteOffDialog(pouch: Summary, on.close) {
     skip if running
 
     if not await read_back("This key is lost for good?") { return }
-    await @draft.send(seen => announce(await Server.logbook.hand_back(seen, Handover {
-      found: :missing,
-      reason,
-    })))
-
+    handover = Handover { found: :missing, reason }
+    await @draft.send(seen => announce(await Server.logbook.hand_back(seen, handover)))
     await on.close()
   }
 
