@@ -3,7 +3,7 @@ import calls { Seen }
 import server/backend { Tx, User }
 import server/private_rows { Private }
 import ../share/seals { Reading, Seal }
-import ./access
+import ./access { ClientPouch }
 import ./account
 import ./alerts
 import ./cabinet { Details }
@@ -136,12 +136,7 @@ pub fn append(
     fail calls.invalid("This key has been handed back or written off, so its log is closed.")
   }
 
-  details = Details.of(pouch.details)
-  correction_count = seen.value.correction_count.map(_ => db.correction_count(pouch.id))
-  seen.check_unchanged(
-    LogPosition { pouch_id: pouch.id, entry_count, details, correction_count },
-    if entry_count == seen.value.entry_count { details_have_changed } else { log_has_moved_on },
-  )
+  check_is_up_to_date(db, pouch, seen)
   check_suits_loan(previous.event, event)
   key = (pouch.id, entry_count + 1)
 
@@ -160,6 +155,16 @@ pub fn append(
   alerts.update_due_times(edit db, key, event, tx.now)
   if entry.mismatch is not none { alerts.tell_managers(edit tx, pouch.id, :mismatch) }
   entry.unrecorded_period()
+}
+
+fn check_is_up_to_date(db: State, pouch: ClientPouch, seen: Seen<LogPosition>) {
+  entry_count = db.entries.count_under(pouch.id)
+  details = Details.of(pouch.details)
+  correction_count = seen.value.correction_count.map(_ => db.correction_count(pouch.id))
+  seen.check_unchanged(
+    LogPosition { pouch_id: pouch.id, entry_count, details, correction_count },
+    if entry_count == seen.value.entry_count { details_have_changed } else { log_has_moved_on },
+  )
 }
 
 fn check_suits_loan(last: Event, next: Event) {
