@@ -144,3 +144,16 @@ test "staff can't check, a checker can't handle keys, and a client can do neithe
     }
   })
 }
+
+test "an entry for a pouch that doesn't exist is refused" {
+  in_office(office => {
+    seen = Seen.of(LogPosition { pouch_id: "no-such-pouch", entry_count: 1, details: oak_road })
+    (found, refusal) = each(
+      (Reading.intact("100"), "There's no such entry."),
+      (Reading.unsealed, "There's no such pouch."),
+    )
+    expect office.chris.send(Server.logbook.check_seal(seen, found)) fails e
+      and e.kind is :not_found
+      and e.message == refusal
+  })
+}

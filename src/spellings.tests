@@ -8,6 +8,7 @@ import ../share/seals { Reading, Seal }
 import ./access
 import ./cabinet { Details }
 import ./entries { Entry, Handover, Opening, SignOut, Signature }
+import ./history
 import ./loans
 import ./logbook { LogPosition }
 import ./roles { Role }
@@ -79,4 +80,10 @@ test "a pouch needs a new seal just when the numbers differ, whichever spellings
   (db, user) = (old_log([fitted, "K3", found]), fake_user("sam"))
   summary = cabinet.summary(db, user, access.pouch(db, user, "elm"), signature.at)
   expect summary.needs_new_seal == ((fitted == "K2") != (found == "K2"))
+}
+
+test "a clue counts two spellings in a first release's log as different seals" {
+  (db, user) = (old_log(["0K100", "K100"]), fake_user("sam"))
+  log = history.load(db, user, access.pouch(db, user, "elm"), signature.at)
+  expect log.clues.get(2) == :never_fitted
 }

@@ -59,3 +59,26 @@ test "a pouch that went missing isn't said to have had the wrong number" {
     expect office.ann.open_tab("/pouches/{id}").texts(css(".mismatch h3")) == ["Went missing"]
   })
 }
+
+test "explaining a mismatch again changes its heading back, and keeps both explanations" {
+  in_office(office => {
+    id = office.lodge("A1", "100")
+    office.check_seal(id, :intact("107"))
+    tab = office.manager.open_tab("/pouches/{id}")
+    tab.click("Explain")
+    tab.click("A number was mistyped")
+    tab.type("What you found, and what's been done", "Chris misread it.")
+    tab.click("Save explanation")
+    expect tab.texts(css(".mismatch h3")) == ["The numbers didn't match"]
+
+    tab.click("Explain again")
+    tab.click("Treated as a breach")
+    tab.type("What you found, and what's been done", "She was right.")
+    tab.click("Save explanation")
+    client = office.ann.open_tab("/pouches/{id}")
+    expect client.texts(css(".mismatch h3")) == ["Opened without a record"]
+    expect client.is_visible("Explained")
+    expect client.texts(css(".note p"))
+      == ["A number was mistyped. Chris misread it.", "Treated as a breach. She was right."]
+  })
+}

@@ -136,3 +136,40 @@ test "a sign-in is stopped if a check has ended the loan while it was being type
     expect tab.is_visible("This key isn't signed out.") and office.summary(id).entry_count == 3
   })
 }
+
+test "writing off a key that's out is read back, and makes no mismatch" {
+  with_anns_pouch((office, id) => {
+    office.sign_out(id)
+    tab = office.manager.open_tab("/pouches/{id}")
+    tab.click("Write off")
+    expect tab.name_of(css("dialog")) == "Write the key off as lost"
+    tab.type("What's been done about it", "We changed the lock.")
+    tab.click("Continue")
+    expect tab.is_visible("This key is lost for good?")
+    tab.click("Record it")
+    expect tab.is_visible("Recorded. The log is closed.")
+    expect tab.texts(css(".facts dd")) == ["Written off"] and tab.count(css(".mismatch")) == 0
+  })
+}
+
+test "an extension and a sign-in are each read back, and then acknowledged" {
+  with_anns_pouch((office, id) => {
+    office.sign_out(id)
+    tab = office.sam.open_tab("/pouches/{id}")
+    tab.click("Extend")
+    expect tab.is_visible("It's with Pat Plumbing, and due back Mar 5, 2027, 5:00 PM.")
+    tab.type("Reason", "A part is on order")
+    tab.type("New due time", "2027-03-08T12:00")
+    tab.click("Continue")
+    expect tab.is_visible("The key can stay out until Mar 8, 2027, 12:00 PM?")
+    tab.click("Record it")
+    expect tab.is_visible("Recorded. The loan is extended.")
+
+    tab.click("Sign key in")
+    tab.type("New seal", "0-101")
+    tab.click("Continue")
+    expect tab.is_visible("The key is back, and you fitted 101?")
+    tab.click("Record it")
+    expect tab.is_visible("Recorded. The key is signed in.")
+  })
+}

@@ -75,3 +75,19 @@ test "only current clients are offered" {
     expect tab.texts(css("[role=option]")) == ["ann (ann@example.com)"]
   })
 }
+
+test "a hook's case doesn't count, but its zeros and spaces do" {
+  in_office(office => {
+    _ = (office.lodge("A1", "100"), office.lodge("A2", "200"))
+    _ = (office.lodge("A02", "300"), office.lodge("A 2", "400"))
+    tab = office.sam.open_tab("/lodge")
+    fill_in(tab, "a2", "500")
+    tab.click("Lodge it")
+    expect tab.is_visible("Another pouch is on hook a2.")
+
+    tab.type("Hook", "A3")
+    tab.click("Lodge key")
+    tab.click("Lodge it")
+    expect tab.texts(css(".stats > :first-child > *")) == ["Keys held", "5"]
+  })
+}

@@ -122,3 +122,40 @@ test "a lost key is written off, and isn't said to have been handed back" {
     expect office.ann.open_tab("/").texts(css(".key-cards .badge")) == ["Written off"]
   })
 }
+
+test "writing off a missing key is read back, and reports the time since it was missed" {
+  in_office(office => {
+    id = office.lodge("A1", "100")
+    office.at("03-02T09:00").check_seal(id, :missing)
+    tab = office.at("03-03T09:00").sam.open_tab("/pouches/{id}")
+    tab.click("Write off")
+    expect tab.name_of(css("dialog")) == "Lost key" and tab.is_visible("Write the key off as lost")
+    tab.type("What's been done about it", "We changed the lock.")
+    tab.click("Continue")
+    expect tab.is_visible("This key is lost for good?")
+    tab.click("Record it")
+    expect tab.is_visible(
+      "Recorded, with a mismatch between Mar 2, 2027, 9:00 AM and Mar 3, 2027, 9:00 AM."
+    )
+    expect tab.count(css(".timeline > li")) == 3 and tab.count(css(".mismatch")) == 2
+  })
+}
+
+test "going back from a handover's question saves nothing, and leaves the form as it was" {
+  in_office(office => {
+    id = office.lodge("A1", "100")
+    tab = office.sam.open_tab("/pouches/{id}")
+    tab.click("Hand back")
+    tab.click("There was no intact seal")
+    tab.type("Who took it, and why", "Ann")
+    tab.click("Continue")
+    expect tab.is_visible("You found no intact seal and handed the key back?")
+    tab.click("Go back")
+    expect tab.is_checked("There was no intact seal") and tab.value("Who took it, and why") == "Ann"
+    expect office.summary(id).entry_count == 1
+
+    send(tab)
+    expect tab.texts(css(".seals")) == ["Found no intact seal", "Fitted ••••••"]
+    expect tab.texts(css(".mismatch h3")) == ["Opened without a record"]
+  })
+}

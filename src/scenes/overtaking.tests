@@ -213,3 +213,39 @@ test "a number that was overtaken doesn't come back, wherever she goes before or
     expect office.summary(id).entry_count == 2
   })
 }
+
+test "a question that's overtaken is refused, though an earlier change has emptied her field" {
+  in_office(office => {
+    id = office.lodge("A1", "100")
+    tab = office.chris.open_tab("/check")
+    tab.type("Seal on A1", "10")
+    office.open(id, "100", "101")
+    wait(5s)
+    expect tab.value("Seal on A1") == ""
+
+    tab.click("Report a problem with A1")
+    tab.click("The pouch is missing")
+    office.open(id, "101", "102")
+    wait(5s)
+    tab.click("Record it")
+    expect tab.has_text(css("#notices"), "It has changed since you began")
+    expect office.summary(id).entry_count == 3 and office.summary(id).standing is :sealed
+  })
+}
+
+test "a write-off that was begun during a loan isn't taken for a missing pouch's" {
+  in_office(office => {
+    id = office.lodge("A1", "100")
+    office.sign_out(id)
+    tab = office.manager.open_tab("/pouches/{id}")
+    tab.click("Write off")
+    tab.type("What's been done about it", "We changed the lock.")
+    office.sign_in(id, "101")
+    office.check_seal(id, :missing)
+    wait(5s)
+    send(tab)
+    expect tab.has_text(css("dialog"), "changed since")
+    send(tab)
+    expect tab.is_visible("This key isn't signed out.") and office.summary(id).entry_count == 4
+  })
+}
