@@ -9,7 +9,7 @@ import ../../src/logbook { LogPosition }
 import ./entry_dialogs { read_back }
 import ./entry_draft { position_of }
 import ./marks { HookTag, LastChecked, StandingBadge }
-import ./mismatch_card
+import ./periods
 import ./seal_fields { SealInput, read_seal }
 
 pub view CheckRow(pouch: Summary, is_done: Bool, on.sent) {
@@ -65,7 +65,7 @@ pub fn has_mismatch(pouch: Summary) -> Bool {
 view Outcome(pouch: Summary) {
   <p class="outcome">
     if pouch.revealed_by_last_check is some(period) {
-      <span class="danger"><strong>"Mismatch"</strong> " {mismatch_card.describe(period)}"</span>
+      <span class="danger"><strong>"Mismatch"</strong> " {periods.describe(period)}"</span>
     } else if has_mismatch(pouch) {
       <StandingBadge standing={pouch.standing}/>
     } else {

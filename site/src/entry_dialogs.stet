@@ -7,7 +7,7 @@ import ../../src/entries { Handover, Opening, Period, Remark }
 import ../../src/logbook
 import ./entry_draft { entry_draft }
 import ./layout { Field, FormButtons }
-import ./mismatch_card
+import ./periods
 import ./seal_fields { SealField, read_seal }
 
 const usual_reasons: List<Text> = [
@@ -131,7 +131,7 @@ pub fn announce(unrecorded: Period?) {
   match unrecorded {
     none => toasts.show("Recorded. The seal matched the log.", kind: :success)
     some(period) => toasts.show(
-      "Recorded, with a mismatch {mismatch_card.describe(period, ending: ".")}",
+      "Recorded, with a mismatch {periods.describe(period, ending: ".")}",
       kind: :warning,
       duration: 15s,
     )

@@ -3,11 +3,12 @@ import icons { Icon }
 import locale
 import ../../src/account { Me }
 import ../../src/clues { Clue }
-import ../../src/entries { Period, Verdict }
+import ../../src/entries { Verdict }
 import ../../src/history { ShownEntry, ShownSeal }
 import ./clue_line { ClueLine }
 import ./marks { SealTag }
 import ./note_views { Explain, NoteList }
+import ./periods { clock_warning, length_of, runs_backward }
 
 // The first row that matches wins.
 table headline(verdict: Verdict?, was_out: Bool, expected: ShownSeal?, found: ShownSeal) -> Str {
@@ -28,21 +29,6 @@ pub proof fn verdicts_leave_the_facts(
   claim if was_out or expected is none or found is :unsealed | :missing {
     headline(verdict, was_out, expected, found) == headline(none, was_out, expected, found)
   }
-}
-
-pub const clock_warning = "The server's clock was set back, so these times can't be relied on."
-
-pub fn runs_backward(period: Period) -> Bool { period.until < period.from }
-
-// The warning is a sentence of its own, so it takes the place of `ending`.
-pub fn describe(period: Period, ending: Str = "") -> Text {
-  times = "between {locale.date_time(period.from)} and {locale.date_time(period.until)}"
-  if runs_backward(period) { "{times}. {clock_warning}" } else { "{times}{ending}" }
-}
-
-fn length_of(period: Period) -> Text {
-  length = period.until - period.from
-  if length < 1m { "less than a minute" } else { locale.duration(length) }
 }
 
 // `entry` is the one that revealed the mismatch.

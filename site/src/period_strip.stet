@@ -2,7 +2,7 @@
 import locale
 import ../../src/entries { Period }
 import ../../src/history { History }
-import ./mismatch_card { clock_warning, runs_backward }
+import ./periods { clock_warning, runs_backward }
 
 table Cover   | label: Str {
   sealed      | "Seal unbroken"
