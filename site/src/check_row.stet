@@ -6,8 +6,8 @@ import widgets/menus
 import ../../share/seals { Reading }
 import ../../src/cabinet { Summary }
 import ../../src/logbook { LogPosition }
-import ./entry_dialogs { read_back }
 import ./entry_draft { position_of }
+import ./entry_wording { read_back }
 import ./marks { HookTag, LastChecked, StandingBadge }
 import ./periods
 import ./seal_fields { SealInput, read_seal }

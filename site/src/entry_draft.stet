@@ -4,13 +4,15 @@
 import calls { CallError, Seen }
 import ../../src/cabinet { Summary }
 import ../../src/logbook { LogPosition }
+import ./entry_wording { read_back }
 
 pub fn position_of(pouch: Summary) -> LogPosition {
   Summary { id, entry_count, details, correction_count, .. } = pouch
   LogPosition { pouch_id: id, entry_count, details, correction_count }
 }
 
-pub helper entry_draft(pouch: Summary) {
+pub helper dialog_draft(pouch: Summary, on.close) {
+  pub live details = pouch.details
   var position = position_of(pouch)
   var was_told = false
 
@@ -22,11 +24,18 @@ pub helper entry_draft(pouch: Summary) {
     @was_told = false
   }
 
-  pub fn send(save: fn(Seen<LogPosition>) fails CallError) {
+  // Reads the entry back, saves it if its author agrees, and then closes the dialog.
+  pub fn send(question: Str, save: fn(Seen<LogPosition>) fails CallError) {
+    if not await read_back(question) { return }
+
     // allow(unchecked-edit): The position only moves once a refusal has told of the change.
     await save(Seen.of(@position)) catch e {
       @was_told = e.code == "changed_elsewhere"
       fail e
     }
+
+    await on.close()
   }
+
+  pub fn close() { on.close() }
 }

@@ -4,7 +4,7 @@ import ../../src/account { Me }
 import ../../src/cabinet { Summary }
 import ./details_dialog { DetailsDialog }
 import ./entry_dialogs { HandoverDialog, OpeningDialog, WriteOffDialog }
-import ./loan_dialogs { Closing, ClosingDialog, ExtensionDialog, SignInDialog, SignOutDialog }
+import ./loan_dialogs { ExtensionDialog, LoanHandoverDialog, SignInDialog, SignOutDialog }
 
 type Job =
   | open
@@ -14,7 +14,8 @@ type Job =
   | sign_out
   | sign_in
   | extend
-  | close_loan(Closing)
+  | hand_back_loan
+  | write_off_loan
 
 pub view PouchActions(pouch: Summary, me: Me) {
   var job: Job? = none
@@ -24,11 +25,11 @@ pub view PouchActions(pouch: Summary, me: Me) {
   }
   if pouch.loan is not none {
     if me.may.has(:write_off_loans) {
-      <button class="ghost" on.click={@job = :close_loan(:lost)}>
+      <button class="ghost" on.click={@job = :write_off_loan}>
         <Icon name={icons.search_x}/>"Write off"
       </button>
     }
-    <button class="ghost" on.click={@job = :close_loan(:kept)}>
+    <button class="ghost" on.click={@job = :hand_back_loan}>
       <Icon name={icons.handshake}/>"Hand back"
     </button>
     <button class="ghost" on.click={@job = :extend}>
@@ -59,16 +60,13 @@ pub view PouchActions(pouch: Summary, me: Me) {
   match @job {
     some(:open) => <OpeningDialog pouch={pouch} on.close={@job = none}/>
     some(:hand_back) => <HandoverDialog pouch={pouch} on.close={@job = none}/>
-    some(:write_off) => <WriteOffDialog pouch={pouch} on.close={@job = none}/>
+    some(:write_off) => <WriteOffDialog pouch={pouch} was_out={false} on.close={@job = none}/>
     some(:correct) => <DetailsDialog pouch={pouch} on.close={@job = none}/>
     some(:sign_out) => <SignOutDialog pouch={pouch} on.close={@job = none}/>
     some(:sign_in) => <SignInDialog pouch={pouch} on.close={@job = none}/>
     some(:extend) => <ExtensionDialog pouch={pouch} on.close={@job = none}/>
-    some(:close_loan(closing)) => <ClosingDialog
-      pouch={pouch}
-      closing={closing}
-      on.close={@job = none}
-    />
+    some(:hand_back_loan) => <LoanHandoverDialog pouch={pouch} on.close={@job = none}/>
+    some(:write_off_loan) => <WriteOffDialog pouch={pouch} was_out={true} on.close={@job = none}/>
     none => {}
   }
 }
