@@ -3,8 +3,8 @@ import server/scenarios {
   Checkpoint, checkpoint, day, kill, last_as_reply, move_clock, set_peer, start, wait,
 }
 import ./history
-import ./loans { with_anns_pouch }
-import ./office { Office, in_office, plumbers_loan }
+import ./loans
+import ./office { Office, in_office, plumbers_loan, with_anns_pouch }
 import ./people { invited }
 
 with scenarios

@@ -1,6 +1,7 @@
 import test_tabs { css, role }
 import server/scenarios { day, move_clock }
 import ./office { in_office }
+import ./page_steps { Counts, counts }
 import ./people { invited }
 
 with scenarios, test_tabs
@@ -26,7 +27,7 @@ test "the cabinet shows how each pouch stands, in the order of their hooks" {
     expect tab.texts(css("td .hook")) == ["A2", "A10", "B1", "B2"]
     expect tab.texts(css("td .badge"))
       == ["Unexplained mismatch", "Sealed", "Missing", "Unsealed", "Handed back"]
-    expect tab.texts(css(".stats dd")) == ["4", "3", "0", "0"]
+    expect counts(tab) == Counts { held: 4, need_attention: 3, due: 0, out: 0 }
     expect not tab.is_visible("Lodge a key")
 
     tab.type("Search", "dams")
@@ -46,7 +47,7 @@ test "a pouch is due 30 days after it was lodged or last checked, even if it's b
 
     tab = later.after(day).sam.open_tab("/")
     expect tab.texts(css(".last-checked")) == ["1 day ago", "never Due", "never"]
-    expect tab.texts(css(".stats dd")) == ["2", "0", "1", "0"]
+    expect counts(tab) == Counts { held: 2, need_attention: 0, due: 1, out: 0 }
   })
 }
 
@@ -73,7 +74,7 @@ test "the office has a count and a list of keys out, earliest due first, to sear
 
     later = office.at("04-09T09:00")
     tab = later.chris.open_tab("/")
-    expect tab.texts(css(".stats dd")) == ["4", "1", "2", "2"]
+    expect counts(tab) == Counts { held: 4, need_attention: 1, due: 2, out: 2 }
     tab.click(css("nav a", text: "Keys out"))
     expect tab.texts(css("tbody td")) == [
       "A2", "Patch Farm", "Lee", "sam", "Apr 8, 2027, 9:00 AM Overdue",

@@ -1,32 +1,20 @@
 // These call the server directly, as anyone could. scenes/lending.tests goes through the page.
 import server/scenarios { checkpoint, wait }
 import ./cabinet { Loan }
-import ./entries { Handover, Holder, Opening }
+import ./entries { Handover, Holder }
 import ./history
 import ./mismatches
 import ./notes
-import ./office { Office, in_office, on, plumbers_loan }
+import ./office { Office, in_office, on, opening, plumbers_loan, with_anns_pouch }
 import ./people { invited }
 
 with scenarios
-
-// Ann's pouch is lodged on A1 under 100 on March 1, and the scene goes on from March 2 at 9:00.
-pub fn with_anns_pouch(scene: fn(Office, Text)) {
-  in_office(office => {
-    id = office.lodge("A1", "100")
-    scene(office.at("03-02T09:00"), id)
-  })
-}
 
 // The entries that each mismatch lies between, oldest first.
 fn mismatches_in(office: Office) -> List<(Int, Int)> {
   office.manager.send(Server.mismatches.list())
     .map(it => (it.earlier.number, it.later.number))
     .sorted()
-}
-
-fn explain(office: Office, id: Str, number: Int) {
-  office.manager.send(Server.notes.explain(id, number, :mistyped, "We've looked into it."))
 }
 
 test "a key is signed out and back in under a new seal, with no mismatch and no mail" {
@@ -70,7 +58,7 @@ test "a sign-out that breaks the wrong seal is a mismatch, and the key is out al
     expect office.summary(id).standing is :unexplained and office.summary(id).loan is not none
     expect office.sam.send(Server.history.of_pouch(id)).entries[0].fitted == :concealed
 
-    explain(office, id, 2)
+    office.explain(id, 2, :mistyped)
     expect office.summary(id).standing is :out
     expect office.sign_in(id, "999") fails e and e.field == "fitted"
     office.sign_in(id, "101")
@@ -116,11 +104,7 @@ test "while a key is out, nothing else can be done to its pouch or put on its ho
     office.sign_out(id, due: "03-31T09:00")
     seen = office.position(id)
     for refused in [
-      Server.logbook.open(seen, Opening {
-        found: :intact("100"),
-        reason: "A viewing",
-        fitted: "101",
-      }),
+      Server.logbook.open(seen, opening("100", "101")),
       Server.logbook.hand_back(seen, Handover { found: :intact("100"), reason: "Sold" }),
       Server.loans.sign_out(seen, plumbers_loan()),
       Server.logbook.check_seal(seen, :missing),
@@ -155,7 +139,7 @@ test "a seal that's found while the key is out is a mismatch, and has to be repl
     expect office.sign_in(id, "101") fails e and e.message == "This key isn't signed out."
     expect office.sam.send(Server.history.of_pouch(id)).seal == :concealed
 
-    explain(office, id, 4)
+    office.explain(id, 4, :mistyped)
     expect office.summary(id).standing is :needs_new_seal
     expect office.check_seal(id, :intact(seal)) is none
     expect office.summary(id).standing is :needs_new_seal

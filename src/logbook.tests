@@ -1,15 +1,11 @@
 // These call the server directly, as anyone could.
 import server/scenarios { anonymous, day, wait }
-import ./office { in_office }
+import ./office { in_office, opening }
 import ./people { invited }
 
 with scenarios
 
 const oak_road = Details { property: "2 Oak Road", hook: "B1", contents: "" }
-
-fn opening(broke: Seal, fitted: Seal) -> Opening {
-  Opening { found: :intact(broke), reason: "A viewing", fitted }
-}
 
 test "a mismatch lies between its entry and the one before, and the log goes on from there" {
   in_office(office => {

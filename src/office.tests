@@ -1,4 +1,5 @@
-// The people and the steps that most scenes need.
+// The people that most scenes need, and their calls to the server. page_steps.tests has the steps
+// that go through the page.
 import calls { Edit, Seen }
 import time
 import server/scenarios { TestClient, checkpoint, move_clock }
@@ -6,10 +7,11 @@ import ../share/seals { Reading, Seal }
 import ./account { signed_in }
 import ./cabinet { Details, Summary }
 import ./corrections
-import ./entries { Extension, Handover, Holder, Opening, Period, Remark, SignOut }
+import ./entries { Extension, Handover, Holder, Opening, Period, Remark, SignOut, Verdict }
 import ./loans
 import ./logbook { LogPosition }
 import ./main { play }
+import ./notes
 import ./people { invited }
 import ./state { Hook, Property }
 
@@ -23,6 +25,14 @@ pub data Office {
 }
 
 pub fn in_office(scene: fn(Office)) { play(() => scene(staff_the_office())) }
+
+// Ann's pouch is lodged on A1 under 100 on March 1, and the scene goes on from March 2 at 9:00.
+pub fn with_anns_pouch(scene: fn(Office, Text)) {
+  in_office(office => {
+    id = office.lodge("A1", "100")
+    scene(office.at("03-02T09:00"), id)
+  })
+}
 
 pub fn staff_the_office() -> Office {
   (ann, ann_id) = invited("ann")
@@ -64,6 +74,10 @@ pub fn Office.lodge(
   )
 }
 
+pub fn opening(broke: Seal, fitted: Seal) -> Opening {
+  Opening { found: :intact(broke), reason: "A viewing", fitted }
+}
+
 pub fn Office.open(
   self,
   id: Str,
@@ -71,7 +85,7 @@ pub fn Office.open(
   fitted: Seal,
   reason: Remark = "A viewing",
 ) -> ignorable Period? {
-  @sam.send(Server.logbook.open(@position(id), Opening { found: :intact(broke), reason, fitted }))
+  @sam.send(Server.logbook.open(@position(id), Opening { ..opening(broke, fitted), reason }))
 }
 
 pub fn Office.check_seal(self, id: Str, found: Reading) -> ignorable Period? {
@@ -118,6 +132,10 @@ pub fn Office.correct(self, id: Str, change: fn(edit Details)) {
   var after = copy before
   change(edit after)
   _ = @sam.send(Server.corrections.save(id, Edit.of(before, after)))
+}
+
+pub fn Office.explain(self, id: Str, number: Int, verdict: Verdict = :breach) {
+  @manager.send(Server.notes.explain(id, number, verdict, "We've looked into it."))
 }
 
 pub fn Office.summary(self, id: Str) -> Summary {

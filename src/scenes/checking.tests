@@ -4,13 +4,9 @@ import server/scenarios { day, wait }
 import ../account { sign_in_by_form }
 import ../notes
 import ../office { in_office }
+import ../page_steps { counts, enter }
 
 with scenarios, test_tabs
-
-fn enter(tab: BrowserTab, hook: Str, seal: Str) {
-  tab.type("Seal on {hook}", seal)
-  tab.press_in("Seal on {hook}", "enter")
-}
 
 test "the checker goes along the hooks, and is told what each reading shows" {
   in_office(office => {
@@ -267,10 +263,10 @@ test "a pouch isn't due a check while its key is out, and the 30 days don't star
     office.at("03-20T09:00").sign_out(id, due: "04-10T09:00")
     later = office.at("04-05T09:00")
     expect later.chris.open_tab("/check?only_due=true").count(css(".round .hook")) == 0
-    expect later.sam.open_tab("/").texts(css(".stats dd"))[2] == "0"
+    expect counts(later.sam.open_tab("/")).due == 0
     later.sign_in(id, "101")
     expect later.chris.open_tab("/check?only_due=true").texts(css(".round .hook")) == ["A1"]
-    expect later.sam.open_tab("/").texts(css(".stats dd"))[2] == "1"
+    expect counts(later.sam.open_tab("/")).due == 1
   })
 }
 

@@ -3,6 +3,7 @@
 import test_tabs { css }
 import server/scenarios
 import ../office { in_office }
+import ../page_steps { send }
 
 with scenarios, test_tabs
 
@@ -44,8 +45,7 @@ test "wherever a period is put into words, it has the warning just when it runs 
       staff.type("New seal", "201")
     }
 
-    staff.click("Continue")
-    staff.click("Record it")
+    send(staff)
     tip = staff.attribute(css(".strip > .cover-unrecorded"), "data-tip") else panic("no tip")
     wordings = staff.screen()
         .lines()

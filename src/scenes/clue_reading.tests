@@ -3,6 +3,7 @@ import test_tabs { BrowserTab, css }
 import server/scenarios { becomes_true }
 import ../notes
 import ../office { Office, in_office }
+import ../page_steps { counts }
 import ../people { invited }
 import ../state { Property }
 
@@ -150,11 +151,8 @@ test "a key that's out is still held, and a seal that turns up on its pouch has 
   in_office(office => {
     (elm, _) = lodge_both(office)
     office.sign_out(elm, "100")
-    home = office.sam.open_tab("/")
-    for (label, count) in [("Keys held", "2"), ("Keys out", "1")] {
-      position = home.texts(css(".stats dt")).find(label) else panic("no such count")
-      expect home.texts(css(".stats dt + dd"))[position] == count
-    }
+    home = counts(office.sam.open_tab("/"))
+    expect home.held == 2 and home.out == 1
 
     office.check_seal(elm, :intact("100"))
     tab = office.ann.open_tab("/pouches/{elm}")

@@ -2,8 +2,8 @@
 import test_tabs { BrowserTab, css, open_blank_tab }
 import server/scenarios { wait }
 import ../account { sign_in_by_form }
-import ../loans { with_anns_pouch }
-import ../office { on }
+import ../office { on, with_anns_pouch }
+import ../page_steps { send }
 
 with scenarios, test_tabs
 
@@ -13,11 +13,6 @@ fn fill_in_sign_out(tab: BrowserTab, broke: Str = "100", due: Str = "2027-03-05T
   tab.type("Who's taking it", "Pat Plumbing")
   tab.type("Reason", "A leak")
   tab.type("Due back", due)
-}
-
-fn send(tab: BrowserTab) {
-  tab.click("Continue")
-  tab.click("Record it")
 }
 
 fn buttons(tab: BrowserTab) -> List<Text> { tab.texts(css("main > header button")) }

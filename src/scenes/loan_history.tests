@@ -1,9 +1,9 @@
 // What the office and the client read about a loan.
 import test_tabs { BrowserTab, css }
 import server/scenarios { wait }
-import ../loans { with_anns_pouch }
 import ../notes
-import ../office { Office }
+import ../office { Office, with_anns_pouch }
+import ../page_steps { Counts, counts }
 import ../people { invited }
 
 with scenarios, test_tabs
@@ -21,7 +21,7 @@ fn expect_out(office: Office, id: Str, status: Str, need_attention: Int) {
   (cabinet, keys) = (office.sam.open_tab("/"), office.ann.open_tab("/"))
   expect cabinet.texts(css("td .badge")) == [status]
     and keys.texts(css(".key-cards .badge")) == [status]
-  expect cabinet.texts(css(".stats dd")) == ["1", "{need_attention}", "0", "1"]
+  expect counts(cabinet) == Counts { held: 1, need_attention, due: 0, out: 1 }
   expect keys.is_visible("With Pat Plumbing, due back Mar 5, 2027, 5:00 PM")
   for person in [office.ann, office.chris] {
     expect person.open_tab("/pouches/{id}").texts(css(".facts dd"))[..3]

@@ -3,6 +3,7 @@ import test_tabs { BrowserTab, css }
 import server/scenarios { wait }
 import ../cabinet
 import ../office { in_office }
+import ../page_steps { counts }
 import ../people { invited }
 
 with scenarios, test_tabs
@@ -88,6 +89,6 @@ test "a hook's case doesn't count, but its zeros and spaces do" {
     tab.type("Hook", "A3")
     tab.click("Lodge key")
     tab.click("Lodge it")
-    expect tab.texts(css(".stats > :first-child > *")) == ["Keys held", "5"]
+    expect counts(tab).held == 5
   })
 }

@@ -3,6 +3,7 @@ import test_tabs { BrowserTab, css }
 import server/scenarios { day, wait }
 import ../notes
 import ../office { in_office }
+import ../page_steps { send }
 
 with scenarios, test_tabs
 
@@ -11,11 +12,6 @@ fn fill_in(tab: BrowserTab, broke: Str, fitted: Str) {
   tab.type("Seal you broke", broke)
   tab.type("Reason", "A leak")
   tab.type("New seal", fitted)
-}
-
-fn send(tab: BrowserTab) {
-  tab.click("Continue")
-  tab.click("Record it")
 }
 
 test "an opening is read back, and is recorded once whatever the network does" {

@@ -2,18 +2,13 @@
 import test_tabs { BrowserTab, css }
 import server/scenarios { checkpoint, day, move_clock, wait }
 import ../account { sign_in_by_form }
-import ../entries { Opening }
 import ../logbook
 import ../mismatches
 import ../notes
-import ../office { in_office }
+import ../office { in_office, opening }
+import ../page_steps { send }
 
 with scenarios, test_tabs
-
-fn send(tab: BrowserTab) {
-  tab.click("Continue")
-  tab.click("Record it")
-}
 
 test "a reading that was overtaken isn't saved after a long wait and another row" {
   in_office(office => {
@@ -87,8 +82,7 @@ test "a handover that was overtaken while its author was signed out doesn't clos
     expect tab.is_visible("Your session has ended.")
 
     later = office.after(1m)
-    opening = Opening { found: :intact("100"), reason: "A viewing", fitted: "101" }
-    _ = later.manager.send(Server.logbook.open(later.position(id), opening))
+    _ = later.manager.send(Server.logbook.open(later.position(id), opening("100", "101")))
     sign_in_by_form(tab, "sam", "a-password")
     wait(5s)
     send(tab)

@@ -1,26 +1,17 @@
 // A pouch that's found under a seal which the office didn't last fit on it.
 import test_tabs { css }
 import server/scenarios { kill, start }
-import ../entries { Verdict }
 import ../mismatches
-import ../notes
 import ../office { Office, in_office }
+import ../page_steps { counts }
 
 with scenarios, test_tabs
-
-fn explain(office: Office, id: Str, number: Int, verdict: Verdict = :breach) {
-  office.manager.send(Server.notes.explain(id, number, verdict, "We've looked into it."))
-}
 
 // The office and the client have to agree.
 fn statuses(office: Office) -> List<Text> {
   shown = office.sam.open_tab("/").texts(css("td .badge"))
   expect office.ann.open_tab("/").texts(css(".key-cards .badge")) == shown
   shown
-}
-
-fn need_attention(office: Office) -> Text {
-  copy office.sam.open_tab("/").texts(css(".stats dd"))[1]
 }
 
 test "a pouch under its neighbor's number needs a new seal until it's opened" {
@@ -31,9 +22,9 @@ test "a pouch under its neighbor's number needs a new seal until it's opened" {
     expect reports.map(it => (it.earlier.number, it.later.number)) == [(1, 2)]
     expect statuses(office) == ["Unexplained mismatch", "Sealed"]
 
-    explain(office, id, 2)
+    office.explain(id, 2)
     expect statuses(office) == ["Needs a new seal", "Sealed"]
-    expect need_attention(office) == "1"
+    expect counts(office.sam.open_tab("/")).need_attention == 1
     round = office.chris.open_tab("/check")
     expect round.texts(css(".outcome")) == ["Needs a new seal"] and round.is_visible("1 mismatch")
 
@@ -44,7 +35,7 @@ test "a pouch under its neighbor's number needs a new seal until it's opened" {
 
     expect office.open(id, "1200", "1101") is none
     expect statuses(office) == ["Sealed", "Sealed"]
-    expect need_attention(office) == "0"
+    expect counts(office.sam.open_tab("/")).need_attention == 0
   })
 }
 
@@ -53,7 +44,7 @@ test "so does one under its own broken seal or an unknown one, even after a rest
     id = office.lodge("A1", "1300")
     office.open(id, "1300", "1301")
     office.check_seal(id, :intact(each("1300", "777777")))
-    explain(office, id, 3)
+    office.explain(id, 3)
     expect statuses(office) == ["Needs a new seal"]
     kill()
     start([])
@@ -65,7 +56,7 @@ test "a mistyped number is put right by another check, with no opening" {
   in_office(office => {
     id = office.lodge("A1", "500")
     office.check_seal(id, :intact("5000"))
-    explain(office, id, 2, :mistyped)
+    office.explain(id, 2, :mistyped)
     expect statuses(office) == ["Needs a new seal"]
 
     round = office.chris.open_tab("/check")
@@ -74,7 +65,7 @@ test "a mistyped number is put right by another check, with no opening" {
     round.type("Seal on A1", "0-500")
     round.click("Record A1")
     expect statuses(office) == ["Unexplained mismatch"]
-    explain(office, id, 3, :mistyped)
+    office.explain(id, 3, :mistyped)
     expect statuses(office) == ["Sealed"]
   })
 }
@@ -83,7 +74,7 @@ test "a pouch that needs a new seal can still go missing, or be handed back" {
   in_office(office => {
     id = office.lodge("A1", "100")
     office.check_seal(id, :intact("777"))
-    explain(office, id, 2)
+    office.explain(id, 2)
     if each(true, false) {
       office.check_seal(id, :missing)
       expect statuses(office) == ["Missing"]
@@ -99,7 +90,7 @@ test "its page tells the office what to do, even before the mismatch is explaine
     id = office.lodge("A1", "100")
     advice = "If the number was mistyped, check it again. Otherwise, open it and fit a new seal."
     office.check_seal(id, :intact("777"))
-    if each(false, true) { explain(office, id, 2) }
+    if each(false, true) { office.explain(id, 2) }
     for person in [office.sam, office.chris, office.manager] {
       expect person.open_tab("/pouches/{id}").has_text(css("main"), advice)
     }

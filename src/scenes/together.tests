@@ -2,19 +2,14 @@
 import tasks
 import test_tabs { css }
 import server/scenarios { checkpoint, day, move_clock, wait }
-import ../../share/seals { Seal }
 import ../cabinet { Details }
-import ../entries { Extension, Opening, Period, SignOut }
+import ../entries { Extension, Period, SignOut }
 import ../history
 import ../loans
 import ../logbook
-import ../office { Office, in_office, on, plumbers_loan }
+import ../office { Office, in_office, on, opening, plumbers_loan }
 
 with scenarios
-
-fn opening(broke: Seal, fitted: Seal) -> Opening {
-  Opening { found: :intact(broke), reason: "A viewing", fitted }
-}
 
 test "of two people who fit the same seal at once, just one succeeds" {
   in_office(office => {
