@@ -73,7 +73,7 @@ Every change also keeps the logs whole: each pouch has one, with no gaps, and ea
 ## What's only tested
 Besides what's named above:
 - That a proper entry is accepted, and saved once and as it was sent, through races, lost replies and crashes.
-- That no form saves what was typed before someone else's entry or correction, until its author has been told or has typed it afresh. Each form is tried through a long wait, a hidden tab, a failed or slow try, a link, a reload and the end of a session (src/scenes/interruptions.tests).
+- That no form saves what was typed before someone else's entry or correction, until its author has been told or has typed it afresh. Each form is tried through a long wait, a hidden tab, a failed or slow try, a link, a reload and the end of a session (src/scenes/overtaking/every_form.tests).
 - That a history's strip has a mark where each mismatch and loan lies. Their places, widths and order are measured in Chromium at a phone's width, but not their colors.
 - That no query's time grows much faster than a log does, up to 16,000 entries (test/long_log.mjs).
 - That no count or refusal tells a client about someone else's pouch. A clue that's withheld lets them infer that a seal found on their pouch was first logged elsewhere, but not where (see NOTES.md).

@@ -1,6 +1,13 @@
 // Steps and questions on the page that several files of tests need.
 import test_tabs { BrowserTab, css }
 
+pub fn fill_in_opening(tab: BrowserTab, broke: Str, fitted: Str) {
+  tab.click("Record opening")
+  tab.type("Seal you broke", broke)
+  tab.type("Reason", "A leak")
+  tab.type("New seal", fitted)
+}
+
 // Sends the entry's form that's open, and agrees to its question.
 pub fn send(tab: BrowserTab) {
   tab.click("Continue")

@@ -1,5 +1,5 @@
 // The checker's round. A scene starts on March 1, 2027, at 9:00.
-import test_tabs { BrowserTab, css, open_blank_tab }
+import test_tabs { css, open_blank_tab }
 import server/scenarios { day, wait }
 import ../account { sign_in_by_form }
 import ../notes
@@ -120,52 +120,6 @@ test "the round can be narrowed to what's due, or by a search" {
   })
 }
 
-test "a reading that an opening overtakes doesn't become a false mismatch" {
-  in_office(office => {
-    id = office.lodge("A1", "100")
-    tab = office.chris.open_tab("/check")
-    tab.set_network(:late_request(5s))
-    enter(tab, "A1", "100")
-    office.open(id, "100", "101")
-    wait(20s)
-    expect tab.has_text(css("body"), "Someone has just made an entry for this pouch.")
-    expect office.summary(id).standing is :sealed and tab.is_visible("0 of 1 checked today")
-  })
-}
-
-test "a pouch that has just moved to another hook isn't recorded as missing" {
-  in_office(office => {
-    id = office.lodge("A1", "100")
-    tab = office.chris.open_tab("/check")
-    tab.click("Report a problem with A1")
-    tab.click("The pouch is missing")
-    office.correct(id, details => { details.hook = "B2" })
-    wait(each(0s, 20s))
-    tab.click("Record it")
-    expect office.summary(id).standing is :sealed and tab.is_visible("Seal on B2")
-
-    enter(tab, "B2", "100")
-    expect tab.texts(css(".outcome")) == ["Matches"]
-  })
-}
-
-test "on a slow network she types on, and a late refusal doesn't interrupt her" {
-  in_office(office => {
-    (first, _, _) =
-      (office.lodge("A1", "100"), office.lodge("A2", "200"), office.lodge("A3", "300"))
-    tab = office.chris.open_tab("/check")
-    tab.set_network(:late_request(5s))
-    enter(tab, "A1", "100")
-    expect tab.is_focused("Seal on A2")
-    enter(tab, "A2", "200")
-    tab.type("Seal on A3", "30")
-    office.open(first, "100", "101")
-    wait(40s)
-    expect tab.is_focused("Seal on A3") and tab.value("Seal on A3") == "30"
-    expect tab.texts(css(".outcome")) == ["Matches"] and tab.is_visible("1 of 3 checked today")
-  })
-}
-
 test "the round shows a key that's out, skips it, and leaves it out of its counts" {
   in_office(office => {
     (_, lent, _) = (office.lodge("A1", "100"), office.lodge("A2", "200"), office.lodge("A3", "300"))
@@ -242,18 +196,6 @@ test "a key that's out shows as out, until she asks to report a seal during that
       expect tab.is_visible("Report a seal on A1") == shows_out
       if is_out { expect tab.is_visible("Seal on A1") == is_reporting }
     }
-  })
-}
-
-test "a reading that a sign-out overtakes doesn't end the loan" {
-  in_office(office => {
-    id = office.lodge("A1", "100")
-    tab = office.chris.open_tab("/check")
-    tab.set_network(:late_request(5s))
-    enter(tab, "A1", "100")
-    office.sign_out(id)
-    wait(20s)
-    expect office.summary(id).standing is :out and tab.texts(css(".outcome")) == ["Out"]
   })
 }
 

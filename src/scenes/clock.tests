@@ -1,7 +1,7 @@
 // Entries that are made after the server's clock has been set back. A scene starts on March 1,
 // 2027, at 9:00.
 import test_tabs { css }
-import server/scenarios
+import server/scenarios { day, move_clock }
 import ../office { in_office }
 import ../page_steps { send }
 
@@ -72,5 +72,25 @@ test "two entries with the same time get no warning" {
       expect tab.has_text(css("main"), "Mar 1, 2027, 9:00 AM and Mar 1, 2027, 9:00 AM")
       expect not tab.has_text(css("main"), warning)
     }
+  })
+}
+
+test "entries keep their order when the server's clock is set back" {
+  in_office(office => {
+    id = office.lodge("A1", "100")
+    move_clock(-day)
+    expect office.open(id, "100", "101") is none
+    expect office.check_seal(id, :intact("101")) is none
+  })
+}
+
+test "a mismatch is still shown between its two entries when the clock was set back" {
+  in_office(office => {
+    id = office.lodge("A1", "100")
+    move_clock(-day)
+    office.check_seal(id, :intact("101"))
+    expect office.ann.open_tab("/pouches/{id}").count(css(".period")) == 1
+    expect office.manager.open_tab("/mismatches").texts(css(".bounds"))
+      == ["After entry 1 (lodged by sam), and before entry 2 (checked by chris)."]
   })
 }

@@ -117,21 +117,6 @@ test "a key that's out is handed back or written off with only a reason" {
   })
 }
 
-test "a sign-in is stopped if a check has ended the loan while it was being typed" {
-  with_anns_pouch((office, id) => {
-    office.sign_out(id)
-    tab = office.sam.open_tab("/pouches/{id}")
-    tab.click("Sign key in")
-    tab.type("New seal", "101")
-    office.check_seal(id, :intact("100"))
-    wait(20s)
-    send(tab)
-    expect tab.has_text(css("dialog"), "changed since")
-    send(tab)
-    expect tab.is_visible("This key isn't signed out.") and office.summary(id).entry_count == 3
-  })
-}
-
 test "writing off a key that's out is read back, and makes no mismatch" {
   with_anns_pouch((office, id) => {
     office.sign_out(id)

@@ -1,23 +1,16 @@
 // Opening a pouch and handing its key back, through the page.
-import test_tabs { BrowserTab, css }
+import test_tabs { css }
 import server/scenarios { day, wait }
 import ../notes
 import ../office { in_office }
-import ../page_steps { send }
+import ../page_steps { fill_in_opening, send }
 
 with scenarios, test_tabs
-
-fn fill_in(tab: BrowserTab, broke: Str, fitted: Str) {
-  tab.click("Record opening")
-  tab.type("Seal you broke", broke)
-  tab.type("Reason", "A leak")
-  tab.type("New seal", fitted)
-}
 
 test "an opening is read back, and is recorded once whatever the network does" {
   in_office(office => {
     tab = office.manager.open_tab("/pouches/{office.lodge("A1", "100")}")
-    fill_in(tab, "0100", "10-1")
+    fill_in_opening(tab, "0100", "10-1")
     tab.click("Continue")
     expect tab.is_visible("You broke seal 100 and fitted 101?")
     tab.set_network(each(:ok, :lost_request(1), :lost_reply(1), :repeat(5s)))
@@ -33,7 +26,7 @@ test "whoever breaks an unexpected seal is told the period" {
     id = office.lodge("A1", "100")
     tab = office.after(day * 2).sam.open_tab("/pouches/{id}")
     if each(true, false) {
-      fill_in(tab, "777", "101")
+      fill_in_opening(tab, "777", "101")
     } else {
       tab.click("Hand back")
       tab.type("Seal you broke", "777")
@@ -50,7 +43,7 @@ test "whoever breaks an unexpected seal is told the period" {
 test "a used seal is refused, and the form stays open for another" {
   in_office(office => {
     tab = office.sam.open_tab("/pouches/{office.lodge("A1", "100")}")
-    fill_in(tab, "100", "100")
+    fill_in_opening(tab, "100", "100")
     send(tab)
     expect tab.is_visible("Seal 100 has been used before. Fit a new one.")
     tab.type("New seal", "101")
@@ -59,24 +52,10 @@ test "a used seal is refused, and the form stays open for another" {
   })
 }
 
-test "an opening is stopped once if someone made an entry while it was being typed" {
-  in_office(office => {
-    id = office.lodge("A1", "100")
-    tab = office.sam.open_tab("/pouches/{id}")
-    fill_in(tab, "100", "101")
-    office.check_seal(id, :intact("100"))
-    wait(20s)
-    send(tab)
-    expect tab.has_text(css("dialog"), "changed since") and office.summary(id).entry_count == 2
-    send(tab)
-    expect office.summary(id).entry_count == 3
-  })
-}
-
 test "an unsealed pouch is sealed again by recording an opening" {
   in_office(office => {
     tab = office.manager.open_tab("/pouches/{office.lodge("A1", "100")}")
-    fill_in(tab, "", "101")
+    fill_in_opening(tab, "", "101")
     tab.click("There was no intact seal")
     send(tab)
     expect tab.texts(css(".seals")) == ["Found no intact seal Fitted 101", "Fitted 100"]

@@ -1,6 +1,5 @@
 // Several people at once, a server that fails, and long runs of entries.
 import tasks
-import test_tabs { css }
 import server/scenarios { checkpoint, day, move_clock, wait }
 import ../cabinet { Details }
 import ../entries { Extension, Period, SignOut }
@@ -114,27 +113,6 @@ test "an opening is saved once, even if the server crashes or its disk fails" {
     _ = simulate(() => sam.post_call(call))
     expect sam.send(call) is none
     expect office.summary(id).entry_count == 2
-  })
-}
-
-test "entries keep their order when the server's clock is set back" {
-  in_office(office => {
-    id = office.lodge("A1", "100")
-    move_clock(-day)
-    expect office.open(id, "100", "101") is none
-    expect office.check_seal(id, :intact("101")) is none
-  })
-}
-
-test "a mismatch is still shown between its two entries when the clock was set back"
-    with test_tabs {
-  in_office(office => {
-    id = office.lodge("A1", "100")
-    move_clock(-day)
-    office.check_seal(id, :intact("101"))
-    expect office.ann.open_tab("/pouches/{id}").count(css(".period")) == 1
-    expect office.manager.open_tab("/mismatches").texts(css(".bounds"))
-      == ["After entry 1 (lodged by sam), and before entry 2 (checked by chris)."]
   })
 }
 

@@ -1,14 +1,71 @@
-// Entries that someone else's entry or correction overtakes between being typed and being sent.
-import test_tabs { BrowserTab, css }
+// Readings in the round that someone else's entry or correction overtakes before they're saved.
+import test_tabs { css }
 import server/scenarios { checkpoint, day, move_clock, wait }
-import ../account { sign_in_by_form }
-import ../logbook
-import ../mismatches
-import ../notes
-import ../office { in_office, opening }
-import ../page_steps { send }
+import ../../account { sign_in_by_form }
+import ../../mismatches
+import ../../notes
+import ../../office { in_office }
+import ../../page_steps { enter }
 
 with scenarios, test_tabs
+
+test "a reading that an opening overtakes doesn't become a false mismatch" {
+  in_office(office => {
+    id = office.lodge("A1", "100")
+    tab = office.chris.open_tab("/check")
+    tab.set_network(:late_request(5s))
+    enter(tab, "A1", "100")
+    office.open(id, "100", "101")
+    wait(20s)
+    expect tab.has_text(css("body"), "Someone has just made an entry for this pouch.")
+    expect office.summary(id).standing is :sealed and tab.is_visible("0 of 1 checked today")
+  })
+}
+
+test "a reading that a sign-out overtakes doesn't end the loan" {
+  in_office(office => {
+    id = office.lodge("A1", "100")
+    tab = office.chris.open_tab("/check")
+    tab.set_network(:late_request(5s))
+    enter(tab, "A1", "100")
+    office.sign_out(id)
+    wait(20s)
+    expect office.summary(id).standing is :out and tab.texts(css(".outcome")) == ["Out"]
+  })
+}
+
+test "on a slow network she types on, and a late refusal doesn't interrupt her" {
+  in_office(office => {
+    (first, _, _) =
+      (office.lodge("A1", "100"), office.lodge("A2", "200"), office.lodge("A3", "300"))
+    tab = office.chris.open_tab("/check")
+    tab.set_network(:late_request(5s))
+    enter(tab, "A1", "100")
+    expect tab.is_focused("Seal on A2")
+    enter(tab, "A2", "200")
+    tab.type("Seal on A3", "30")
+    office.open(first, "100", "101")
+    wait(40s)
+    expect tab.is_focused("Seal on A3") and tab.value("Seal on A3") == "30"
+    expect tab.texts(css(".outcome")) == ["Matches"] and tab.is_visible("1 of 3 checked today")
+  })
+}
+
+test "a pouch that has just moved to another hook isn't recorded as missing" {
+  in_office(office => {
+    id = office.lodge("A1", "100")
+    tab = office.chris.open_tab("/check")
+    tab.click("Report a problem with A1")
+    tab.click("The pouch is missing")
+    office.correct(id, details => { details.hook = "B2" })
+    wait(each(0s, 20s))
+    tab.click("Record it")
+    expect office.summary(id).standing is :sealed and tab.is_visible("Seal on B2")
+
+    enter(tab, "B2", "100")
+    expect tab.texts(css(".outcome")) == ["Matches"]
+  })
+}
 
 test "a reading that was overtaken isn't saved after a long wait and another row" {
   in_office(office => {
@@ -67,27 +124,6 @@ test "a reading that's left for another screen is only saved if nothing has over
     wait(20s)
     expect office.summary(id).entry_count == 2 and office.summary(id).standing is :sealed
     expect tab.is_visible("Matches") == not is_overtaken
-  })
-}
-
-test "a handover that was overtaken while its author was signed out doesn't close the log" {
-  in_office(office => {
-    id = office.lodge("A1", "100")
-    move_clock(day * 30 - 1m)
-    tab = office.sam.open_tab("/pouches/{id}")
-    tab.click("Hand back")
-    tab.type("Seal you broke", "100")
-    tab.type("Who took it, and why", "Ann, who has sold the house")
-    wait(2m)
-    expect tab.is_visible("Your session has ended.")
-
-    later = office.after(1m)
-    _ = later.manager.send(Server.logbook.open(later.position(id), opening("100", "101")))
-    sign_in_by_form(tab, "sam", "a-password")
-    wait(5s)
-    send(tab)
-    expect later.summary(id).entry_count == 2 and later.summary(id).is_in_cabinet
-    expect tab.has_text(css("dialog"), "changed since")
   })
 }
 
@@ -152,25 +188,6 @@ test "a number that's typed just after a change is stopped once" {
   })
 }
 
-test "a form that has told of one change is stopped again by the next" {
-  in_office(office => {
-    id = office.lodge("A1", "100")
-    tab = office.sam.open_tab("/pouches/{id}")
-    tab.click("Hand back")
-    tab.type("Seal you broke", "100")
-    tab.type("Who took it, and why", "Ann, who has sold the house")
-    for _ in 0..2 {
-      office.check_seal(id, :intact("100"))
-      wait(5s)
-      send(tab)
-      expect office.summary(id).is_in_cabinet
-    }
-
-    send(tab)
-    expect office.summary(id).standing is :handed_back
-  })
-}
-
 test "a pouch that was moved away and back isn't recorded as missing" {
   in_office(office => {
     id = office.lodge("A1", "100")
@@ -224,22 +241,5 @@ test "a question that's overtaken is refused, though an earlier change has empti
     tab.click("Record it")
     expect tab.has_text(css("#notices"), "It has changed since you began")
     expect office.summary(id).entry_count == 3 and office.summary(id).standing is :sealed
-  })
-}
-
-test "a write-off that was begun during a loan isn't taken for a missing pouch's" {
-  in_office(office => {
-    id = office.lodge("A1", "100")
-    office.sign_out(id)
-    tab = office.manager.open_tab("/pouches/{id}")
-    tab.click("Write off")
-    tab.type("What's been done about it", "We changed the lock.")
-    office.sign_in(id, "101")
-    office.check_seal(id, :missing)
-    wait(5s)
-    send(tab)
-    expect tab.has_text(css("dialog"), "changed since")
-    send(tab)
-    expect tab.is_visible("This key isn't signed out.") and office.summary(id).entry_count == 4
   })
 }

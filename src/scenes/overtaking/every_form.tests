@@ -2,8 +2,8 @@
 // was typed before someone else's change is never saved unawares, and can be sent after a new look.
 import test_tabs { BrowserTab, css }
 import server/scenarios { becomes_true, day, move_clock, wait }
-import ../account { sign_in_by_form }
-import ../office { Office, in_office }
+import ../../account { sign_in_by_form }
+import ../../office { Office, in_office }
 
 with scenarios, test_tabs
 
