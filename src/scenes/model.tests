@@ -4,7 +4,7 @@ import server/scenarios { TestClient, checkpoint, day, move_clock, wait }
 import ../../share/seals { Reading, Seal }
 import ../cabinet { Standing }
 import ../clues { Clue }
-import ../entries { Extension, Handover, Opening, SignOut }
+import ../entries { Extension, Handover, Opening, Period, SignOut }
 import ../history { ShownEntry, ShownSeal }
 import ../loans
 import ../logbook
@@ -87,26 +87,32 @@ fn ModelPouch.reading(self, finding: Finding) -> Reading {
   }
 }
 
-// Returns false if the server has to refuse.
-fn ModelPouch.apply(edit self, deed: Deed, edit used: Set<Text>) -> Bool {
+// What the server has to say to a deed.
+type Answer = accepted | refused | seal_is_used
+
+fn ModelPouch.apply(edit self, deed: Deed, edit used: Set<Text>) -> Answer {
   found = match deed {
     :inspect(finding) | :open(finding, _) | :hand_back(finding) | :sign_out(finding, _) =>
       @reading(finding)
     :sign_in(_) | :extend(_) | :let_keep | :write_off => return @apply_to_loan(deed, edit used)
-    :wait_a_day => return true
+    :wait_a_day => return :accepted
     :explain_last => {
-      if not @mismatches.has(@entry_count) { return false }
+      if not @mismatches.has(@entry_count) { return :refused }
       @explained.add(@entry_count)
-      return true
+      return :accepted
     }
   }
 
-  if @is_closed { return false }
-  if @loan is not none and not (deed is :inspect(_) and found is :intact(_)) { return false }
-  if deed is :sign_out(_, term) and (found is :missing or not 0 < term.days <= 30) { return false }
-  if deed is :hand_back(_) and found is :missing and @left is not :missing { return false }
+  if @is_closed { return :refused }
+  if @loan is not none and not (deed is :inspect(_) and found is :intact(_)) { return :refused }
+  if deed is :sign_out(_, term) and (found is :missing or not 0 < term.days <= 30) {
+    return :refused
+  }
+
+  if deed is :hand_back(_) and found is :missing and @left is not :missing { return :refused }
   if deed is :open(_, fitted) {
-    if found is :missing or found == :intact("{fitted}") or used.has("{fitted}") { return false }
+    if found is :missing { return :refused }
+    if found == :intact("{fitted}") or used.has("{fitted}") { return :seal_is_used }
     used.add("{fitted}")
     @fitted.push("{fitted}")
     @was_lent_since_fitting = false
@@ -135,15 +141,15 @@ fn ModelPouch.apply(edit self, deed: Deed, edit used: Set<Text>) -> Bool {
   if @left is :intact(seal) { (@last_known, @may_be_on_pouch) = (seal, seal) }
   @is_closed = deed is :hand_back(_)
   @is_lost = @is_closed and found is :missing
-  true
+  :accepted
 }
 
 // These deeds read no seal.
-fn ModelPouch.apply_to_loan(edit self, deed: Deed, edit used: Set<Text>) -> Bool {
-  loan = @loan else return false
-  if deed is :sign_in(fitted) and used.has("{fitted}") { return false }
+fn ModelPouch.apply_to_loan(edit self, deed: Deed, edit used: Set<Text>) -> Answer {
+  loan = @loan else return :refused
+  if deed is :sign_in(fitted) and used.has("{fitted}") { return :seal_is_used }
   if deed is :extend(term) and not (0 < term.days <= 30 and @today + term.days > loan.due_day) {
-    return false
+    return :refused
   }
 
   @add_entry()
@@ -160,7 +166,7 @@ fn ModelPouch.apply_to_loan(edit self, deed: Deed, edit used: Set<Text>) -> Bool
     else => (@is_closed, @is_lost) = (true, deed is :write_off)
   }
 
-  true
+  :accepted
 }
 
 fn ModelPouch.add_entry(edit self) {
@@ -228,17 +234,18 @@ fn ModelPouch.clue(self, number: Int, pouches: [ModelPouch], mentions: [Mention]
   if first.number < number { :here_before(first.number) } else { :never_fitted }
 }
 
-fn send(office: Office, pouch: ModelPouch, deed: Deed) {
+// Returns the period that the server reports to the deed's author.
+fn perform(office: Office, pouch: ModelPouch, deed: Deed) -> Period? {
   seen = office.position(pouch.id)
   match deed {
-    :inspect(finding) => office.check_seal(pouch.id, pouch.reading(finding))
+    :inspect(finding) => return office.check_seal(pouch.id, pouch.reading(finding))
     :open(finding, fitted) => {
       opening = Opening { found: pouch.reading(finding), reason: "A viewing", fitted: "{fitted}" }
-      _ = office.sam.send(Server.logbook.open(seen, opening))
+      return office.sam.send(Server.logbook.open(seen, opening))
     }
     :hand_back(finding) => {
       handover = Handover { found: pouch.reading(finding), reason: "Sold" }
-      _ = office.sam.send(Server.logbook.hand_back(seen, handover))
+      return office.sam.send(Server.logbook.hand_back(seen, handover))
     }
     :sign_out(finding, term) => {
       loan = SignOut {
@@ -248,7 +255,7 @@ fn send(office: Office, pouch: ModelPouch, deed: Deed) {
         due: moment_of(pouch.today + term.days),
       }
 
-      _ = office.sam.send(Server.loans.sign_out(seen, loan))
+      return office.sam.send(Server.loans.sign_out(seen, loan))
     }
     :sign_in(fitted) => office.sign_in(pouch.id, "{fitted}")
     :extend(term) => {
@@ -261,6 +268,16 @@ fn send(office: Office, pouch: ModelPouch, deed: Deed) {
     :explain_last =>
       office.manager.send(Server.notes.explain(pouch.id, pouch.entry_count, :mishap, "It tore."))
   }
+
+  none
+}
+
+// If the newest entry is a mismatch, its author and the history both give the time since the last.
+fn expect_newest_period(pouch: ModelPouch, reported: Period?) {
+  newest = pouch.client.send(Server.history.of_pouch(pouch.id)).entries.reversed()
+  between = Period { from: newest[1].at, until: newest[0].at }
+  expect reported == if pouch.mismatches.has(pouch.entry_count) { some(between) } else { none }
+  expect newest[0].mismatch?.period == reported
 }
 
 fn expect_agreement(office: Office, pouches: [ModelPouch]) {
@@ -383,11 +400,15 @@ fn compare(steps: [Step], has_two_clients: Bool = false) {
 
       edit pouch = pouches[if step.is_first_pouch { 0 } else { 1 }]
       before = copy pouch
-      if pouch.apply(step.deed, edit used) {
-        send(office, before, step.deed)
+      answer = pouch.apply(step.deed, edit used)
+      if answer is :accepted {
+        reported = perform(office, before, step.deed)
+        if pouch.entry_count > before.entry_count { expect_newest_period(pouch, reported) }
         mentions.append(pouch.newest_mentions())
       } else {
-        expect send(office, before, step.deed) fails e and e.kind is :invalid
+        expect perform(office, before, step.deed) fails e
+          and e.kind is :invalid
+          and (e.field == "fitted") == (answer is :seal_is_used)
       }
 
       expect_agreement(office, pouches)
@@ -407,6 +428,21 @@ test "the server accepts and reports just what the model does" (
 ) {
   set_time_limit(5m)
   compare(steps, has_two_clients: has_two_clients)
+}
+
+// With even fewer seals, readings often match and fittings often clash.
+type CommonSeal = Int where 1 <= it <= 6
+
+// A visit that fits nothing is a check.
+data Visit { is_first_pouch: Bool, found: CommonSeal, fitted: CommonSeal? }
+
+test "they agree on a run of checks and openings" (visits: [Visit; 10]) {
+  set_time_limit(5m)
+  compare(visits.map(visit => {
+    found = Finding.seal(visit.found)
+    deed: Deed = if visit.fitted is some(fitted) { :open(found, fitted) } else { :inspect(found) }
+    Step { is_first_pouch: visit.is_first_pouch, deed }
+  }))
 }
 
 test "they agree on whatever follows a sign-out" (deeds: [Deed; 8]) {

@@ -1,12 +1,11 @@
-// Several people at once, a server that fails, and long runs of entries.
+// Several people at once, and a server that fails.
 import tasks
 import server/scenarios { checkpoint, day, move_clock, wait }
 import ../cabinet { Details }
-import ../entries { Extension, Period, SignOut }
-import ../history
+import ../entries { Extension, SignOut }
 import ../loans
 import ../logbook
-import ../office { Office, in_office, on, opening, plumbers_loan }
+import ../office { in_office, on, opening, plumbers_loan }
 
 with scenarios
 
@@ -113,43 +112,5 @@ test "an opening is saved once, even if the server crashes or its disk fails" {
     _ = simulate(() => sam.post_call(call))
     expect sam.send(call) is none
     expect office.summary(id).entry_count == 2
-  })
-}
-
-// There are so few seals that readings often match, and fittings often clash.
-type SealNumber = Int where 1 <= it <= 6
-
-// A step that fits nothing is a check.
-data Step { is_first_pouch: Bool, found: SealNumber, fitted: SealNumber? }
-
-fn send(office: Office, id: Str, step: Step) -> Period? {
-  match step.fitted {
-    some(fitted) => office.open(id, "{step.found}", "{fitted}")
-    none => office.check_seal(id, :intact("{step.found}"))
-  }
-}
-
-test "the log agrees with a plain model" (steps: [Step; 10]) {
-  set_time_limit(5m)
-  in_office(office => {
-    ids = [office.lodge("A1", "1"), office.lodge("A2", "2")]
-    var on_pouch = [1, 2], used = Set.of([1, 2])
-    for step in steps {
-      pouch = if step.is_first_pouch { 0 } else { 1 }
-      if step.fitted is some(fitted) and (used.has(fitted) or fitted == step.found) {
-        expect send(office, ids[pouch], step) fails e and e.field == "fitted"
-        continue
-      }
-
-      reported = send(office, ids[pouch], step)
-      newest = office.ann.send(Server.history.of_pouch(ids[pouch])).entries.reversed()
-      between = Period { from: newest[1].at, until: newest[0].at }
-      expect reported == if step.found == on_pouch[pouch] { none } else { some(between) }
-      expect newest[0].mismatch?.period == reported
-
-      on_pouch[pouch] = step.fitted else step.found
-      used.add(step.found)
-      used.add(on_pouch[pouch])
-    }
   })
 }
