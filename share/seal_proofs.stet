@@ -15,17 +15,7 @@ pub proof fn typing_makes_no_new_seal(start: Str, end: Str) {
   case_is_ignored(start)
 }
 
-// Of all the values that the server accepts as seals, at most two are the same number, and the rule
-// on fitting a seal looks for both.
-pub proof fn there_is_no_third_spelling(first: Seal, second: Seal) {
-  claim (number_in(first) == number_in(second))
-    == (first == second or other_spelling(first) == second)
-
-  reads_as_itself(first)
-  reads_as_itself(second)
-}
-
-proof fn reads_as_itself(seal: Seal) {
+pub proof fn reads_as_itself(seal: Seal) {
   claim number_in(seal) == if has_spare_zero(seal) { seal.bytes[1..] } else { seal.bytes }
 
   prove seal.bytes.map(byte => byte.upper_ascii()) == seal.bytes

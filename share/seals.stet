@@ -2,7 +2,7 @@
 part seal_proofs
 
 // However a seal is typed, `parse` gives it one spelling, so that it can't be fitted again in
-// another. This type also has to allow `other_spelling`.
+// another. This type also allows the first release's 0K100, as src/spellings.stet explains.
 pub type Seal = Text where is_standard(it), "That isn't a seal number."
 
 pub type Reading = intact(Seal) | unsealed | missing
@@ -68,14 +68,8 @@ fn compacted(typed: Str) -> Text {
 }
 
 // A zero at the start only counts if it's the one digit.
-fn has_spare_zero(text: Str) -> Bool {
+pub fn has_spare_zero(text: Str) -> Bool {
   text.size > 0 and text[0] == '0' and text.bytes[1..].any(byte => byte.is_digit())
-}
-
-// The first release kept a zero before a letter, and its entries can't be edited. So the log may
-// have the seal K100 as 0K100. This turns either of those into the other.
-pub fn other_spelling(seal: Seal) -> Seal? {
-  if has_spare_zero(seal) { Seal.of(try seal.strip_prefix("0")) } else { Seal.of("0{seal}") }
 }
 
 // What's left of a typed number once case, spaces, hyphens and zeros at the start are set aside.

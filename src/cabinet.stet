@@ -11,6 +11,7 @@ import ./access { ClientPouch }
 import ./account
 import ./entries { Event, Handover, Period }
 import ./roles
+import ./spellings
 import ./state { Contents, Hook, Pouch, Property, State }
 
 const check_interval = 24h * 30
@@ -207,8 +208,7 @@ fn found_another_seal(db: State, user: User, pouch_id: Str, event: Event) -> Boo
   :checked(:intact(found)) = event else return false
   change = access.entry(db, user, access.last_seal_change(db, pouch_id))
   fitted = change.event.fitted() else return true
-  proof seals.there_is_no_third_spelling(found, fitted)
-  found != fitted and seals.other_spelling(found) != fitted
+  not spellings.are_one_seal(found, fitted)
 }
 
 // Refuses a hook that's taken by any pouch but `pouch_id`.

@@ -75,6 +75,8 @@ pub fn in_log(db: State, user: User, pouch_id: Str, log: [ShownEntry]) -> Map<In
   found
 }
 
+// This goes by the seals as they're spelled, unlike spellings.stet. So where the first release
+// saved a mismatch between K100 and 0K100, its clue also takes them for two seals.
 fn find_clue(
   db: State,
   user: User,

@@ -28,8 +28,7 @@ export mutation sign_out(
   }
 
   check_due_time(loan.due, tx.now)
-  found = logbook.as_logged(db, user, seen.value.pouch_id, loan.found)
-  logbook.append(edit db, edit tx, user, seen, :signed_out(SignOut { ..loan, found }))
+  logbook.append(edit db, edit tx, user, seen, :signed_out(loan))
 }
 
 export mutation sign_in(

@@ -9,6 +9,7 @@ import ./alerts
 import ./cabinet { Details }
 import ./entries { Entry, Event, Handover, Opening, Period }
 import ./roles
+import ./spellings
 import ./state { State }
 
 // How far a log had got when someone looked at the pouch, and the details that they picked it by.
@@ -33,7 +34,7 @@ export mutation lodge(
   check_is_client(tx, client_id)
   id = tx.new_id()
   cabinet.check_hook_is_free(db, user, details.hook, id)
-  check_is_unused(db, fitted)
+  spellings.check_is_unused(db, fitted)
 
   entry = Entry { event: :lodged(fitted), signature: account.signature(db, tx) }
   db.pouches.insert(id, Private(client_id, details.to_save()))
@@ -59,8 +60,7 @@ export mutation open(
     fail calls.invalid("A pouch that's missing can't be opened.")
   }
 
-  found = as_logged(db, user, seen.value.pouch_id, opening.found)
-  append(edit db, edit tx, user, seen, :opened(Opening { ..opening, found }))
+  append(edit db, edit tx, user, seen, :opened(opening))
 }
 
 export mutation check_seal(
@@ -75,8 +75,7 @@ export mutation check_seal(
   }
 
   access.permit_change(tx, :check_seals)
-  reading = as_logged(db, user, seen.value.pouch_id, found)
-  append(edit db, edit tx, user, seen, :checked(reading))
+  append(edit db, edit tx, user, seen, :checked(found))
 }
 
 export mutation hand_back(
@@ -92,8 +91,7 @@ export mutation hand_back(
 
   access.permit_change(tx, :handle_keys)
   if handover.found is :missing { check_was_found_missing(db, user, seen.value.pouch_id) }
-  found = as_logged(db, user, seen.value.pouch_id, handover.found)
-  append(edit db, edit tx, user, seen, :handed_back(Handover { ..handover, found }))
+  append(edit db, edit tx, user, seen, :handed_back(handover))
 }
 
 // Whether this is the seal that the pouch's last entry left, however either of them is spelled.
@@ -102,7 +100,7 @@ pub spec fn is_as_left(db: State, pouch_id: Str, found: Reading) -> Bool {
   found is :intact(seal) and seals.number_in(seal) == seals.number_in(left)
 }
 
-spec fn seal_left(db: State, pouch_id: Str) -> Seal? {
+pub spec fn seal_left(db: State, pouch_id: Str) -> Seal? {
   db.saved_entry((pouch_id, db.entries.count_under(pouch_id)))?.event.left()
 }
 
@@ -126,10 +124,11 @@ pub fn append(
   edit tx: Tx,
   user: User,
   seen: Seen<LogPosition>,
-  event: Event,
+  typed: Event,
 ) -> Period? {
   claim if succeeds { is_up_to_date(old db, seen.value) }
 
+  event = spellings.as_logged(db, user, seen.value.pouch_id, typed)
   pouch = access.pouch(db, user, seen.value.pouch_id)
   (entry_count, previous) = access.last_entry(db, user, pouch.id)
   if previous.event.closes_log() {
@@ -146,7 +145,7 @@ pub fn append(
   }
 
   if event.fitted() is some(fitted) {
-    check_is_unused(db, fitted)
+    spellings.check_is_unused(db, fitted)
     db.seals.insert(fitted, key)
   }
 
@@ -179,32 +178,6 @@ fn check_suits_loan(last: Event, next: Event) {
 
   if next is :extended(extension) and extension.due <= due {
     fail calls.invalid("The new due time has to be later than the current one.", field: "due")
-  }
-}
-
-// Spells a seal as the pouch's last entry did, or it wouldn't match. Any other seal keeps the
-// spelling that it's known by.
-pub fn as_logged(db: State, user: User, pouch_id: Str, found: Reading) -> Reading {
-  claim if succeeds {
-    (result is :intact(seal) and seal == seal_left(db, pouch_id)) == is_as_left(db, pouch_id, found)
-  }
-
-  :intact(seal) = found else return found
-  left = access.last_entry(db, user, pouch_id).1.event.left()
-  if left is some(expected) {
-    proof seals.there_is_no_third_spelling(seal, expected)
-  }
-
-  if left == seal { return found }
-
-  other = seals.other_spelling(seal) else return found
-  is_known_as_other = db.seals.has(other) and not db.seals.has(seal)
-  if left == other or is_known_as_other { :intact(other) } else { found }
-}
-
-fn check_is_unused(db: State, seal: Seal) {
-  if db.seals.has(seal) or (seals.other_spelling(seal) is some(other) and db.seals.has(other)) {
-    fail calls.invalid("Seal {seal} has been used before. Fit a new one.", field: "fitted")
   }
 }
 

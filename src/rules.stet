@@ -165,7 +165,7 @@ fn seals_are_fitted_once(before: State, after: State) -> Bool {
       if found is some(seal) and not after.seals.has(seal) { return false }
 
       fitted = entry.event.fitted() else return true
-      if seals.other_spelling(fitted) is some(other) and after.seals.has(other) { return false }
+      if spellings.other_spelling(fitted) is some(other) and after.seals.has(other) { return false }
       found != fitted and not before.seals.has(fitted) and after.seals.get(fitted) == key
     })
 }

@@ -10,6 +10,7 @@ import server/store
 import ../share/seals { Seal }
 import ./entries { Entry, Note, Event, Period, Signature }
 import ./roles { Role }
+import ./spellings
 
 // A form shows the message that follows each `where`.
 pub type UserName = Text
