@@ -1,12 +1,11 @@
 // One pouch in the checker's round: a field for its seal, or else what today's check found, or that
 // its key is out.
-import calls { Seen }
 import icons { Icon }
 import widgets/menus
 import ../../share/seals { Reading }
 import ../../src/cabinet { Summary }
-import ../../src/logbook { LogPosition }
-import ./entry_draft { position_of }
+import ../../src/logbook
+import ./entry_draft { round_draft }
 import ./entry_wording { read_back }
 import ./marks { HookTag, LastChecked, StandingBadge }
 import ./periods
@@ -74,24 +73,14 @@ view Outcome(pouch: Summary) {
   </p>
 }
 
-// The field is keyed by the log's position. So any change to the pouch empties it, and Stet doesn't
-// put an older number back in it when she returns to the round.
 view ReadingForm(pouch: Summary, on.sent, on.saved) {
-  var first_typed_at: LogPosition? = none
-  live position = position_of(pouch)
-  live was_emptied = @first_typed_at is some(typed_at) and typed_at != @position
-
-  // A change from just before she began stops her once, as she may have read the seal already.
-  live decision = calls.deciding_on(@position)
-
-  // allow(unchecked-edit): The row has told her of the change, and she has had to type afresh.
-  live seen = if @was_emptied { Seen.of(@position) } else { @decision.seen }
+  live draft = round_draft(pouch)
   live hook = pouch.details.hook
 
   // The focus moves on before the reply comes, so that a quick typist loses no digits.
   fn save(found: Reading) {
     on.sent()
-    _ = await Server.logbook.check_seal(@seen, found)
+    _ = await Server.logbook.check_seal(@draft.seen, found)
     await on.saved()
   }
 
@@ -107,39 +96,38 @@ view ReadingForm(pouch: Summary, on.sent, on.saved) {
     await save(:intact(seal))
   }
 
-  action report(found: Reading, question: Text) {
+  action report(found: Reading) {
     skip if running
 
-    if await read_back(question) { await save(found) }
+    problem = if found is :missing { "is missing" } else { "has no intact seal" }
+    if await read_back("The pouch on {@hook} {problem}?") { await save(found) }
   }
 
   <form class="reading" on.submit={save_number(form)}>
     <div>
       <SealInput
-        key={@position}
+        key={@draft.position}
         id="seal-{pouch.id}"
         name="number"
         aria-label="Seal on {@hook}"
         placeholder="Seal number"
-        on.input={if @first_typed_at is none { @first_typed_at = @position }}
+        on.input={@draft.note_typing()}
       />
     </div>
     <button aria-label="Record {@hook}">"Record"</button>
-    if pouch.loan is none {
-      <menus.Menu class="ghost icon" aria-label="Report a problem with {@hook}">
-        view label() { <Icon name={icons.flag}/> }
-        <menus.MenuItem on.click={report(:unsealed, "The pouch on {@hook} has no intact seal?")}>
-          "Its seal is broken or gone"
-        </menus.MenuItem>
-        <menus.MenuItem on.click={report(:missing, "The pouch on {@hook} is missing?")}>
-          "The pouch is missing"
-        </menus.MenuItem>
-      </menus.Menu>
-    }
-    if @was_emptied {
+    if pouch.loan is none { <ProblemMenu hook={@hook} on.report={report(value)}/> }
+    if @draft.was_emptied {
       <small class="emptied danger" role="alert">
         "This pouch has changed since you began typing, so read its seal again."
       </small>
     }
   </form>
+}
+
+view ProblemMenu(hook: Str, on.report: Reading) {
+  <menus.Menu class="ghost icon" aria-label="Report a problem with {hook}">
+    view label() { <Icon name={icons.flag}/> }
+    <menus.MenuItem on.click={on.report(:unsealed)}>"Its seal is broken or gone"</menus.MenuItem>
+    <menus.MenuItem on.click={on.report(:missing)}>"The pouch is missing"</menus.MenuItem>
+  </menus.Menu>
 }
