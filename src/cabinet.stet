@@ -3,6 +3,7 @@ part cabinet_claims
 
 import calls
 import fields
+import json { Json }
 import unicode
 import extra/text_order
 import server/backend { Now, User }
@@ -58,7 +59,8 @@ pub data Summary {
   client: Text,
   standing: Standing,
   needs_new_seal: Bool,  // This may be true while `standing` is still :unexplained.
-  is_in_cabinet: Bool,   // Whether its log is open. A pouch keeps its hook while its key is out.
+  // Until it's closed, the key counts as held and keeps its hook, even while out.
+  is_log_open: Bool,
   loan: Loan?,
   entry_count: Int,
   correction_count: Int,
@@ -68,6 +70,9 @@ pub data Summary {
 }
 
 pub Summary is fields.Fields
+
+// Pages that are already open, and other callers, know the field by its first name.
+pub Summary is Json { is_log_open as "is_in_cabinet" }
 
 export query list(user: User, now: Now, db: State) -> List<Summary> {
   // A client gets each of their own pouches once, and no other. The office gets each pouch once.
@@ -86,7 +91,7 @@ spec fn has_each_pouch_once(db: State, user: User, listed: [Summary]) -> Bool {
   }
 }
 
-// The pouches that a checker should find in the cabinet.
+// The pouches that have a hook, including those whose keys are out.
 pub data Round { pouches: List<Summary>, as_of: Moment }
 
 export query round(user: User, now: Now, db: State) -> Round {
@@ -95,7 +100,7 @@ export query round(user: User, now: Now, db: State) -> Round {
   }
 
   access.permit(user, :check_seals)
-  Round { pouches: in_hook_order(db, user, now).filter(it => it.is_in_cabinet), as_of: now }
+  Round { pouches: in_hook_order(db, user, now).filter(it => it.is_log_open), as_of: now }
 }
 
 // The pouches whose keys are out. The earliest due is first.
@@ -152,13 +157,13 @@ pub fn summary(db: State, user: User, pouch: ClientPouch, now: Moment) -> Summar
   claim if succeeds {
     result.id == pouch.id
       and result.details.to_save() == pouch.details
-      and result.is_in_cabinet == (newest?.event is not some(:handed_back(_) | :kept(_) | :lost(_)))
+      and result.is_log_open == (newest?.event is not some(:handed_back(_) | :kept(_) | :lost(_)))
   }
 
   claim if db.is_valid() and succeeds { result.has_true_status(db, now) }
 
   (entry_count, last) = access.last_entry(db, user, pouch.id)
-  is_in_cabinet = not last.event.closes_log()
+  is_log_open = not last.event.closes_log()
   last_check = access.last_check(db, user, pouch.id)
   last_checked = last_check?.signature.at
   unchecked_since = last_checked else access.entry(db, user, (pouch.id, 1)).signature.at
@@ -176,13 +181,13 @@ pub fn summary(db: State, user: User, pouch: ClientPouch, now: Moment) -> Summar
     client: account.name_of(db, pouch.client_id),
     standing,
     needs_new_seal,
-    is_in_cabinet,
+    is_log_open,
     loan,
     entry_count,
     correction_count: db.correction_count(pouch.id),
     last_checked,
     revealed_by_last_check: last_check?.unrecorded_period(),
-    is_due: is_in_cabinet and loan is none and now - unchecked_since >= check_interval,
+    is_due: is_log_open and loan is none and now - unchecked_since >= check_interval,
   }
 }
 

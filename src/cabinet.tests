@@ -102,3 +102,10 @@ test "a long list of keys out is printed whole" {
     expect tab.count(css("td .hook")) == 60 and not tab.is_visible("Search by holder")
   })
 }
+
+test "a reply says whether a pouch's log is open under the name that it always had" {
+  in_office(office => {
+    office.sign_out(office.lodge("A1", "100"))
+    expect office.ann.post_call(Server.cabinet.list()).contains(`"is_in_cabinet":true`)
+  })
+}

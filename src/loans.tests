@@ -186,7 +186,7 @@ test "a key that's out is handed back by staff, or written off by a manager, wit
     if is_lost { later.manager.send(write_off) } else { later.sam.send(hand_back) }
     pouch = later.summary(id)
     expect pouch.standing == if is_lost { :written_off } else { :handed_back }
-    expect pouch.loan is none and not pouch.is_in_cabinet and mismatches_in(later).is_empty()
+    expect pouch.loan is none and not pouch.is_log_open and mismatches_in(later).is_empty()
     expect later.sign_in(id, "101") fails e and e.message.contains("its log is closed")
     expect later.check_seal(id, :intact("100")) fails e and e.message.contains("its log is closed")
     expect later.correct(id, details => { details.hook = "B2" }) fails e

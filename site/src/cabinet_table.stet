@@ -13,7 +13,7 @@ pub view CabinetTable(pouches: List<Summary>) {
     data_table.column("standing", "Status", options: @standings),
     data_table.column("last_checked", "Last checked"),
   ]
-  live held_first = pouches.sorted_by(pouch => not pouch.is_in_cabinet)
+  live held_first = pouches.sorted_by(pouch => not pouch.is_log_open)
   live table = data_table.table(@held_first, pouch => pouch.id, @columns)
 
   <div class="stack">
@@ -31,7 +31,7 @@ view Cell(pouch: Summary, field: Text) {
     "details.property" => <a class="row-link" href="/pouches/{pouch.id}">
       {pouch.details.property}
     </a>
-    "details.hook" => if pouch.is_in_cabinet { <HookTag hook={pouch.details.hook}/> }
+    "details.hook" => if pouch.is_log_open { <HookTag hook={pouch.details.hook}/> }
     "client" => "{pouch.client}"
     "standing" => <StandingBadge standing={pouch.standing}/>
     else => <LastChecked pouch={pouch}/>

@@ -40,7 +40,7 @@ view Totals(pouches: List<Summary>) {
   )
 
   <dl class="stats">
-    <div><dt>"Keys held"</dt><dd>"{pouches.count(pouch => pouch.is_in_cabinet)}"</dd></div>
+    <div><dt>"Keys held"</dt><dd>"{pouches.count(pouch => pouch.is_log_open)}"</dd></div>
     <div><dt>"Need attention"</dt><dd class.danger={@troubled > 0}>"{@troubled}"</dd></div>
     <div><dt>"Due a check"</dt><dd>"{pouches.count(pouch => pouch.is_due)}"</dd></div>
     <div><dt>"Keys out"</dt><dd>"{pouches.count(pouch => pouch.loan is not none)}"</dd></div>
@@ -55,7 +55,7 @@ view OwnKeys(pouches: List<Summary>) {
   </hgroup>
   if pouches.is_empty() { <p class="empty">"No keys have been lodged yet."</p> }
   <ul class="key-cards">
-    for pouch in pouches.sorted_by(it => not it.is_in_cabinet) {
+    for pouch in pouches.sorted_by(it => not it.is_log_open) {
       <li class="card stack">
         <StandingBadge standing={pouch.standing}/>
         <hgroup>

@@ -53,7 +53,7 @@ view ReportCard(report: Report, me: Me) {
 
   <article class="card stack">
     <div class="row">
-      if pouch.is_in_cabinet { <HookTag hook={pouch.details.hook}/> }
+      if pouch.is_log_open { <HookTag hook={pouch.details.hook}/> }
       <h2><a href="/pouches/{pouch.id}">{pouch.details.property}</a></h2>
       <span class="muted">{pouch.client}</span>
     </div>

@@ -37,7 +37,7 @@ fn stretches_of(log: History) -> List<Stretch> {
     from = entry.at
   }
 
-  if log.pouch.is_in_cabinet {
+  if log.pouch.is_log_open {
     cover: Cover = if log.pouch.loan is none { :unconfirmed } else { :lent }
     stretches.push(Stretch { cover, from, until: log.as_of })
   }

@@ -1,4 +1,4 @@
-// What staff can do with a pouch that's in the cabinet.
+// What staff can do with a pouch until its log is closed.
 import icons { Icon }
 import ../../src/account { Me }
 import ../../src/cabinet { Summary }
@@ -20,7 +20,7 @@ type Job =
 pub view PouchActions(pouch: Summary, me: Me) {
   var job: Job? = none
 
-  if pouch.is_in_cabinet {
+  if pouch.is_log_open {
     <button class="ghost" on.click={@job = :correct}><Icon name={icons.pencil}/>"Edit"</button>
   }
   if pouch.loan is not none {
@@ -38,7 +38,7 @@ pub view PouchActions(pouch: Summary, me: Me) {
     <button class="primary" on.click={@job = :sign_in}>
       <Icon name={icons.log_in}/>"Sign key in"
     </button>
-  } else if pouch.is_in_cabinet {
+  } else if pouch.is_log_open {
     if pouch.standing is :missing {
       <button class="ghost" on.click={@job = :write_off}>
         <Icon name={icons.search_x}/>"Write off"

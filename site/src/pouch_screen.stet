@@ -63,7 +63,7 @@ view Facts(log: History) {
     if log.seal is some(seal) {
       <div><dt>"Seal on record"</dt><dd><SealTag seal={seal}/></dd></div>
     }
-    if log.pouch.is_in_cabinet {
+    if log.pouch.is_log_open {
       <div><dt>"Hook"</dt><dd><HookTag hook={log.pouch.details.hook}/></dd></div>
       <div><dt>"Last checked"</dt><dd><LastChecked pouch={log.pouch}/></dd></div>
     }

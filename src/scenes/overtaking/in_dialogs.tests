@@ -33,7 +33,7 @@ test "a form that has told of one change is stopped again by the next" {
       office.check_seal(id, :intact("100"))
       wait(5s)
       send(tab)
-      expect office.summary(id).is_in_cabinet
+      expect office.summary(id).is_log_open
     }
 
     send(tab)
@@ -57,7 +57,7 @@ test "a handover that was overtaken while its author was signed out doesn't clos
     sign_in_by_form(tab, "sam", "a-password")
     wait(5s)
     send(tab)
-    expect later.summary(id).entry_count == 2 and later.summary(id).is_in_cabinet
+    expect later.summary(id).entry_count == 2 and later.summary(id).is_log_open
     expect tab.has_text(css("dialog"), "changed since")
   })
 }
