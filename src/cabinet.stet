@@ -10,7 +10,7 @@ import server/backend { Now, User }
 import ../share/seals { Seal }
 import ./access { ClientPouch }
 import ./account
-import ./entries { Event, Handover, Period }
+import ./entries { Event, Period }
 import ./roles
 import ./spellings
 import ./state { Contents, Hook, Pouch, Property, State }
@@ -38,16 +38,15 @@ pub type Standing =
   | handed_back
   | written_off
 
-table standing_after(last: Event, has_unexplained: Bool, needs_new_seal: Bool) -> Standing {
-  :checked(:missing)             | _                 | _    => :missing
-  :checked(:unsealed)            | _                 | _    => :unsealed
-  _                              | true              | _    => :unexplained
-  :signed_out(_) or :extended(_) | _                 | _    => :out
-  :handed_back(Handover { found: :missing, .. }) | _ | _    => :written_off
-  :lost(_)                       | _                 | _    => :written_off
-  :handed_back(_) or :kept(_)    | _                 | _    => :handed_back
-  _                              | _                 | true => :needs_new_seal
-  _                              | _                 | _    => :sealed
+// The first that applies wins.
+fn standing_after(last: Event, has_unexplained: Bool, needs_new_seal: Bool) -> Standing {
+  if last is :checked(:missing) { return :missing }
+  if last is :checked(:unsealed) { return :unsealed }
+  if has_unexplained { return :unexplained }
+  if last.leaves_key_out() { return :out }
+  if last.writes_key_off() { return :written_off }
+  if last.closes_log() { return :handed_back }
+  if needs_new_seal { :needs_new_seal } else { :sealed }
 }
 
 pub data Loan { holder: Text, signed_out_by: Text, due: Moment }

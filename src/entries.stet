@@ -6,8 +6,11 @@ pub type Remark = Text
 
 pub data Opening { found: Reading, reason: Remark, fitted: Seal }
 
-// This ends a log. If the pouch is missing, its key is written off as lost.
+// This closes the log of a key that isn't out. Despite its name, which is saved, it may be a
+// write-off.
 pub data Handover { found: Reading, reason: Remark }
+
+pub fn Handover.is_write_off(self) -> Bool { @found is :missing }
 
 pub type Holder = Text
   where not it.is_blank() and it.char_count() <= 100, "Enter a name of up to 100 characters."
@@ -79,6 +82,11 @@ pub fn Event.is_overdue_at(self, time: Moment) -> Bool { @due() is some(due) and
 pub fn Event.needs_loan(self) -> Bool { self is :signed_in(_) | :extended(_) | :kept(_) | :lost(_) }
 
 pub fn Event.closes_log(self) -> Bool { self is :handed_back(_) | :kept(_) | :lost(_) }
+
+// Whether this closes the log because the key is lost. Any other entry that closes it hands it back.
+pub fn Event.writes_key_off(self) -> Bool {
+  self is :lost(_) or (self is :handed_back(handover) and handover.is_write_off())
+}
 
 // The name is a copy, so that correcting someone's name doesn't change what they've signed.
 pub data Signature { user_id: Text, name: Text, at: Moment }

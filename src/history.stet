@@ -262,17 +262,17 @@ fn show_seal(seal: Seal, sight: Sight) -> ShownSeal {
   if sight.has(seal) { :number(seal) } else { :concealed }
 }
 
-table kind_of(event: Event) -> Kind {
-  :lodged(_)                                     => :lodged
-  :opened(_)                                     => :opened
-  :checked(_)                                    => :checked
-  :handed_back(Handover { found: :missing, .. }) => :written_off
-  :handed_back(_)                                => :handed_back
-  :signed_out(_)                                 => :signed_out
-  :signed_in(_)                                  => :signed_in
-  :extended(_)                                   => :extended
-  :kept(_)                                       => :handed_back
-  :lost(_)                                       => :written_off
+fn kind_of(event: Event) -> Kind {
+  match event {
+    :lodged(_) => :lodged
+    :opened(_) => :opened
+    :checked(_) => :checked
+    :signed_out(_) => :signed_out
+    :signed_in(_) => :signed_in
+    :extended(_) => :extended
+    :handed_back(_) | :kept(_) | :lost(_) =>
+      if event.writes_key_off() { :written_off } else { :handed_back }
+  }
 }
 
 fn reason_for(event: Event) -> Text? {

@@ -78,6 +78,8 @@ export mutation check_seal(
   append(edit db, edit tx, user, seen, :checked(found))
 }
 
+// Closes the log of a key that isn't out, by handing it back or by writing it off. It keeps its
+// name because that's the address that pages call.
 export mutation hand_back(
   user: User,
   edit db: State,
@@ -90,7 +92,7 @@ export mutation hand_back(
   }
 
   access.permit_change(tx, :handle_keys)
-  if handover.found is :missing { check_was_found_missing(db, user, seen.value.pouch_id) }
+  if handover.is_write_off() { check_was_found_missing(db, user, seen.value.pouch_id) }
   append(edit db, edit tx, user, seen, :handed_back(handover))
 }
 
