@@ -98,15 +98,15 @@ fn fill_a_log(office: Office, name: Str) {
   office.sam.send(Server.notes.add(id, 3, "A note for {name}"))
   office.manager.send(Server.notes.explain(id, 3, :forgotten, "An apology to {name}"))
   lent = office.lodge("L{hook.first_bytes(7)}", "{mark}5", "3 {name} Street")
-  office.sign_out(lent, "{mark}5", "A plumber for {name}")
-  office.sign_in(lent, "{mark}6")
-  office.sign_out(lent, "{mark}6", "A painter for {name}")
+  office.sign_key_out(lent, "{mark}5", "A plumber for {name}")
+  office.sign_key_in(lent, "{mark}6")
+  office.sign_key_out(lent, "{mark}6", "A painter for {name}")
   office.extend(lent, "03-07T17:00")
 
   kept = office.lodge("K{hook.first_bytes(7)}", "{mark}7", "4 {name} Street")
-  office.sign_out(kept, "{mark}7", "A friend of {name}")
+  office.sign_key_out(kept, "{mark}7", "A friend of {name}")
   office.sam.send(Server.loans.hand_back(office.position(kept), "Kept by {name}"))
   lost = office.lodge("K{hook.first_bytes(7)}", "{mark}8", "5 {name} Street")
-  office.sign_out(lost, "{mark}8", "A friend of {name}")
+  office.sign_key_out(lost, "{mark}8", "A friend of {name}")
   office.manager.send(Server.loans.write_off(office.position(lost), "Lost by {name}"))
 }

@@ -99,7 +99,7 @@ test "each manager is mailed once for each due time that's missed, even while th
   with_anns_pouch((office, id) => {
     _ = invited("di", :manager)
     since = checkpoint()
-    office.sign_out(id)
+    office.sign_key_out(id)
     expect office.at("03-05T16:59").summary(id).standing is :out and overdue_mails(since, id) == 0
     expect office.at("03-05T17:00").summary(id).standing is :overdue
       and overdue_mails(since, id) == 1
@@ -115,7 +115,7 @@ test "each manager is mailed once for each due time that's missed, even while th
     later = office.at("03-09T10:00")
     expect later.summary(id).standing is :overdue and overdue_mails(since, id) == 2
 
-    later.sign_in(id, "101")
+    later.sign_key_in(id, "101")
     entries = later.ann.send(Server.history.of_pouch(id)).entries
     expect entries.map(it => it.is_late) == [false, false, true, true]
     expect entries.all(it => it.mismatch is none)
@@ -125,7 +125,7 @@ test "each manager is mailed once for each due time that's missed, even while th
 
 fn end_or_extend_loan(office: Office, id: Str) {
   match each("sign in", "extend", "hand back", "write off", "check") {
-    "sign in" => office.sign_in(id, "101")
+    "sign in" => office.sign_key_in(id, "101")
     "extend" => office.extend(id, "03-20T09:00")
     "hand back" => office.sam.send(Server.loans.hand_back(office.position(id), "Ann has it"))
     "write off" => office.manager.send(Server.loans.write_off(office.position(id), "It's lost"))
@@ -137,7 +137,7 @@ test "nothing is sent for a due time if the loan is ended or extended just befor
   with_anns_pouch((office, id) => {
     _ = invited("di", :manager)
     since = checkpoint()
-    office.sign_out(id)
+    office.sign_key_out(id)
     end_or_extend_loan(office.at("03-05T16:59"), id)
     _ = office.at("03-06T09:00")
     expect overdue_mails(since, id) == 0
@@ -148,7 +148,7 @@ test "a due time is mailed about once if the loan is ended or extended just afte
   with_anns_pouch((office, id) => {
     _ = invited("di", :manager)
     since = checkpoint()
-    office.sign_out(id, due: "03-02T10:00")
+    office.sign_key_out(id, due: "03-02T10:00")
     move_clock(1h)
     end_or_extend_loan(office, id)
     expect overdue_mails(since, id) == 1

@@ -67,10 +67,10 @@ test "the office has a count and a list of keys out, earliest due first, to sear
     expect office.sam.open_tab("/out").is_visible("Nobody has a key on loan.")
     (elm, patch) = (office.lodge("A1", "100"), office.lodge("A2", "200", "Patch Farm"))
     (back, _) = (office.lodge("A3", "300"), office.lodge("A4", "400"))
-    office.sign_out(back, "300")
-    office.sign_in(back, "301")
-    office.at("03-20T09:00").sign_out(elm, due: "04-10T09:00")
-    office.at("03-21T09:00").sign_out(patch, "200", holder: "Lee", due: "04-08T09:00")
+    office.sign_key_out(back, "300")
+    office.sign_key_in(back, "301")
+    office.at("03-20T09:00").sign_key_out(elm, due: "04-10T09:00")
+    office.at("03-21T09:00").sign_key_out(patch, "200", holder: "Lee", due: "04-08T09:00")
 
     later = office.at("04-09T09:00")
     tab = later.chris.open_tab("/")
@@ -94,7 +94,7 @@ test "a long list of keys out is printed whole" {
   in_office(office => {
     for number in 1..=60 {
       seal = Seal.of("{number}") else panic("not a seal")
-      office.sign_out(office.lodge(Hook.of("A{number}") else panic("not a hook"), seal), seal)
+      office.sign_key_out(office.lodge(Hook.of("A{number}") else panic("not a hook"), seal), seal)
     }
 
     tab = office.sam.open_tab("/out")
@@ -105,7 +105,7 @@ test "a long list of keys out is printed whole" {
 
 test "a reply says whether a pouch's log is open under the name that it always had" {
   in_office(office => {
-    office.sign_out(office.lodge("A1", "100"))
+    office.sign_key_out(office.lodge("A1", "100"))
     expect office.ann.post_call(Server.cabinet.list()).contains(`"is_in_cabinet":true`)
   })
 }

@@ -1,4 +1,7 @@
 // Lending a key. Its pouch has no seal until the key is signed in again.
+//
+// `sign_out` and `sign_in` here are routes, and the events that they make are saved, so those keep
+// their names. Other names say "sign key in", and leave a bare "sign in" to people.
 import calls { Seen }
 import server/backend { Tx, User }
 import ../share/seals { Seal }

@@ -20,7 +20,7 @@ fn mismatches_in(office: Office) -> List<(Int, Int)> {
 test "a key is signed out and back in under a new seal, with no mismatch and no mail" {
   with_anns_pouch((office, id) => {
     since = checkpoint()
-    expect office.sign_out(id) is none
+    expect office.sign_key_out(id) is none
     for person in [office.ann, office.sam, office.chris] {
       pouch = person.send(Server.cabinet.list())[0]
       expect pouch.standing is :out
@@ -32,8 +32,8 @@ test "a key is signed out and back in under a new seal, with no mismatch and no 
     expect office.sam.send(Server.history.of_pouch(id)).entries[1].found == :number("100")
 
     later = office.at("03-04T09:00")
-    expect later.sign_in(id, "100") fails e and e.field == "fitted"
-    later.sign_in(id, "101")
+    expect later.sign_key_in(id, "100") fails e and e.field == "fitted"
+    later.sign_key_in(id, "101")
     log = later.sam.send(Server.history.of_pouch(id))
     expect log.pouch.standing is :sealed and log.pouch.loan is none
     expect log.entries.map(it => it.kind) == [:lodged, :signed_out, :signed_in]
@@ -51,7 +51,7 @@ test "a key is signed out and back in under a new seal, with no mismatch and no 
 test "a sign-out that breaks the wrong seal is a mismatch, and the key is out all the same" {
   with_anns_pouch((office, id) => {
     since = checkpoint()
-    expect office.sign_out(id, broke: "999") is not none
+    expect office.sign_key_out(id, broke: "999") is not none
     wait(1m)
     expect mismatches_in(office) == [(1, 2)]
       and since.outgoing_calls("MAIL admin@example.com").size == 1
@@ -60,8 +60,8 @@ test "a sign-out that breaks the wrong seal is a mismatch, and the key is out al
 
     office.explain(id, 2, :mistyped)
     expect office.summary(id).standing is :out
-    expect office.sign_in(id, "999") fails e and e.field == "fitted"
-    office.sign_in(id, "101")
+    expect office.sign_key_in(id, "999") fails e and e.field == "fitted"
+    office.sign_key_in(id, "101")
     expect mismatches_in(office) == [(1, 2)]
   })
 }
@@ -69,7 +69,7 @@ test "a sign-out that breaks the wrong seal is a mismatch, and the key is out al
 test "a sign-out needs a holder, a due time in the next 30 days, and someone who handles keys" {
   with_anns_pouch((office, id) => {
     for due in ["03-02T08:59", "03-02T09:00", "04-01T09:01", "04-02T09:00"] {
-      expect office.sign_out(id, due: due) fails e and e.field == "due"
+      expect office.sign_key_out(id, due: due) fails e and e.field == "due"
     }
 
     seen = office.position(id)
@@ -80,7 +80,7 @@ test "a sign-out needs a holder, a due time in the next 30 days, and someone who
 
     missing = Server.loans.sign_out(seen, SignOut { ..plumbers_loan(), found: :missing })
     expect office.sam.send(missing) fails e and e.message.contains("missing")
-    expect office.sign_in(id, "101") fails e and e.message == "This key isn't signed out."
+    expect office.sign_key_in(id, "101") fails e and e.message == "This key isn't signed out."
 
     // No Holder can be blank, so these are sent as text.
     call = office.sam.new_call(Server.loans.sign_out(seen, plumbers_loan()))
@@ -91,7 +91,7 @@ test "a sign-out needs a holder, a due time in the next 30 days, and someone who
 
     expect office.summary(id).entry_count == 1
     longest = Holder.of("é".repeat(100)) else panic("too long")
-    expect office.sign_out(
+    expect office.sign_key_out(
       id,
       holder: longest,
       due: each("03-02T09:01", "03-31T09:00", "04-01T09:00"),
@@ -101,7 +101,7 @@ test "a sign-out needs a holder, a due time in the next 30 days, and someone who
 
 test "while a key is out, nothing else can be done to its pouch or put on its hook" {
   with_anns_pouch((office, id) => {
-    office.sign_out(id, due: "03-31T09:00")
+    office.sign_key_out(id, due: "03-31T09:00")
     seen = office.position(id)
     for refused in [
       Server.logbook.open(seen, opening("100", "101")),
@@ -131,12 +131,12 @@ test "while a key is out, nothing else can be done to its pouch or put on its ho
 
 test "a seal that's found while the key is out is a mismatch, and has to be replaced" {
   with_anns_pouch((office, id) => {
-    office.sign_out(id)
+    office.sign_key_out(id)
     office.at("03-03T09:00").extend(id, "03-07T17:00")
     seal: Seal = each("100", "777")
     expect office.at("03-04T09:00").check_seal(id, :intact(seal)) is not none
     expect office.summary(id).loan is none
-    expect office.sign_in(id, "101") fails e and e.message == "This key isn't signed out."
+    expect office.sign_key_in(id, "101") fails e and e.message == "This key isn't signed out."
     expect office.sam.send(Server.history.of_pouch(id)).seal == :concealed
 
     office.explain(id, 4, :mistyped)
@@ -154,9 +154,9 @@ test "a loan doesn't account for the time that the pouch was missing before it" 
     id = office.lodge("A1", "100")
     office.at("03-01T12:00").check_seal(id, :missing)
     later = office.at("03-02T09:00")
-    later.sign_out(id)
+    later.sign_key_out(id)
     expect mismatches_in(later) == [(1, 2), (2, 3)]
-    later.sign_in(id, "101")
+    later.sign_key_in(id, "101")
     expect mismatches_in(later) == [(1, 2), (2, 3)]
   })
 }
@@ -165,7 +165,7 @@ test "an entry that was begun before a sign-out or a sign-in isn't saved" {
   with_anns_pouch((office, id) => {
     for is_out in [false, true] {
       late_check = Server.logbook.check_seal(office.position(id), :intact("100"))
-      if is_out { office.sign_in(id, "101") } else { office.sign_out(id) }
+      if is_out { office.sign_key_in(id, "101") } else { office.sign_key_out(id) }
       expect office.chris.send(late_check) fails e and e.code == "changed_elsewhere"
     }
 
@@ -175,7 +175,7 @@ test "an entry that was begun before a sign-out or a sign-in isn't saved" {
 
 test "a key that's out is handed back by staff, or written off by a manager, with no reading" {
   with_anns_pouch((office, id) => {
-    office.sign_out(id)
+    office.sign_key_out(id)
     later = office.at("03-03T09:00")
     write_off = Server.loans.write_off(later.position(id), "Pat has lost it")
     hand_back = Server.loans.hand_back(later.position(id), "Ann is keeping it")
@@ -187,7 +187,7 @@ test "a key that's out is handed back by staff, or written off by a manager, wit
     pouch = later.summary(id)
     expect pouch.standing == if is_lost { :written_off } else { :handed_back }
     expect pouch.loan is none and not pouch.is_log_open and mismatches_in(later).is_empty()
-    expect later.sign_in(id, "101") fails e and e.message.contains("its log is closed")
+    expect later.sign_key_in(id, "101") fails e and e.message.contains("its log is closed")
     expect later.check_seal(id, :intact("100")) fails e and e.message.contains("its log is closed")
     expect later.correct(id, details => { details.hook = "B2" }) fails e
       and e.message.contains("can't be changed")
@@ -211,9 +211,9 @@ test "a key that isn't out can't be extended, or closed without a reading" {
 
 test "an overdue key can only be extended into the future, and keeps its holder" {
   with_anns_pouch((office, id) => {
-    office.sign_out(id, holder: "Lee")
-    office.sign_in(id, "101")
-    office.sign_out(id, broke: "101")
+    office.sign_key_out(id, holder: "Lee")
+    office.sign_key_in(id, "101")
+    office.sign_key_out(id, broke: "101")
     later = office.at("03-20T09:00")
     expect later.extend(id, "03-20T08:59") fails e and e.field == "due"
     later.manager.send(Server.loans.extend(later.position(id), Extension {

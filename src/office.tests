@@ -108,7 +108,7 @@ pub fn plumbers_loan() -> SignOut {
   }
 }
 
-pub fn Office.sign_out(
+pub fn Office.sign_key_out(
   self,
   id: Str,
   broke: Seal = "100",
@@ -119,7 +119,7 @@ pub fn Office.sign_out(
   @sam.send(Server.loans.sign_out(@position(id), loan))
 }
 
-pub fn Office.sign_in(self, id: Str, fitted: Seal) {
+pub fn Office.sign_key_in(self, id: Str, fitted: Seal) {
   @sam.send(Server.loans.sign_in(@position(id), fitted))
 }
 

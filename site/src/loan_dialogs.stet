@@ -10,7 +10,7 @@ import ./entry_wording { announce, announce_reading, deed, log_is_closed }
 import ./layout { Field }
 import ./seal_fields { read_seal }
 
-pub view SignOutDialog(pouch: Summary, on.close) {
+pub view SignKeyOutDialog(pouch: Summary, on.close) {
   live draft = dialog_draft(pouch, on.close: on.close())
 
   action record(broke: Text?, holder: Holder, reason: Remark, due: Moment) {
@@ -29,7 +29,7 @@ pub view SignOutDialog(pouch: Summary, on.close) {
   </EntryForm>
 }
 
-pub view SignInDialog(pouch: Summary, on.close) {
+pub view SignKeyInDialog(pouch: Summary, on.close) {
   live draft = dialog_draft(pouch, on.close: on.close())
 
   action record(fitted: Text) {

@@ -4,15 +4,15 @@ import ../../src/account { Me }
 import ../../src/cabinet { Summary }
 import ./details_dialog { DetailsDialog }
 import ./entry_dialogs { HandoverDialog, OpeningDialog, WriteOffDialog }
-import ./loan_dialogs { ExtensionDialog, LoanHandoverDialog, SignInDialog, SignOutDialog }
+import ./loan_dialogs { ExtensionDialog, LoanHandoverDialog, SignKeyInDialog, SignKeyOutDialog }
 
 type Job =
   | open
   | hand_back
   | write_off
   | correct
-  | sign_out
-  | sign_in
+  | sign_key_out
+  | sign_key_in
   | extend
   | hand_back_loan
   | write_off_loan
@@ -35,7 +35,7 @@ pub view PouchActions(pouch: Summary, me: Me) {
     <button class="ghost" on.click={@job = :extend}>
       <Icon name={icons.calendar_plus}/>"Extend"
     </button>
-    <button class="primary" on.click={@job = :sign_in}>
+    <button class="primary" on.click={@job = :sign_key_in}>
       <Icon name={icons.log_in}/>"Sign key in"
     </button>
   } else if pouch.is_log_open {
@@ -48,7 +48,7 @@ pub view PouchActions(pouch: Summary, me: Me) {
         <Icon name={icons.handshake}/>"Hand back"
       </button>
     }
-    <button class="ghost" on.click={@job = :sign_out}>
+    <button class="ghost" on.click={@job = :sign_key_out}>
       <Icon name={icons.log_out}/>"Sign key out"
     </button>
     <button class="primary" on.click={@job = :open}>
@@ -62,8 +62,8 @@ pub view PouchActions(pouch: Summary, me: Me) {
     some(:hand_back) => <HandoverDialog pouch={pouch} on.close={@job = none}/>
     some(:write_off) => <WriteOffDialog pouch={pouch} was_out={false} on.close={@job = none}/>
     some(:correct) => <DetailsDialog pouch={pouch} on.close={@job = none}/>
-    some(:sign_out) => <SignOutDialog pouch={pouch} on.close={@job = none}/>
-    some(:sign_in) => <SignInDialog pouch={pouch} on.close={@job = none}/>
+    some(:sign_key_out) => <SignKeyOutDialog pouch={pouch} on.close={@job = none}/>
+    some(:sign_key_in) => <SignKeyInDialog pouch={pouch} on.close={@job = none}/>
     some(:extend) => <ExtensionDialog pouch={pouch} on.close={@job = none}/>
     some(:hand_back_loan) => <LoanHandoverDialog pouch={pouch} on.close={@job = none}/>
     some(:write_off_loan) => <WriteOffDialog pouch={pouch} was_out={true} on.close={@job = none}/>

@@ -125,7 +125,7 @@ test "the round shows a key that's out, skips it, and leaves it out of its count
     (_, lent, _) = (office.lodge("A1", "100"), office.lodge("A2", "200"), office.lodge("A3", "300"))
     is_mismatch = each(false, true)
     office.check_seal(lent, :intact(if is_mismatch { "777" } else { "200" }))
-    office.sign_out(lent, "200")
+    office.sign_key_out(lent, "200")
     tab = office.chris.open_tab("/check")
     expect tab.texts(css(".outcome"))
       == [if is_mismatch { "Out Unexplained mismatch" } else { "Out" }]
@@ -140,7 +140,7 @@ test "the round shows a key that's out, skips it, and leaves it out of its count
 test "the checker can report a seal on a pouch whose key is out, and nothing else" {
   in_office(office => {
     (id, _) = (office.lodge("A1", "100"), office.lodge("A2", "200"))
-    office.at("03-02T09:00").sign_out(id)
+    office.at("03-02T09:00").sign_key_out(id)
     tab = office.at("03-06T09:00").chris.open_tab("/check")
     expect tab.is_visible("0 of 1 checked today") and tab.texts(css(".outcome")) == ["Out Overdue"]
     tab.click("Report a seal on A1")
@@ -161,7 +161,7 @@ test "a pouch that she's checking again shows as out once its key has gone" {
     tab = office.chris.open_tab("/check")
     enter(tab, "A1", "100")
     tab.click("Check A1 again")
-    office.sign_out(id)
+    office.sign_key_out(id)
     wait(5s)
     expect tab.texts(css(".outcome")) == ["Out"] and not tab.is_visible("Seal on A1")
     tab.click("Report a seal on A1")
@@ -182,7 +182,7 @@ test "a key that's out shows as out, until she asks to report a seal during that
     for step in steps {
       if step is :move_key {
         if is_out { seal += 1 }
-        if is_out { office.sign_in(id, "{seal}") } else { office.sign_out(id, "{seal}") }
+        if is_out { office.sign_key_in(id, "{seal}") } else { office.sign_key_out(id, "{seal}") }
         (is_out, is_reporting) = (not is_out, false)
         wait(5s)
       } else if not tab.is_visible("Seal on A1") {
@@ -202,11 +202,11 @@ test "a key that's out shows as out, until she asks to report a seal during that
 test "a pouch isn't due a check while its key is out, and the 30 days don't start again" {
   in_office(office => {
     id = office.lodge("A1", "100")
-    office.at("03-20T09:00").sign_out(id, due: "04-10T09:00")
+    office.at("03-20T09:00").sign_key_out(id, due: "04-10T09:00")
     later = office.at("04-05T09:00")
     expect later.chris.open_tab("/check?only_due=true").count(css(".round .hook")) == 0
     expect counts(later.sam.open_tab("/")).due == 0
-    later.sign_in(id, "101")
+    later.sign_key_in(id, "101")
     expect later.chris.open_tab("/check?only_due=true").texts(css(".round .hook")) == ["A1"]
     expect counts(later.sam.open_tab("/")).due == 1
   })

@@ -150,7 +150,7 @@ test "a pouch that's missing has no clue" {
 test "a key that's out is still held, and a seal that turns up on its pouch has a clue" {
   in_office(office => {
     (elm, _) = lodge_both(office)
-    office.sign_out(elm, "100")
+    office.sign_key_out(elm, "100")
     home = counts(office.sam.open_tab("/"))
     expect home.held == 2 and home.out == 1
 

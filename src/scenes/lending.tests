@@ -90,7 +90,7 @@ test "while a key is out, each person is offered just the entries that they can 
     address = "/pouches/{id}"
     expect buttons(office.sam.open_tab(address))
       == ["Print", "Edit", "Hand back", "Sign key out", "Record opening"]
-    office.sign_out(id)
+    office.sign_key_out(id)
     expect buttons(office.sam.open_tab(address))
       == ["Print", "Edit", "Hand back", "Extend", "Sign key in"]
     expect buttons(office.manager.open_tab(address))
@@ -103,7 +103,7 @@ test "while a key is out, each person is offered just the entries that they can 
 
 test "a key that's out is handed back or written off with only a reason" {
   with_anns_pouch((office, id) => {
-    office.sign_out(id)
+    office.sign_key_out(id)
     (job, field, status) = each(
       ("Hand back", "Who's keeping it, and why", "Handed back"),
       ("Write off", "What's been done about it", "Written off"),
@@ -119,7 +119,7 @@ test "a key that's out is handed back or written off with only a reason" {
 
 test "writing off a key that's out is read back, and makes no mismatch" {
   with_anns_pouch((office, id) => {
-    office.sign_out(id)
+    office.sign_key_out(id)
     tab = office.manager.open_tab("/pouches/{id}")
     tab.click("Write off")
     expect tab.name_of(css("dialog")) == "Write the key off as lost"
@@ -134,7 +134,7 @@ test "writing off a key that's out is read back, and makes no mismatch" {
 
 test "an extension and a sign-in are each read back, and then acknowledged" {
   with_anns_pouch((office, id) => {
-    office.sign_out(id)
+    office.sign_key_out(id)
     tab = office.sam.open_tab("/pouches/{id}")
     tab.click("Extend")
     expect tab.is_visible("It's with Pat Plumbing, and due back Mar 5, 2027, 5:00 PM.")

@@ -32,7 +32,7 @@ fn expect_out(office: Office, id: Str, status: Str, need_attention: Int) {
 test "a key is out until its due time, and then overdue, which comes before a mismatch" {
   with_anns_pouch((office, id) => {
     is_mistyped = each(false, true)
-    office.sign_out(id, broke: if is_mistyped { "999" } else { "100" })
+    office.sign_key_out(id, broke: if is_mistyped { "999" } else { "100" })
     expect_out(
       office.at("03-05T16:59"),
       id,
@@ -50,7 +50,7 @@ test "a key is out until its due time, and then overdue, which comes before a mi
 
 test "a page that's left open shows the key becoming overdue" {
   with_anns_pouch((office, id) => {
-    office.sign_out(id, due: "03-02T09:02")
+    office.sign_key_out(id, due: "03-02T09:02")
     tab = office.ann.open_tab("/")
     expect tab.is_visible("Out")
     wait(130s)
@@ -60,8 +60,8 @@ test "a page that's left open shows the key becoming overdue" {
 
 test "the cabinet can be filtered by the keys that are out, or overdue" {
   with_anns_pouch((office, id) => {
-    office.sign_out(id)
-    office.sign_out(office.lodge("A2", "200"), "200", due: "03-03T09:00")
+    office.sign_key_out(id)
+    office.sign_key_out(office.lodge("A2", "200"), "200", due: "03-03T09:00")
     _ = office.lodge("A3", "300")
     (status, hook) = each(("Out", "A1"), ("Overdue", "A2"))
     tab = office.at("03-04T09:00").sam.open_tab("/")
@@ -73,10 +73,10 @@ test "the cabinet can be filtered by the keys that are out, or overdue" {
 
 test "the history has each of a loan's entries in full, and marks those that were late" {
   with_anns_pouch((office, id) => {
-    office.sign_out(id)
+    office.sign_key_out(id)
     expect strip(office.ann.open_tab("/pouches/{id}")) == ["Seal unbroken", "Signed out"]
     office.at("03-06T09:00").extend(id, "03-08T12:00")
-    office.at("03-08T11:59").sign_in(id, "101")
+    office.at("03-08T11:59").sign_key_in(id, "101")
 
     tab = office.at("03-09T09:00").ann.open_tab("/pouches/{id}")
     expect tab.texts(css(".timeline h3"))
@@ -97,7 +97,7 @@ test "the history has each of a loan's entries in full, and marks those that wer
 
 test "a seal that turns up during a loan is headed as that, whatever its explanation" {
   with_anns_pouch((office, id) => {
-    office.sign_out(id, broke: "999")
+    office.sign_key_out(id, broke: "999")
     office.at("03-03T09:00").extend(id, "03-07T17:00")
     later = office.at("03-08T09:00")
     later.check_seal(id, :intact("100"))

@@ -35,8 +35,8 @@ type Deed =
   | open(Finding, SealNumber)
   | hand_back(Finding)
   | explain_last
-  | sign_out(Finding, Term)
-  | sign_in(SealNumber)
+  | sign_key_out(Finding, Term)
+  | sign_key_in(SealNumber)
   | extend(Term)
   | let_keep
   | write_off
@@ -92,9 +92,9 @@ type Answer = accepted | refused | seal_is_used
 
 fn ModelPouch.apply(edit self, deed: Deed, edit used: Set<Text>) -> Answer {
   found = match deed {
-    :inspect(finding) | :open(finding, _) | :hand_back(finding) | :sign_out(finding, _) =>
+    :inspect(finding) | :open(finding, _) | :hand_back(finding) | :sign_key_out(finding, _) =>
       @reading(finding)
-    :sign_in(_) | :extend(_) | :let_keep | :write_off => return @apply_to_loan(deed, edit used)
+    :sign_key_in(_) | :extend(_) | :let_keep | :write_off => return @apply_to_loan(deed, edit used)
     :wait_a_day => return :accepted
     :explain_last => {
       if not @mismatches.has(@entry_count) { return :refused }
@@ -105,7 +105,7 @@ fn ModelPouch.apply(edit self, deed: Deed, edit used: Set<Text>) -> Answer {
 
   if @is_closed { return :refused }
   if @loan is not none and not (deed is :inspect(_) and found is :intact(_)) { return :refused }
-  if deed is :sign_out(_, term) and (found is :missing or not 0 < term.days <= 30) {
+  if deed is :sign_key_out(_, term) and (found is :missing or not 0 < term.days <= 30) {
     return :refused
   }
 
@@ -131,7 +131,7 @@ fn ModelPouch.apply(edit self, deed: Deed, edit used: Set<Text>) -> Answer {
   if found is not :intact(_) or found != @left { @mismatches.push(@entry_count) }
   @left = if deed is :open(_, fitted) { :intact("{fitted}") } else { found }
   @loan = none
-  if deed is :sign_out(_, term) {
+  if deed is :sign_key_out(_, term) {
     @loan = ModelLoan { holder: "Holder {@entry_count}", due_day: @today + term.days }
     @was_lent_since_fitting = true
     @left = :unsealed
@@ -147,7 +147,7 @@ fn ModelPouch.apply(edit self, deed: Deed, edit used: Set<Text>) -> Answer {
 // These deeds read no seal.
 fn ModelPouch.apply_to_loan(edit self, deed: Deed, edit used: Set<Text>) -> Answer {
   loan = @loan else return :refused
-  if deed is :sign_in(fitted) and used.has("{fitted}") { return :seal_is_used }
+  if deed is :sign_key_in(fitted) and used.has("{fitted}") { return :seal_is_used }
   if deed is :extend(term) and not (0 < term.days <= 30 and @today + term.days > loan.due_day) {
     return :refused
   }
@@ -155,7 +155,7 @@ fn ModelPouch.apply_to_loan(edit self, deed: Deed, edit used: Set<Text>) -> Answ
   @add_entry()
   @loan = none
   match deed {
-    :sign_in(number) => {
+    :sign_key_in(number) => {
       seal: Seal = "{number}"
       used.add(seal)
       @fitted.push(seal)
@@ -247,7 +247,7 @@ fn perform(office: Office, pouch: ModelPouch, deed: Deed) -> Period? {
       handover = Handover { found: pouch.reading(finding), reason: "Sold" }
       return office.sam.send(Server.logbook.hand_back(seen, handover))
     }
-    :sign_out(finding, term) => {
+    :sign_key_out(finding, term) => {
       loan = SignOut {
         found: pouch.reading(finding),
         holder: "Holder {pouch.entry_count + 1}",
@@ -257,7 +257,7 @@ fn perform(office: Office, pouch: ModelPouch, deed: Deed) -> Period? {
 
       return office.sam.send(Server.loans.sign_out(seen, loan))
     }
-    :sign_in(fitted) => office.sign_in(pouch.id, "{fitted}")
+    :sign_key_in(fitted) => office.sign_key_in(pouch.id, "{fitted}")
     :extend(term) => {
       extension = Extension { reason: "More work", due: moment_of(pouch.today + term.days) }
       office.sam.send(Server.loans.extend(seen, extension))
@@ -448,16 +448,17 @@ test "they agree on a run of checks and openings" (visits: [Visit; 10]) {
 test "they agree on whatever follows a sign-out" (deeds: [Deed; 8]) {
   set_time_limit(5m)
   var steps = deeds.map(deed => Step { is_first_pouch: true, deed })
-  steps.insert(0, Step { is_first_pouch: true, deed: :sign_out(:as_left, :tomorrow) })
+  steps.insert(0, Step { is_first_pouch: true, deed: :sign_key_out(:as_left, :tomorrow) })
   compare(steps)
 }
 
 test "they agree on a seal that keeps turning up, loan after loan" {
   deeds: List<Deed> = [
-    :sign_out(:as_left, :tomorrow), :wait_a_day, :extend(:tomorrow), :wait_a_day,
+    :sign_key_out(:as_left, :tomorrow), :wait_a_day, :extend(:tomorrow), :wait_a_day,
     :inspect(:as_left), :explain_last, :inspect(:missing), :inspect(:as_left),
-    :sign_out(:unsealed, :soon), :sign_in(3), :inspect(:seal(1)), :sign_out(:seal(4), :longest),
-    :extend(:longest), :wait_a_day, :extend(:longest), :write_off,
+    :sign_key_out(:unsealed, :soon), :sign_key_in(3), :inspect(:seal(1)),
+    :sign_key_out(:seal(4), :longest), :extend(:longest), :wait_a_day, :extend(:longest),
+    :write_off,
   ]
   compare(deeds.map(deed => Step { is_first_pouch: true, deed }))
 }
@@ -474,7 +475,8 @@ test "they agree on the clues to seals that pass between two pouches" {
   deeds: List<(Bool, Deed)> = [
     (true, :inspect(:seal(7))), (false, :inspect(:seal(7))), (false, :inspect(:seal(1))),
     (false, :open(:seal(7), 3)), (true, :inspect(:seal(3))), (true, :inspect(:unsealed)),
-    (true, :sign_out(:seal(3), :soon)), (true, :inspect(:seal(7))), (false, :hand_back(:seal(2))),
+    (true, :sign_key_out(:seal(3), :soon)), (true, :inspect(:seal(7))),
+    (false, :hand_back(:seal(2))),
   ]
   steps = deeds.map(((is_first_pouch, deed)) => Step { is_first_pouch, deed })
   compare(steps, has_two_clients: each(false, true))

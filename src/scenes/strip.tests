@@ -42,8 +42,8 @@ fn label_at(tab: BrowserTab, x: F64) -> Text {
 test "a loan of one day in a year has a mark" {
   in_office(office => {
     id = office.lodge("A1", "100")
-    office.at("08-30T09:00").sign_out(id, due: "09-01T09:00")
-    office.at("08-31T09:00").sign_in(id, "101")
+    office.at("08-30T09:00").sign_key_out(id, due: "09-01T09:00")
+    office.at("08-31T09:00").sign_key_in(id, "101")
     later = office.after(day * 182)
     later.check_seal(id, :intact("101"))
 
@@ -101,7 +101,7 @@ fn make_log(first: Office, id: Str, runs: [Run]) -> Office {
       }
 
       if run.deed is :loan {
-        office.sign_in(id, seal)
+        office.sign_key_in(id, seal)
       } else {
         office.check_seal(id, :intact(seal))
       }

@@ -72,7 +72,7 @@ test "of two people who sign the same key out at once, just one succeeds" {
 test "a sign-in and an extension that race make one entry, and only a missed due time is mailed" {
   in_office(office => {
     id = office.lodge("A1", "100")
-    office.sign_out(id)
+    office.sign_key_out(id)
     (people, seen) = ([office.sam, office.manager], office.position(id))
     entries = [
       Server.loans.sign_in(seen, "101"),

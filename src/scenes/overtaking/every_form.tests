@@ -18,8 +18,8 @@ table Form    | is_in_round: Bool | start: Start | opener: Str {
   opening     | false             | :lodged      | "Record opening"
   handover    | false             | :lodged      | "Hand back"
   write_off   | false             | :missing     | "Write off"
-  sign_out    | false             | :lodged      | "Sign key out"
-  sign_in     | false             | :out         | "Sign key in"
+  sign_key_out    | false             | :lodged      | "Sign key out"
+  sign_key_in     | false             | :out         | "Sign key in"
   extension   | false             | :out         | "Extend"
   loan_kept   | false             | :out         | "Hand back"
   loan_lost   | false             | :out         | "Write off"
@@ -31,13 +31,13 @@ fn Form.fields(self) -> List<(Text, Text)> {
     :opening => [("Seal you broke", "100"), ("Reason", "A leak"), ("New seal", "150")]
     :handover => [("Seal you broke", "100"), ("Who took it, and why", "Ann")]
     :write_off | :loan_lost => [("What's been done about it", "A new lock")]
-    :sign_out => [
+    :sign_key_out => [
       ("Seal you broke", "100"),
       ("Who's taking it", "Lee"),
       ("Reason", "A leak"),
       ("Due back", "2027-04-20T17:00"),
     ]
-    :sign_in => [("New seal", "150")]
+    :sign_key_in => [("New seal", "150")]
     :extension => [("Reason", "More work"), ("New due time", "2027-04-20T17:00")]
     :loan_kept => [("Who's keeping it, and why", "Ann")]
   }
@@ -161,7 +161,7 @@ fn at_desk(form: Form, scene: fn(Office, Desk)) {
       :lodged => {}
       :checked => office.check_seal(id, :intact("100"))
       :missing => office.check_seal(id, :missing)
-      :out => office.sign_out(id, due: "04-05T17:00")
+      :out => office.sign_key_out(id, due: "04-05T17:00")
     }
 
     tab = office.manager.open_tab("/")

@@ -64,7 +64,7 @@ test "a handover that was overtaken while its author was signed out doesn't clos
 
 test "a sign-in is stopped if a check has ended the loan while it was being typed" {
   with_anns_pouch((office, id) => {
-    office.sign_out(id)
+    office.sign_key_out(id)
     tab = office.sam.open_tab("/pouches/{id}")
     tab.click("Sign key in")
     tab.type("New seal", "101")
@@ -80,11 +80,11 @@ test "a sign-in is stopped if a check has ended the loan while it was being type
 test "a write-off that was begun during a loan isn't taken for a missing pouch's" {
   in_office(office => {
     id = office.lodge("A1", "100")
-    office.sign_out(id)
+    office.sign_key_out(id)
     tab = office.manager.open_tab("/pouches/{id}")
     tab.click("Write off")
     tab.type("What's been done about it", "We changed the lock.")
-    office.sign_in(id, "101")
+    office.sign_key_in(id, "101")
     office.check_seal(id, :missing)
     wait(5s)
     send(tab)

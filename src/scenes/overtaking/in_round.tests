@@ -28,7 +28,7 @@ test "a reading that a sign-out overtakes doesn't end the loan" {
     tab = office.chris.open_tab("/check")
     tab.set_network(:late_request(5s))
     enter(tab, "A1", "100")
-    office.sign_out(id)
+    office.sign_key_out(id)
     wait(20s)
     expect office.summary(id).standing is :out and tab.texts(css(".outcome")) == ["Out"]
   })
@@ -132,7 +132,7 @@ test "a question that was overtaken while its author was signed out saves nothin
     id = office.lodge("A1", "100")
     move_clock(day * 30 - 1m)
     is_out = each(false, true)
-    if is_out { office.sign_out(id, due: "04-05T17:00") }
+    if is_out { office.sign_key_out(id, due: "04-05T17:00") }
     tab = office.chris.open_tab("/check")
     if is_out {
       tab.click("Report a seal on A1")
@@ -145,7 +145,7 @@ test "a question that was overtaken while its author was signed out saves nothin
 
     wait(2m)
     later = office.after(1m)
-    if is_out { later.sign_in(id, "101") } else { later.open(id, "100", "101") }
+    if is_out { later.sign_key_in(id, "101") } else { later.open(id, "100", "101") }
     sign_in_by_form(tab, "chris", "a-password")
     wait(5s)
     tab.click("Record it")
