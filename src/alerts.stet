@@ -19,6 +19,7 @@ table Topic.wording(self) -> (Str, Str) {
   :overdue  => ("A key wasn't back in time", "This key wasn't back by its due time. Its history shows who took it.")
 }
 
+// A mail that was queued by a release from before loans has no topic, and is about a mismatch.
 data Alert { manager_id: Text, pouch_id: Text, topic: Topic = :mismatch }
 
 Alert is Json { is_saved = true }
@@ -26,6 +27,8 @@ Alert is Json { is_saved = true }
 data Alerts {}
 
 Alerts is jobs.Queue {
+  // This has overdue keys' mail too. Waiting mail is saved under the name, so a new one would leave
+  // that unsent after an upgrade.
   name = "mismatch-alerts"
   Value = Alert
 }

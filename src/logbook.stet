@@ -43,7 +43,7 @@ export mutation lodge(
   id
 }
 
-// Each of these three returns the period that no seal accounts for, if its entry reveals one.
+// This and the next two return the period that no seal accounts for, if its entry reveals one.
 export mutation open(
   user: User,
   edit db: State,
@@ -158,6 +158,8 @@ pub fn append(
   entry.unrecorded_period()
 }
 
+// This stands apart to keep the proofs of the store's rules within the prover's reach. With its
+// body in `append`, six of them aren't found.
 fn check_is_up_to_date(db: State, pouch: ClientPouch, seen: Seen<LogPosition>) {
   entry_count = db.entries.count_under(pouch.id)
   details = Details.of(pouch.details)
