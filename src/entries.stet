@@ -83,7 +83,7 @@ pub fn Event.needs_loan(self) -> Bool { self is :signed_in(_) | :extended(_) | :
 
 pub fn Event.closes_log(self) -> Bool { self is :handed_back(_) | :kept(_) | :lost(_) }
 
-// Whether this closes the log because the key is lost. Any other entry that closes it hands it back.
+// Whether this closes the log because the key is lost, and not because it's handed back.
 pub fn Event.writes_key_off(self) -> Bool {
   self is :lost(_) or (self is :handed_back(handover) and handover.is_write_off())
 }

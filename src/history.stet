@@ -270,8 +270,11 @@ fn kind_of(event: Event) -> Kind {
     :signed_out(_) => :signed_out
     :signed_in(_) => :signed_in
     :extended(_) => :extended
-    :handed_back(_) | :kept(_) | :lost(_) =>
-      if event.writes_key_off() { :written_off } else { :handed_back }
+    :handed_back(_) | :kept(_) | :lost(_) => if event.writes_key_off() {
+      :written_off
+    } else {
+      :handed_back
+    }
   }
 }
 

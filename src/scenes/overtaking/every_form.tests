@@ -11,18 +11,18 @@ with scenarios, test_tabs
 type Start = lodged | checked | missing | out
 
 // `opener` is the button that shows the form. A new form that makes an entry needs a row here.
-table Form    | is_in_round: Bool | start: Start | opener: Str {
-  reading     | true              | :lodged      | ""
-  second_look | true              | :checked     | "Check A1 again"
-  seal_report | true              | :out         | "Report a seal on A1"
-  opening     | false             | :lodged      | "Record opening"
-  handover    | false             | :lodged      | "Hand back"
-  write_off   | false             | :missing     | "Write off"
-  sign_key_out    | false             | :lodged      | "Sign key out"
-  sign_key_in     | false             | :out         | "Sign key in"
-  extension   | false             | :out         | "Extend"
-  loan_kept   | false             | :out         | "Hand back"
-  loan_lost   | false             | :out         | "Write off"
+table Form     | is_in_round: Bool | start: Start | opener: Str {
+  reading      | true              | :lodged      | ""
+  second_look  | true              | :checked     | "Check A1 again"
+  seal_report  | true              | :out         | "Report a seal on A1"
+  opening      | false             | :lodged      | "Record opening"
+  handover     | false             | :lodged      | "Hand back"
+  write_off    | false             | :missing     | "Write off"
+  sign_key_out | false             | :lodged      | "Sign key out"
+  sign_key_in  | false             | :out         | "Sign key in"
+  extension    | false             | :out         | "Extend"
+  loan_kept    | false             | :out         | "Hand back"
+  loan_lost    | false             | :out         | "Write off"
 }
 
 fn Form.fields(self) -> List<(Text, Text)> {
